@@ -1,0 +1,3 @@
+# addup
+
+Tests a search or filtering engine with related queries whose results must partition, contain or equal one another.
