@@ -4,14 +4,22 @@
 pub module
 
 import ./filter
-
-pub type Ordering = filter.Ordering
+import ./sample
+import ./schema
 
 pub type Value = filter.Value
 pub type Kind = filter.Kind
+pub type Ordering = filter.Ordering
 pub type Record = filter.Record
 pub type Operator = filter.Operator
 pub type Condition = filter.Condition
 pub type Filter = filter.Filter
 pub type Missing = filter.Missing
 pub type Truth = filter.Truth
+
+pub type Feature = schema.Feature
+pub type Field = schema.Field
+pub type Schema = schema.Schema
+pub type Sample = sample.Sample
+pub type Row = sample.Row
+pub type SampleError = sample.SampleError

@@ -1,0 +1,43 @@
+import ./filter { Value }
+import ./schema { Field }
+
+fn weights() -> Schema {
+  Schema { fields: [Field { name: "kg", kind: :float }], missing: :unknown }
+}
+
+fn record(id: Str, name: Str, value: Value) -> Record {
+  Record { id, fields: Map.of_pairs([(copy name, value)]) }
+}
+
+test "a record that's loaded twice is returned twice" {
+  a = record("a", "kg", :float(1.0))
+  b = record("b", "kg", :float(2.0))
+  sample = Sample.new(weights(), [a, b, Record { id: "c", fields: Map() }, a])
+  expect sample.size() == 4
+  expect sample.scan(:everything) == ["a", "a", "b", "c"]
+  expect sample.scan(:negated(:field("kg", :compare(:equal, :float(2.0))))) == ["a", "a"]
+  expect sample.position("c") == 2 and sample.position("d") is none
+}
+
+test "a schema needs fields, each with a name of its own" {
+  kg = Field { name: "kg", kind: :float }
+  expect Sample.new(Schema { ..weights(), fields: [] }, []) fails :no_fields
+  expect Sample.new(Schema { ..weights(), fields: [kg, kg] }, []) fails :repeated_field("kg")
+}
+
+test "a record has to fit the schema" {
+  expect Sample.new(weights(), [record("a", "lb", :float(1.0))]) fails :undeclared_field("a", "lb")
+  expect Sample.new(weights(), [record("a", "kg", :int(1))]) fails :wrong_kind("a", "kg", :float)
+
+  odd = each(F64.infinity(), -F64.infinity(), 0.0 / 0.0)
+  expect Sample.new(weights(), [record("a", "kg", :float(odd))]) fails :not_finite("a", "kg")
+}
+
+test "different records can't share an id" {
+  records = [record("a", "kg", :float(1.0)), record("a", "kg", :float(2.0))]
+  expect Sample.new(weights(), records) fails :ambiguous_id("a")
+}
+
+test "an error names the record and the field" {
+  expect "{SampleError.wrong_kind("a", "kg", :float)}" == "in record a, kg should be float"
+}

@@ -1,0 +1,51 @@
+// The user's description of her fields, and of what her engine can do with them.
+
+import ./filter { Condition, Filter, Kind, Missing }
+
+// Something that not every engine offers on every field. `ranges` is <, <=, >, >= and between.
+pub type Feature = ranges | prefixes | substrings
+
+// The engine is never asked to use a feature that the field `lacks`.
+pub data Field { name: Text, kind: Kind, lacks: List<Feature> = [] }
+
+// `missing` has no default, since a wrong guess would accuse an engine that's right.
+pub data Schema { fields: List<Field>, missing: Missing }
+
+table suits(feature: Feature, kind: Kind) -> Bool {
+  :ranges                  | :bool => false
+  :ranges                  | _     => true
+  :prefixes or :substrings | :text => true
+  :prefixes or :substrings | _     => false
+}
+
+pub fn Field.offers(self, feature: Feature) -> Bool {
+  suits(feature, @kind) and not @lacks.has(feature)
+}
+
+pub fn Field.supports(self, condition: Condition) -> Bool {
+  match condition {
+    :compare(operator, value) => {
+      value.kind() == @kind and (operator is :equal | :not_equal or @offers(:ranges))
+    }
+    :between(low, high) => low.kind() == @kind and high.kind() == @kind and @offers(:ranges)
+    // Engines disagree about an empty list, and many reject one.
+    :one_of(choices) => not choices.is_empty() and choices.all(choice => choice.kind() == @kind)
+    :starts_with(_) => @offers(:prefixes)
+    :contains(_) => @offers(:substrings)
+  }
+}
+
+pub fn Schema.field(self, name: Str) -> read Field? {
+  @fields.first_where(field => field.name == name)
+}
+
+// Whether the engine can be expected to run this filter.
+pub fn Schema.supports(self, filter: Filter) -> Bool {
+  match filter {
+    :everything => true
+    :field(name, condition) => @field(name) is some(field) and field.supports(condition)
+    :is_missing(name) => @field(name) is not none
+    :negated(inner) => @supports(inner)
+    :both(a, b) | :either(a, b) => @supports(a) and @supports(b)
+  }
+}

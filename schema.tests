@@ -1,0 +1,40 @@
+fn shop() -> Schema {
+  fields: List<Field> = [
+    Field { name: "price", kind: :int },
+    Field { name: "title", kind: :text, lacks: [:substrings] },
+    Field { name: "tag", kind: :text, lacks: [:ranges, :prefixes] },
+    Field { name: "sold", kind: :bool },
+  ]
+
+  Schema { fields, missing: :unknown }
+}
+
+test "a field supports what suits its kind, apart from what it lacks" {
+  expect shop().supports(:field("price", :between(:int(1), :int(2))))
+  expect shop().supports(:field("title", :starts_with("a")))
+  expect shop().supports(:field("tag", :compare(:not_equal, :text("a"))))
+  expect shop().supports(:field("tag", :contains("a")))
+  expect shop().supports(:negated(:is_missing("sold")))
+}
+
+test "a filter is unsupported if any part of it is" {
+  unsupported: List<Filter> = [
+    :field("title", :contains("a")),
+    :field("tag", :starts_with("a")),
+    :field("tag", :compare(:less, :text("a"))),
+    :field("tag", :between(:text("a"), :text("b"))),
+    :field("sold", :compare(:less, :bool(true))),
+    :field("price", :starts_with("1")),
+    :field("price", :compare(:equal, :text("1"))),
+    :field("price", :between(:int(1), :float(2.0))),
+    :field("price", :one_of([:int(1), :bool(true)])),
+    :field("price", :one_of([])),
+    :field("weight", :compare(:equal, :int(1))),
+    :is_missing("weight"),
+  ]
+
+  for filter in unsupported {
+    expect not shop().supports(:both(:everything, :negated(filter)))
+    expect not shop().supports(:either(filter, :everything))
+  }
+}
