@@ -4,6 +4,7 @@
 pub module
 
 import ./filter
+import ./rewrite
 import ./sample
 import ./schema
 
@@ -23,3 +24,5 @@ pub type Schema = schema.Schema
 pub type Sample = sample.Sample
 pub type Row = sample.Row
 pub type SampleError = sample.SampleError
+
+pub type Rewrite = rewrite.Rewrite
