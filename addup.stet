@@ -4,6 +4,7 @@
 pub module
 
 import ./filter
+import ./law
 import ./rewrite
 import ./sample
 import ./schema
@@ -26,3 +27,6 @@ pub type Row = sample.Row
 pub type SampleError = sample.SampleError
 
 pub type Rewrite = rewrite.Rewrite
+pub type Law = law.Law
+pub type Relation = law.Relation
+pub type Group = law.Group

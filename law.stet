@@ -1,0 +1,144 @@
+// Groups of related filters, whose results have to fit together whatever the records are.
+
+import ./filter { Condition, Filter, Missing, Record, Value }
+import ./rewrite { Rewrite, comparison }
+
+// The recipe for a group of filters. Every recipe gives a group that has to add up, so one can be
+// drawn at random or cut down freely.
+pub type Law =
+  // With no filter, the engine returns what was loaded.
+  | unfiltered
+  // Within the scope, the filter is true, false or unknown of each record.
+  | true_false_unknown(scope: Filter, filter: Filter)
+  // Within the scope, each record's field is at, below or above the value, or is missing.
+  | around_value(scope: Filter, field: Text, value: Value)
+  // `a` finds all that `a and b` does.
+  | narrowing(a: Filter, b: Filter)
+  // `a or b` finds all that `a` does.
+  | widening(a: Filter, b: Filter)
+  // A condition that's relaxed, toward a value if it can use one, finds all that it did before.
+  | relaxing(field: Text, condition: Condition, toward: Value)
+  | rewriting(filter: Filter, rule: Rewrite)
+
+// How the parts' results, taken together, relate to the whole's.
+pub type Relation = partition | containment | equality
+
+pub data Group { relation: Relation, whole: Filter, parts: List<Filter> }
+
+pub fn Law.group(self, missing: Missing) -> Group {
+  claim result.parts.size >= 1
+  claim every record: Record { result.adds_up(record, missing) }
+
+  match self {
+    :unfiltered => Group { relation: :equality, whole: :everything, parts: [:everything] }
+    :true_false_unknown(scope, filter) => true_false_unknown(scope, filter, missing)
+    :around_value(scope, name, value) => {
+      parts: List<Filter> = [
+        within(scope, comparison(name, :equal, value)),
+        within(scope, comparison(name, :less, value)),
+        within(scope, comparison(name, :greater, value)),
+        within(scope, :is_missing(name)),
+      ]
+
+      Group { relation: :partition, whole: scope, parts }
+    }
+    :narrowing(a, b) => Group { relation: :containment, whole: a, parts: [:both(a, b)] }
+    :widening(a, b) => Group { relation: :containment, whole: :either(a, b), parts: [a] }
+    :relaxing(name, condition, toward) => Group {
+      relation: :containment,
+      whole: :field(name, relaxed(condition, toward)),
+      parts: [:field(name, condition)],
+    }
+    :rewriting(filter, rule) => {
+      Group { relation: :equality, whole: filter, parts: [rule.apply(filter, missing)] }
+    }
+  }
+}
+
+// No part selects a record that the whole doesn't, and no two select the same one. Unless the
+// relation is containment, some part selects each record that the whole does.
+pub spec fn Group.adds_up(self, record: Record, missing: Missing) -> Bool {
+  in_whole = Int(@whole.selects(record, missing))
+  in_parts = @parts.count(part => part.selects(record, missing))
+  if @relation is :containment { in_parts <= in_whole } else { in_parts == in_whole }
+}
+
+fn true_false_unknown(scope: Filter, filter: Filter, missing: Missing) -> Group {
+  var parts: List<Filter> = [within(scope, filter), within(scope, :negated(filter))]
+  if missing is :unknown { parts.push(within(scope, unknown_part(filter))) }
+  Group { relation: :partition, whole: scope, parts }
+}
+
+fn within(scope: Filter, filter: Filter) -> Filter {
+  if scope is :everything { filter } else { :both(scope, filter) }
+}
+
+// Selects the records of which the filter is unknown. It's spelled with `is_missing`, because few
+// engines can ask whether a condition is unknown, and one that could would be marking its own work.
+fn unknown_part(filter: Filter) -> Filter {
+  claim every record: Record {
+    result.selects(record, :unknown) == (filter.truth(record, :unknown) == :unknown)
+  }
+
+  match filter {
+    :field(name, _) => :is_missing(name)
+    :negated(inner) => unknown_part(inner)
+    else => :both(could_be(filter, true), could_be(filter, false))
+  }
+}
+
+// Selects the records of which the filter has this outcome, or is unknown.
+fn could_be(filter: Filter, outcome: Bool) -> Filter {
+  claim every record: Record {
+    result.selects(record, :unknown)
+      == (filter.truth(record, :unknown) != if outcome { :no } else { :yes })
+  }
+
+  match (filter, outcome) {
+    (:everything | :is_missing(_), true) => filter
+    (:everything | :is_missing(_), false) => :negated(filter)
+    (:field(name, _), true) => :either(filter, :is_missing(name))
+    (:field(name, _), false) => :either(:negated(filter), :is_missing(name))
+    (:negated(inner), _) => could_be(inner, not outcome)
+    (:both(a, b), true) | (:either(a, b), false) => {
+      :both(could_be(a, outcome), could_be(b, outcome))
+    }
+    (:both(a, b), false) | (:either(a, b), true) => {
+      :either(could_be(a, outcome), could_be(b, outcome))
+    }
+  }
+}
+
+// Returns a condition that accepts all that this one does, and usually more.
+fn relaxed(condition: Condition, toward: Value) -> Condition {
+  claim every value: Value {
+    if condition.is_met_by(value) { result.is_met_by(value) }
+  }
+
+  match condition {
+    :compare(:not_equal, _) => condition
+    :compare(:equal, value) => :one_of([value, toward])
+    :compare(:less | :at_most, high) | :between(_, high) => {
+      :compare(:at_most, if is_smaller_number(high, toward) { toward } else { high })
+    }
+    :compare(:greater | :at_least, low) => {
+      :compare(:at_least, if is_smaller_number(toward, low) { toward } else { low })
+    }
+    :one_of(choices) => :one_of(choices + [toward])
+    :starts_with(prefix) => :starts_with(shortened(prefix))
+    :contains(piece) => :contains(shortened(piece))
+  }
+}
+
+// A bound on a text is never moved, because the engine may order texts in its own way.
+fn is_smaller_number(a: Value, b: Value) -> Bool {
+  a is :int(_) | :float(_) and a.kind() == b.kind() and a.compare(b) is :less
+}
+
+// Drops the last character, unless it's the only one. Engines disagree about an empty pattern.
+fn shortened(text: Str) -> Str {
+  claim text.starts_with(result)
+
+  shorter = text.first_bytes(max(text.size - 1, 0))
+  if shorter.is_empty() { text } else { shorter }
+}

@@ -1,0 +1,43 @@
+fn is_one(name: Str) -> Filter { comparison(name, :equal, :int(1)) }
+
+// The whole, and then the parts.
+fn spelled(law: Law, missing: Missing = :unknown) -> List<Text> {
+  group = law.group(missing)
+  ["{group.whole}"] + group.parts.map(part => "{part}")
+}
+
+test "a partition has an unknown part only if the engine has unknowns" {
+  law = Law.true_false_unknown(:everything, is_one("x"))
+  expect spelled(law, :unknown) == ["true", "x = 1", "not (x = 1)", "x is missing"]
+  expect spelled(law, each(Missing.no_match, Missing.unequal)) == ["true", "x = 1", "not (x = 1)"]
+}
+
+test "the unknown part of `and` leaves out a record that the other operand rules out" {
+  unknown = unknown_part(:both(is_one("x"), is_one("y")))
+  with_y = [0, 1].map(y => Record { id: "a", fields: Map.of_pairs([("y", Value.int(y))]) })
+  expect with_y.map(record => unknown.selects(record, :unknown)) == [false, true]
+}
+
+test "each part of a partition stays within the scope" {
+  expect spelled(:around_value(is_one("y"), "x", :int(5)))
+    == ["y = 1", "y = 1 and x = 5", "y = 1 and x < 5", "y = 1 and x > 5", "y = 1 and x is missing"]
+}
+
+expect spelled(:narrowing(is_one("x"), is_one("y"))) == ["x = 1", "x = 1 and y = 1"]
+expect spelled(:widening(is_one("x"), is_one("y"))) == ["x = 1 or y = 1", "x = 1"]
+expect spelled(:rewriting(is_one("x"), :equal_as_list)) == ["x = 1", "x in (1)"]
+
+test "a bound on a number only moves outward" {
+  expect relaxed(:compare(:less, :int(3)), :int(7)) == :compare(:at_most, :int(7))
+  expect relaxed(:compare(:less, :int(3)), :int(1)) == :compare(:at_most, :int(3))
+  expect relaxed(:compare(:at_least, :float(3.0)), :float(1.5)) == :compare(:at_least, :float(1.5))
+}
+
+test "a bound on a text stays where it is" {
+  expect relaxed(:compare(:less, :text("B")), :text("a")) == :compare(:at_most, :text("B"))
+}
+
+test "a pattern loses a whole character, but never its only one" {
+  expect relaxed(:starts_with("café"), :text("")) == :starts_with("caf")
+  expect relaxed(:contains("é"), :text("")) == :contains("é")
+}
