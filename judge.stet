@@ -1,0 +1,145 @@
+// Compares the results of a group's queries, with duplicates counted.
+
+import ./filter { Record }
+import ./law { Relation }
+import ./sample { Row, Sample }
+
+// How many times a record was loaded, and how many times each query returned it.
+pub data Count { record: Record, loaded: Int, in_whole: Int, in_parts: List<Int> }
+
+pub data Faults {
+  // Records that one side returned, and the other had to return as well but didn't.
+  missing: List<Count>,
+  // Records that a side returned more often than they were loaded.
+  repeated: List<Count>,
+  // Ids that aren't in the sample.
+  foreign: List<Text>,
+}
+
+pub fn Faults.is_empty(self) -> Bool {
+  @missing.is_empty() and @repeated.is_empty() and @foreign.is_empty()
+}
+
+// A filter can't tell the copies of a record apart, so a side has to return all of them or none.
+fn is_missing(relation: Relation, loaded: Int, in_whole: Int, in_parts: Int) -> Bool {
+  whole_needs_it = in_whole > 0 or in_parts > 0
+  parts_need_it = in_parts > 0 or (in_whole > 0 and relation is not :containment)
+  (whole_needs_it and in_whole < loaded) or (parts_need_it and in_parts < loaded)
+}
+
+// This holds even if both sides repeat the record, and so agree.
+fn is_repeated(loaded: Int, in_whole: Int, in_parts: Int) -> Bool {
+  in_whole > loaded or in_parts > loaded
+}
+
+// `whole` and each of `parts` are the ids that a query returned, in any order.
+pub fn judge(sample: Sample, relation: Relation, whole: [Text], parts: [List<Text>]) -> Faults {
+  claim every row in sample.rows {
+    names(result.missing, row) == went_missing(relation, row, whole, parts)
+  }
+
+  claim every row in sample.rows {
+    names(result.repeated, row) == came_too_often(row, whole, parts)
+  }
+
+  claim are_loaded(sample, result.missing) and are_loaded(sample, result.repeated)
+  claim every id: Text {
+    result.foreign.has(id) == is_foreign(sample, id, whole, parts)
+  }
+
+  var foreign = Set<Text>()
+  whole_times = count_rows(sample, whole, edit foreign)
+  var part_times = List<List<Int>>()
+  for at, ids in parts {
+    invariant part_times.size == at and every times in part_times { times.size == sample.rows.size }
+    invariant every position, row in sample.rows {
+      part_times.sum(times => times[position]) == times_in(parts[..at], row.record.id)
+    }
+
+    invariant every id: Text {
+      foreign.has(id) == is_foreign(sample, id, whole, parts[..at])
+    }
+
+    part_times.push(count_rows(sample, ids, edit foreign))
+  }
+
+  var missing = List<Count>(), repeated = List<Count>()
+  for position, row in sample.rows {
+    invariant are_loaded(sample, missing) and are_loaded(sample, repeated)
+    invariant every at, other in sample.rows {
+      names(missing, other) == (at < position and went_missing(relation, other, whole, parts))
+    }
+
+    invariant every at, other in sample.rows {
+      names(repeated, other) == (at < position and came_too_often(other, whole, parts))
+    }
+
+    in_whole = whole_times[position]
+    in_parts = part_times.sum(times => times[position])
+    prove is_missing(relation, row.copies, in_whole, in_parts)
+      == went_missing(relation, row, whole, parts)
+    prove is_repeated(row.copies, in_whole, in_parts) == came_too_often(row, whole, parts)
+    prove every at, other in sample.rows { (other.record.id == row.record.id) == (at == position) }
+    if is_missing(relation, row.copies, in_whole, in_parts) {
+      missing.push(count_of(row, in_whole, part_times.map(times => times[position])))
+    }
+
+    if is_repeated(row.copies, in_whole, in_parts) {
+      repeated.push(count_of(row, in_whole, part_times.map(times => times[position])))
+    }
+  }
+
+  Faults { missing, repeated, foreign: foreign.keys() }
+}
+
+fn count_of(row: Row, in_whole: Int, take in_parts: List<Int>) -> Count {
+  Count { record: row.record, loaded: row.copies, in_whole, in_parts }
+}
+
+// Returns how often each of the sample's rows is among the ids, and adds other ids to `foreign`.
+fn count_rows(sample: Sample, ids: [Text], edit foreign: Set<Text>) -> List<Int> {
+  claim result.size == sample.rows.size
+  claim every position, row in sample.rows { result[position] == ids.count_of(row.record.id) }
+  claim every id: Text {
+    foreign.has(id) == ((old foreign).has(id) or (ids.has(id) and sample.position(id) is none))
+  }
+
+  var times = List.filled(sample.rows.size, 0)
+  for id in ids {
+    if sample.position(id) is some(position) { times[position] += 1 } else { foreign.add(id) }
+  }
+
+  times
+}
+
+pub spec fn names(counts: [Count], row: Row) -> Bool {
+  any count in counts { count.record.id == row.record.id }
+}
+
+pub spec fn are_loaded(sample: Sample, counts: [Count]) -> Bool {
+  every count in counts { sample.position(count.record.id) is not none }
+}
+
+pub spec fn times_in(parts: [List<Text>], id: Text) -> Int {
+  claim result >= 0
+
+  parts.sum(ids => ids.count_of(id))
+}
+
+// One side lacks the record where the other has it, or a side has only some of its copies.
+pub spec fn went_missing(relation: Relation, row: Row, whole: [Text], parts: [List<Text>]) -> Bool {
+  in_whole = whole.count_of(row.record.id)
+  in_parts = times_in(parts, row.record.id)
+  (in_whole == 0 and in_parts > 0)
+    or (in_parts == 0 and in_whole > 0 and relation != :containment)
+    or 0 < in_whole < row.copies
+    or 0 < in_parts < row.copies
+}
+
+pub spec fn came_too_often(row: Row, whole: [Text], parts: [List<Text>]) -> Bool {
+  max(whole.count_of(row.record.id), times_in(parts, row.record.id)) > row.copies
+}
+
+pub spec fn is_foreign(sample: Sample, id: Text, whole: [Text], parts: [List<Text>]) -> Bool {
+  sample.position(id) is none and (whole.has(id) or any ids in parts { ids.has(id) })
+}

@@ -1,0 +1,54 @@
+import ./schema { Field, Schema }
+
+// Records a and b are loaded once, and d twice.
+fn loaded() -> Sample {
+  schema = Schema { fields: [Field { name: "x", kind: :int }], missing: :unknown }
+  Sample.new(schema, ["a", "b", "d", "d"].map(id => Record { id, fields: Map() }))
+}
+
+// The ids that are missing, repeated and foreign. Each letter of a result is an id.
+fn faults(relation: Relation, whole: Str, parts: [Str]) -> (Text, Text, Text) {
+  found = judge(loaded(), relation, letters(whole), parts.map(letters))
+  (ids_of(found.missing), ids_of(found.repeated), found.foreign.join(""))
+}
+
+fn letters(word: Str) -> List<Text> { word.char_list().map(letter => "{letter}") }
+
+fn ids_of(counts: [Count]) -> Text { counts.map(count => count.record.id).join("") }
+
+test "results that add up have no faults, whatever their order" {
+  expect faults(:partition, "abdd", ["dbd", "", "a"]) == ("", "", "")
+  expect faults(:equality, "ab", ["ba"]) == ("", "", "")
+  expect faults(:containment, "abdd", ["b"]) == ("", "", "")
+  expect faults(:equality, "", [""]) == ("", "", "")
+}
+
+test "a record can go missing from either side" {
+  expect faults(:partition, "ab", ["a", ""]) == ("b", "", "")
+  expect faults(:equality, "a", ["ab"]) == ("b", "", "")
+  expect faults(:containment, "a", ["b"]) == ("b", "", "")
+}
+
+test "a record is repeated within a result or across parts, even if the sides agree" {
+  expect faults(:equality, "a", ["aa"]) == ("", "a", "")
+  expect faults(:partition, "ab", ["ab", "b"]) == ("", "b", "")
+  expect faults(:equality, "aa", ["aa"]) == ("", "a", "")
+  expect faults(:containment, "ddd", [""]) == ("", "d", "")
+}
+
+test "a lost record and a repeated one don't cancel out" {
+  expect faults(:partition, "ab", ["a", "a"]) == ("b", "a", "")
+}
+
+test "one copy of a record that was loaded twice isn't enough" {
+  expect faults(:equality, "dd", ["d"]) == ("d", "", "")
+  expect faults(:equality, "d", ["d"]) == ("d", "", "")
+}
+
+expect faults(:equality, "azy", ["za"]) == ("", "", "zy")
+
+test "a fault says which queries returned the record" {
+  found = judge(loaded(), :partition, ["b"], [["b"], [], ["b"]])
+  record = Record { id: "b", fields: Map() }
+  expect found.repeated == [Count { record, loaded: 1, in_whole: 1, in_parts: [1, 0, 1] }]
+}

@@ -1,0 +1,81 @@
+// Theorems that join the laws to the judge. This file is only here for its proofs.
+
+import ./filter { Filter }
+import ./judge { Count, are_loaded, came_too_often, judge, names, times_in, went_missing }
+import ./law { Law, Relation }
+import ./sample { Row, Sample }
+
+// The ids are those of the records that the filter selects, each as often as it was loaded.
+spec fn is_right(sample: Sample, filter: Filter, ids: [Text]) -> Bool {
+  (every id in ids { sample.position(id) is not none }) and every row in sample.rows {
+    ids.count_of(row.record.id)
+      == if filter.selects(row.record, sample.schema.missing) { row.copies } else { 0 }
+  }
+}
+
+pub proof fn right_results_pass(sample: Sample, law: Law, whole: [Text], parts: [List<Text>]) {
+  spec group = law.group(sample.schema.missing)
+
+  require is_right(sample, group.whole, whole), parts.size == group.parts.size
+  require every at, ids in parts { is_right(sample, group.parts[at], ids) }
+
+  claim judge(sample, group.relation, whole, parts).is_empty()
+
+  prove every row in sample.rows {
+    not went_missing(group.relation, row, whole, parts) and not came_too_often(row, whole, parts)
+  } by {
+    spec selected = group.parts.count(part => part.selects(row.record, sample.schema.missing))
+    copies_add_up(sample, row, group.parts, parts)
+    prove group.adds_up(row.record, sample.schema.missing)
+    cases selected == 0
+  }
+
+  spec faults = judge(sample, group.relation, whole, parts)
+  none_named(sample, faults.missing)
+  none_named(sample, faults.repeated)
+  prove if faults.foreign.size > 0 { faults.foreign.has(faults.foreign[0]) }
+  prove faults.foreign.size == 0
+}
+
+proof fn none_named(sample: Sample, counts: [Count]) {
+  require are_loaded(sample, counts), every row in sample.rows { not names(counts, row) }
+
+  claim counts.size == 0
+
+  if counts.size > 0 and sample.position(counts[0].record.id) is some(at) {
+    prove sample.rows[at].record.id == counts[0].record.id
+    prove names(counts, sample.rows[at])
+  }
+}
+
+proof fn copies_add_up(sample: Sample, row: Row, filters: [Filter], parts: [List<Text>]) {
+  spec missing = sample.schema.missing
+
+  require parts.size == filters.size
+  require every at, ids in parts {
+    ids.count_of(row.record.id)
+      == if filters[at].selects(row.record, missing) { row.copies } else { 0 }
+  }
+
+  claim times_in(parts, row.record.id)
+    == row.copies * filters.count(filter => filter.selects(row.record, missing))
+
+  if parts.size > 0 {
+    copies_add_up(sample, row, filters[..parts.size - 1], parts[..parts.size - 1])
+  }
+}
+
+// Whatever the ids are, results that pass have each one equally often on both sides, or for
+// containment, no more often in the part.
+pub proof fn passing_results_add_up(
+  sample: Sample,
+  relation: Relation,
+  whole: [Text],
+  parts: [List<Text>],
+  id: Text,
+) {
+  require judge(sample, relation, whole, parts).is_empty()
+
+  claim times_in(parts, id) <= whole.count_of(id)
+  claim relation == :containment or times_in(parts, id) == whole.count_of(id)
+}
