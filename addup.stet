@@ -5,6 +5,7 @@ pub module
 
 import ./filter
 import ./law
+import ./order
 import ./rewrite
 import ./sample
 import ./schema
@@ -21,6 +22,7 @@ pub type Truth = filter.Truth
 
 pub type Feature = schema.Feature
 pub type Field = schema.Field
+pub type Sorting = schema.Sorting
 pub type Schema = schema.Schema
 pub type Sample = sample.Sample
 pub type Row = sample.Row
@@ -30,3 +32,7 @@ pub type Rewrite = rewrite.Rewrite
 pub type Law = law.Law
 pub type Relation = law.Relation
 pub type Group = law.Group
+
+pub type Direction = order.Direction
+pub type Order = order.Order
+pub type Inversion = order.Inversion

@@ -3,19 +3,24 @@
 import ./filter { Condition, Filter, Kind, Missing }
 
 // Something that not every engine offers on every field. `ranges` is <, <=, >, >= and between.
-pub type Feature = ranges | prefixes | substrings
+pub type Feature = ranges | prefixes | substrings | sorting
 
 // The engine is never asked to use a feature that the field `lacks`.
 pub data Field { name: Text, kind: Kind, lacks: List<Feature> = [] }
 
+// Whether the engine sorts, and if so where it puts the records that lack the field. Those that are
+// `lowest` or `highest` change ends with the direction, and those that are `first` or `last` don't.
+pub type Sorting = unsupported | missing_lowest | missing_highest | missing_first | missing_last
+
 // `missing` has no default, since a wrong guess would accuse an engine that's right.
-pub data Schema { fields: List<Field>, missing: Missing }
+pub data Schema { fields: List<Field>, missing: Missing, sorting: Sorting = :unsupported }
 
 table suits(feature: Feature, kind: Kind) -> Bool {
   :ranges                  | :bool => false
   :ranges                  | _     => true
   :prefixes or :substrings | :text => true
   :prefixes or :substrings | _     => false
+  :sorting                 | _     => true
 }
 
 pub fn Field.offers(self, feature: Feature) -> Bool {
@@ -48,4 +53,8 @@ pub fn Schema.supports(self, filter: Filter) -> Bool {
     :negated(inner) => @supports(inner)
     :both(a, b) | :either(a, b) => @supports(a) and @supports(b)
   }
+}
+
+pub fn Schema.can_sort_by(self, name: Str) -> Bool {
+  @sorting is not :unsupported and @field(name) is some(field) and field.offers(:sorting)
 }

@@ -38,3 +38,12 @@ test "a filter is unsupported if any part of it is" {
     expect not shop().supports(:either(filter, :everything))
   }
 }
+
+test "a field can be sorted by only if both it and the engine allow that" {
+  expect not shop().can_sort_by("price")
+
+  var schema = Schema { ..shop(), sorting: :missing_last }
+  schema.fields.push(Field { name: "notes", kind: :text, lacks: [:sorting] })
+  expect ["price", "sold", "notes", "weight"].map(name => schema.can_sort_by(name))
+    == [true, true, false, false]
+}
