@@ -3,7 +3,9 @@
 
 pub module
 
+import ./check
 import ./filter
+import ./judge
 import ./law
 import ./order
 import ./rewrite
@@ -36,3 +38,13 @@ pub type Group = law.Group
 pub type Direction = order.Direction
 pub type Order = order.Order
 pub type Inversion = order.Inversion
+
+pub type Query = check.Query
+pub type Check = check.Check
+pub type Outcome = check.Outcome
+pub type Evidence = check.Evidence
+pub type Finding = check.Finding
+pub type Answer = check.Answer
+pub type Misordered = check.Misordered
+pub type Faults = judge.Faults
+pub type Count = judge.Count

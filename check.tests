@@ -1,0 +1,72 @@
+import ./filter { Operator }
+import ./tests/engines { Bug, Engine, animals }
+
+fn age(operator: Operator, years: Int) -> Filter { :field("age", :compare(operator, :int(years))) }
+
+fn outcome(check: Check, bug: Bug? = none) -> Outcome {
+  engine = Engine { sample: animals(), bug }
+  check.run(engine.sample, query => engine.run(query))
+}
+
+fn finding(check: Check, bug: Bug) -> Finding {
+  :failed(found) = outcome(check, bug) else panic("the check passed")
+  found
+}
+
+fn worth(law: Law) -> Evidence? {
+  if outcome(Check { law }) is :passed(evidence) { evidence } else { none }
+}
+
+test "a check is evidence only if its leading query matches some records and not others" {
+  expect worth(:true_false_unknown(:everything, age(:less, 5))) == :selective
+  expect worth(:rewriting(age(:less, 5), :complement)) == :selective
+  expect worth(:narrowing(age(:less, 5), age(:greater, 2))) == :selective
+
+  expect worth(:true_false_unknown(:everything, age(:less, -9))) == :matched_nothing
+  expect worth(:rewriting(age(:less, -9), :complement)) == :matched_nothing
+  expect worth(:narrowing(age(:less, 5), age(:greater, 5))) == :matched_nothing
+
+  expect worth(:unfiltered) == :matched_everything
+  expect worth(:true_false_unknown(age(:less, 5), age(:less, 6))) == :matched_everything
+  expect worth(:widening(:is_missing("age"), age(:less, 99))) == :matched_everything
+}
+
+test "a record that no query returns is missed by comparing with what was loaded" {
+  found = finding(Check { law: :unfiltered }, :scan_drops_a_record)
+  expect found.whole is none and found.parts.map(part => part.size) == [39]
+  expect found.faults.missing.map(count => count.record.id) == ["r7"]
+}
+
+test "a record that's both false and unknown is repeated" {
+  found =
+    finding(Check { law: :true_false_unknown(:everything, age(:less, 5)) }, :not_admits_missing)
+  expect found.faults.missing.is_empty() and found.faults.repeated.size == 8
+  expect found.faults.repeated.all(count => count.in_parts == [0, 1, 1])
+}
+
+test "order matters only when the query asks for it" {
+  law = Law.rewriting(age(:less, 5), :complement)
+  order = Order { field: "kg", direction: :descending }
+  expect outcome(Check { law }, :ignores_order) == :passed(:selective)
+  expect outcome(Check { law, order }) == :passed(:selective)
+
+  found = finding(Check { law, order }, :ignores_order)
+  expect found.faults.is_empty()
+  expect found.misordered.map(each => "{each.query.filter}") == ["age < 5", "not (age >= 5)"]
+}
+
+test "a check is unsupported if its rewrite or its order is" {
+  schema = animals(sorting: :unsupported).schema
+  tame = Filter.field("tame", :compare(:equal, :bool(true)))
+  expect Check { law: :rewriting(tame, :complement) }.is_supported(schema)
+  expect not Check { law: :rewriting(tame, :split_comparison) }.is_supported(schema)
+
+  order = Order { field: "age", direction: :ascending }
+  expect not Check { law: :unfiltered, order }.is_supported(schema)
+}
+
+data Offline {}
+
+test "the engine's own failure is passed on" {
+  expect Check { law: :unfiltered }.run(animals(), _ => fail Offline {}) fails Offline {}
+}

@@ -1,0 +1,180 @@
+// A sample, and an engine that can be given one bug at a time. The engine is written from the
+// README's words, and calls none of the package's functions on filters or values.
+
+import ../check { Query }
+import ../filter { Condition, Filter, Missing, Record, Value }
+import ../sample { Sample }
+import ../schema { Field, Schema, Sorting }
+
+pub fn schema(missing: Missing, sorting: Sorting = :missing_last) -> Schema {
+  fields: List<Field> = [
+    Field { name: "age", kind: :int },
+    Field { name: "name", kind: :text },
+    Field { name: "kg", kind: :float },
+    Field { name: "tame", kind: :bool },
+  ]
+
+  Schema { fields, missing, sorting }
+}
+
+// Each field is missing from some of them. Their ids are r0 to r39, and r0 has no fields at all.
+pub fn animals(missing: Missing = :unknown, sorting: Sorting = :missing_last) -> Sample {
+  names = ["heron", "Heron", "hen", "otter", "", "émeu", "sea otter"]
+  records = List.filled_by(40, n => {
+    var fields = Map<Text, Value>()
+    if n % 5 != 0 { fields["age"] = :int(n * 7 % 13 - 1) }
+    if n % 6 != 0 { fields["name"] = :text(names[n % 7]) }
+    if n % 4 != 0 { fields["kg"] = :float(F64(n % 11) / 4.0) }
+    if n % 3 != 0 { fields["tame"] = :bool(n % 2 == 0) }
+    Record { id: "r{n}", fields }
+  })
+
+  Sample.new(schema(missing, sorting), records) catch e { panic("{e}") }
+}
+
+pub type Bug =
+  | scan_drops_a_record
+  | index_drops_a_record
+  | at_most_is_less
+  | between_omits_its_end
+  | not_admits_missing
+  | or_repeats_overlap
+  | list_repeats_matches
+  | and_ignores_second_range
+  | prefix_misses_exact_match
+  | zero_counts_as_missing
+  | numbers_compare_as_text
+  | returns_a_deleted_id
+  | returns_nothing
+  | ignores_filter
+  | ignores_order
+  | sort_drops_missing
+
+// The last two options aren't bugs, and a check must put up with them.
+pub data Engine {
+  sample: Sample,
+  bug: Bug? = none,
+  is_reversed: Bool = false,
+  ignores_case: Bool = false,
+}
+
+pub fn Engine.run(self, query: Query) -> List<Text> {
+  var found = List<Record>()
+  for row in @sample.rows {
+    found.grow_by(row.copies * @times_returned(query.filter, row.record), row.record)
+  }
+
+  if @is_reversed { found.reverse() }
+  if query.order is some(order) and @bug != :ignores_order {
+    found = @sorted(found, order.field, order.direction is :descending)
+  }
+
+  var ids = found.map(record => record.id)
+  if @bug == :returns_a_deleted_id and query.filter is :is_missing(_) { ids.push("gone") }
+  ids
+}
+
+fn Engine.sorted(self, records: [Record], name: Str, is_descending: Bool) -> List<Record> {
+  var present = records.filter(record => record.fields.has(name))
+  present.sort_with((a, b) => @sign(a.fields[name], b.fields[name]) < 0)
+  if is_descending { present.reverse() }
+  if @bug == :sort_drops_missing { return present }
+
+  absent = records.filter(record => not record.fields.has(name))
+  is_absent_first = match @sample.schema.sorting {
+    :missing_first => true
+    :missing_last => false
+    :missing_lowest => not is_descending
+    :missing_highest => is_descending
+    :unsupported => panic("the engine was asked to sort")
+  }
+
+  if is_absent_first { absent + present } else { present + absent }
+}
+
+fn Engine.times_returned(self, filter: Filter, record: Record) -> Int {
+  match (@bug, filter) {
+    (some(:returns_nothing), _) => 0
+    (some(:ignores_filter), _) => 1
+    (some(:scan_drops_a_record), _) if record.id == "r7" => 0
+    (some(:index_drops_a_record), :field("age", :compare(:equal, _))) if record.id == "r7" => 0
+    (some(:or_repeats_overlap), :either(a, b)) => {
+      Int(@halves(a, record) == 2) + Int(@halves(b, record) == 2)
+    }
+    (some(:list_repeats_matches), :field(name, :one_of(choices))) => {
+      choices.count(choice => record.fields.get(name) == choice)
+    }
+    else => Int(@halves(filter, record) == 2)
+  }
+}
+
+// False is 0, unknown is 1 and true is 2.
+fn Engine.halves(self, filter: Filter, record: Record) -> Int {
+  match filter {
+    :everything => 2
+    :is_missing(name) => {
+      value = record.fields.get(name) else return 2
+      2 * Int(@bug == :zero_counts_as_missing and value == :int(0))
+    }
+    :field(name, condition) => {
+      if record.fields.get(name) is some(value) { return 2 * Int(@meets(value, condition)) }
+      match @sample.schema.missing {
+        :unknown => 1
+        :no_match => 0
+        :unequal => 2 * Int(condition is :compare(:not_equal, _))
+      }
+    }
+    :negated(:field(name, _)) if @bug == :not_admits_missing and not record.fields.has(name) => 2
+    :negated(inner) => 2 - @halves(inner, record)
+    :both(a, :field(name, :compare(:less | :greater, _))) if @is_second_range(a, name) => {
+      @halves(a, record)
+    }
+    :both(a, b) => min(@halves(a, record), @halves(b, record))
+    :either(a, b) => max(@halves(a, record), @halves(b, record))
+  }
+}
+
+fn Engine.is_second_range(self, first: Filter, name: Str) -> Bool {
+  @bug == :and_ignores_second_range and first is :field(other, :compare(_, _)) and other == name
+}
+
+fn Engine.meets(self, value: Value, condition: Condition) -> Bool {
+  match condition {
+    :compare(:equal, other) => @sign(value, other) == 0
+    :compare(:not_equal, other) => @sign(value, other) != 0
+    :compare(:less, other) => @sign(value, other) < 0
+    :compare(:greater, other) => @sign(value, other) > 0
+    :compare(:at_least, other) => @sign(value, other) >= 0
+    :compare(:at_most, other) => @sign(value, other) < Int(@bug != :at_most_is_less)
+    :between(low, high) => {
+      @sign(value, low) >= 0 and @sign(value, high) < Int(@bug != :between_omits_its_end)
+    }
+    :one_of(choices) => choices.any(choice => @sign(value, choice) == 0)
+    :starts_with(prefix) => {
+      :text(text) = value else panic("a prefix was asked of {value}")
+      @folded(text).starts_with(@folded(prefix))
+        and not (@bug == :prefix_misses_exact_match and text == prefix)
+    }
+    :contains(piece) => {
+      :text(text) = value else panic("a substring was asked of {value}")
+      @folded(text).contains(@folded(piece))
+    }
+  }
+}
+
+fn Engine.folded(self, text: Str) -> Text {
+  if @ignores_case { text.lower_ascii() } else { text }
+}
+
+fn Engine.sign(self, a: Value, b: Value) -> Int {
+  match (a, b) {
+    (:int(x), :int(y)) if @bug == :numbers_compare_as_text => sign_of("{x}", "{y}")
+    (:int(x), :int(y)) => sign_of(x, y)
+    (:float(x), :float(y)) => Int(x > y) - Int(x < y)
+    (:text(x), :text(y)) => sign_of(@folded(x), @folded(y))
+    (:bool(x), :bool(y)) => Int(x) - Int(y)
+    else => panic("{a} was compared with {b}")
+  }
+}
+
+fn sign_of<T: Ordered>(a: T, b: T) -> Int { Int(a > b) - Int(a < b) }
