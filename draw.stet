@@ -1,0 +1,188 @@
+// Draws random checks, whose conditions are built from the sample's values.
+
+import random
+import ./check { Check }
+import ./filter { Condition, Filter, Operator, Value }
+import ./law { Law }
+import ./order { Direction, Order }
+import ./rewrite { Rewrite }
+import ./sample { Sample }
+import ./schema { Field }
+
+pub type Positive = Int where it >= 1
+
+// A field, and the different values that it has in the sample, from the least.
+type Column { field: Field, values: List<Value> } where values.size >= 1
+
+pub type Drawer {
+  sample: read Sample,
+  columns: List<Column>,
+  max_conditions: Positive,
+  rng: random.Rng,
+  // One check's conditions often take their values from the same row, so that an `and` of them
+  // matches something, and often test the same column, so that an engine is tempted to merge them.
+  row: Int = 0,
+  column: Int = 0,
+}
+
+pub fn Drawer.new(sample: Sample, seed: Int, max_conditions: Positive) -> Drawer {
+  columns = sample.schema.fields.map(field => column_of(sample, field))
+  Drawer { sample, columns, max_conditions, rng: random.new(seed) }
+}
+
+fn column_of(sample: Sample, field: Field) -> Column {
+  var values = sample.rows.filter_map(row => row.record.fields.get(field.name))
+  values.sort_with((a, b) => a.compare(b) is :less)
+  values.dedup()
+
+  // An engine may have a shortcut for a field that's always missing, so that's tested too.
+  if values.is_empty() { values.push(placeholder(field)) }
+  Column { field, values }
+}
+
+fn placeholder(field: Field) -> Value {
+  match field.kind {
+    :int => :int(0)
+    :float => :float(0.0)
+    :text => :text("a")
+    :bool => :bool(false)
+  }
+}
+
+// Returns a check that the schema supports, and that doesn't just compare a query with itself.
+pub fn Drawer.check(edit self) -> Check {
+  // Every schema supports `true_false_unknown`, so this ends after a few tries.
+  loop {
+    if not @sample.rows.is_empty() { @row = @rng.below(@sample.rows.size) }
+    @column = @rng.below(@columns.size)
+    check = Check { law: @law(), order: @order() }
+    if @is_usable(check) { return check }
+  }
+}
+
+fn Drawer.is_usable(self, check: Check) -> Bool {
+  group = check.law.group(@sample.schema.missing)
+  group.parts != [group.whole] and check.is_supported(@sample.schema)
+}
+
+fn Drawer.order(edit self) -> Order? {
+  name = @columns[@rng.below(@columns.size)].field.name
+  if not @sample.schema.can_sort_by(name) or not @rng.chance(0.25) { return none }
+  Order { field: name, direction: @pick(Direction.all) }
+}
+
+fn Drawer.law(edit self) -> Law {
+  name = @columns[@column].field.name
+  match @rng.below(20) {
+    0..=5 => :true_false_unknown(@scope(), @filter())
+    6..=7 => {
+      value = @value()
+      :around_value(@scope(), name, value)
+    }
+    8 => :narrowing(@filter(), @filter())
+    9 => :widening(@filter(), @filter())
+    10..=11 => :relaxing(name, @condition(), @value())
+    else => @rewriting()
+  }
+}
+
+// The rule is drawn first, or those that fit every filter would crowd out those that fit few.
+fn Drawer.rewriting(edit self) -> Law {
+  rule = @pick(Rewrite.all)
+  var law = Law.rewriting(@filter(), rule)
+  for _ in 0..10 {
+    if @is_usable(Check { law }) { break }
+    law = :rewriting(@filter(), rule)
+  }
+
+  law
+}
+
+fn Drawer.scope(edit self) -> Filter {
+  if @rng.chance(0.6) { :everything } else { @filter() }
+}
+
+// Engines take most of their shortcuts on small filters, so those are the likeliest.
+fn Drawer.filter(edit self) -> Filter {
+  @tree(if @rng.chance(0.3) { 1 } else { 1 + @rng.below(@max_conditions) })
+}
+
+fn Drawer.tree(edit self, conditions: Positive) -> Filter {
+  tree = if conditions == 1 {
+    @leaf()
+  } else {
+    on_left = 1 + @rng.below(conditions - 1)
+    a = @tree(on_left)
+    b = @tree(conditions - on_left)
+    if @rng.chance(0.5) { Filter.both(a, b) } else { Filter.either(a, b) }
+  }
+
+  if @rng.chance(0.2) { :negated(tree) } else { tree }
+}
+
+fn Drawer.leaf(edit self) -> Filter {
+  if @rng.chance(0.6) { @column = @rng.below(@columns.size) }
+  name = @columns[@column].field.name
+  if @rng.chance(0.1) { :is_missing(name) } else { :field(name, @condition()) }
+}
+
+// Returns a condition that the current column supports, which is equality if no other is drawn.
+fn Drawer.condition(edit self) -> Condition {
+  value = @value()
+  drawn: Condition? = match @rng.below(10) {
+    0..=4 => :compare(@pick(Operator.all), value)
+    5 => {
+      other = @value()
+      if other.compare(value) is :less { :between(other, value) } else { :between(value, other) }
+    }
+    6 => :one_of([value] + List.filled_by(@rng.below(4), _ => @value()))
+    7 => @pattern(value, is_prefix: true).map(prefix => Condition.starts_with(prefix))
+    8 => @pattern(value, is_prefix: false).map(piece => Condition.contains(piece))
+    else => none
+  }
+
+  if drawn is some(condition) and @columns[@column].field.supports(condition) { return condition }
+  :compare(:equal, value)
+}
+
+// Returns one or more whole characters of a text.
+fn Drawer.pattern(edit self, value: Value, is_prefix: Bool) -> Text? {
+  :text(text) = value else return none
+  characters = text.char_list()
+  if characters.is_empty() { return none }
+
+  start = if is_prefix { 0 } else { @rng.below(characters.size) }
+  end = @rng.between(start + 1, characters.size)
+  characters[start..end].map(character => "{character}").join("")
+}
+
+// Returns a value for the current column. A row's value is likely to be a common one, while the
+// column's list gives rare ones the same chance.
+fn Drawer.value(edit self) -> Value {
+  column = @columns[@column]
+  if @rng.chance(0.4) and @sample.rows.get(@row) is some(row) {
+    if row.record.fields.get(column.field.name) is some(value) { return value }
+  }
+
+  last = column.values.size - 1
+  at = @rng.below(column.values.size)
+  match @rng.below(10) {
+    0 => column.values[0]
+    1 => column.values[last]
+    2..=3 if at < last => just_above(column.values[at], column.values[at + 1])
+    else => column.values[at]
+  }
+}
+
+// Returns a value that probably no record has. A number stays within the data's range, which the
+// engine is known to be able to hold.
+fn just_above(value: Value, next: Value) -> Value {
+  match (value, next) {
+    (:int(number), _) => :int(number + 1)
+    (:float(low), :float(high)) => :float((low / 2.0 + high / 2.0).clamp(low, high))
+    (:text(text), _) => :text(text + "a")
+    else => value
+  }
+}
+
+fn Drawer.pick<T: Copy>(edit self, choices: [T]) -> T { choices[@rng.below(choices.size)] }

@@ -1,0 +1,89 @@
+import ./filter { Missing, Record }
+import ./schema { Schema }
+import ./tests/engines { animals }
+
+fn drawn(sample: Sample, seed: Int = 0, max_conditions: Positive = 4) -> List<Check> {
+  var drawer = Drawer.new(sample, seed, max_conditions)
+  List.filled_by(1000, _ => drawer.check())
+}
+
+fn conditions_in(filter: Filter) -> List<Condition> {
+  match filter {
+    :everything | :is_missing(_) => []
+    :field(_, condition) => [condition]
+    :negated(inner) => conditions_in(inner)
+    :both(a, b) | :either(a, b) => conditions_in(a) + conditions_in(b)
+  }
+}
+
+fn conditions_asked(checks: [Check]) -> List<Condition> {
+  groups = checks.map(check => check.law.group(:unknown))
+  groups.flat_map(group => [group.whole] + group.parts).flat_map(conditions_in)
+}
+
+fn sample_of(field: Field, values: [Value]) -> Sample {
+  records = List.filled_by(values.size, at => {
+    Record { id: "{at}", fields: Map.of_pairs([(field.name, values[at])]) }
+  })
+
+  Sample.new(Schema { fields: [field], missing: :unknown }, records)
+}
+
+test "a seed repeats its checks" {
+  expect drawn(animals(), 1) == drawn(animals(), 1)
+  expect drawn(animals(), 1) != drawn(animals(), 2)
+}
+
+test "every law and every rewrite is drawn, with and without an order" {
+  checks = drawn(animals(each(Missing.all)))
+  for rule in Rewrite.all {
+    expect checks.count(check => check.law is :rewriting(_, used) and used == rule) >= 5
+  }
+
+  expect checks.any(check => check.law is :true_false_unknown(:everything, _))
+  expect checks.any(check => check.law is :true_false_unknown(:both(_, _), _))
+  expect checks.any(check => check.law is :around_value(_, _, _))
+  expect checks.any(check => check.law is :narrowing(_, _))
+  expect checks.any(check => check.law is :widening(_, _))
+  expect checks.any(check => check.law is :relaxing(_, _, _))
+  expect 100 < checks.count(check => check.order is not none) < 500
+}
+
+test "a field that lacks features is only asked about equality" {
+  field = Field { name: "tag", kind: :text, lacks: [:ranges, :prefixes, :substrings] }
+  checks = drawn(sample_of(field, [:text("red"), :text("green")]))
+  expect checks.all(check => check.order is none)
+  expect conditions_asked(checks)
+    .all(asked => asked is :one_of(_) | :compare(:equal | :not_equal, _))
+}
+
+test "numbers come from the data or from its gaps, even at the ends of their range" {
+  values: List<Value> = [:int(Int.min_value()), :int(7), :int(Int.max_value())]
+  checks = drawn(sample_of(Field { name: "n", kind: :int }, values))
+  numbers = conditions_asked(checks).filter_map(asked => {
+    if asked is :compare(_, :int(number)) { number } else { none }
+  })
+
+  expect Set.of(numbers) == Set.of([Int.min_value(), Int.min_value() + 1, 7, 8, Int.max_value()])
+}
+
+expect just_above(:float(-F64.max_value()), :float(F64.max_value())) == :float(0.0)
+
+expect just_above(:float(F64.max_value() / 2.0), :float(F64.max_value())) is :float(x)
+  and x.is_finite()
+
+test "a pattern is some whole characters of a value, and is never empty" {
+  checks = drawn(sample_of(Field { name: "word", kind: :text }, [:text(""), :text("né")]))
+  pieces = conditions_asked(checks)
+    .filter_map(asked => if asked is :contains(piece) { piece } else { none })
+  expect Set.of(pieces).keys().sorted() == ["a", "n", "né", "é"]
+}
+
+test "a drawn filter has up to the given number of conditions" {
+  limit = each(1, 6)
+  sizes = drawn(animals(), 0, limit).filter_map(check => {
+    if check.law is :true_false_unknown(_, filter) { conditions_in(filter).size } else { none }
+  })
+
+  expect sizes.max() == limit
+}
