@@ -4,10 +4,12 @@
 pub module
 
 import ./check
+import ./draw { Drawer }
 import ./filter
 import ./judge
 import ./law
 import ./order
+import ./report
 import ./rewrite
 import ./sample
 import ./schema
@@ -44,7 +46,55 @@ pub type Check = check.Check
 pub type Outcome = check.Outcome
 pub type Evidence = check.Evidence
 pub type Finding = check.Finding
+pub type Source = check.Source
 pub type Answer = check.Answer
 pub type Misordered = check.Misordered
 pub type Faults = judge.Faults
 pub type Count = judge.Count
+
+pub type Report = report.Report
+pub type Tally = report.Tally
+pub type Verdict = report.Verdict
+pub type Positive = draw.Positive
+
+pub data Options {
+  // The same seed, sample and options give the same checks.
+  seed: Int = 0,
+  checks: Positive = 1000,
+  // The most conditions in a drawn filter. A query combines up to two filters, or rewrites one.
+  max_conditions: Positive = 4,
+  // The run stops early once it has this many findings.
+  max_findings: Positive = 5,
+}
+
+// Tests an engine that holds just the sample's records. `engine` runs a query and returns the ids
+// of the records that match. If it fails, so does this call.
+pub fn verify<E>(
+  sample: Sample,
+  engine: fn(Query) -> List<Text> fails E,
+  options: Options = Options {},
+) -> Report fails E {
+  var drawer = Drawer.new(sample, options.seed, options.max_conditions)
+  var findings = List<Finding>(), tally = Tally {}, asked = Set<Text>()
+
+  for _ in 0..options.checks {
+    drawn = drawer.check()
+    key = drawn.key(sample.schema.missing)
+    if asked.has(key) {
+      tally.repeats += 1
+      continue
+    }
+
+    asked.add(key)
+    match drawn.run(sample, engine) {
+      :passed(evidence) => tally = tally.with_pass(evidence)
+      :failed(finding) => {
+        tally.failed += 1
+        findings.push(finding)
+        if findings.size == options.max_findings { break }
+      }
+    }
+  }
+
+  Report { findings, tally }
+}

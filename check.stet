@@ -1,6 +1,6 @@
 // Runs one group of queries on the user's engine, and says what that showed.
 
-import ./filter { Filter }
+import ./filter { Filter, Missing }
 import ./judge { Faults, judge }
 import ./law { Group, Law, Relation }
 import ./order { Inversion, Order }
@@ -13,8 +13,10 @@ pub data Query { filter: Filter, order: Order? = none }
 // Each of the law's queries asks for this order.
 pub data Check { law: Law, order: Order? = none }
 
-// A query that the engine ran, and how many ids it returned.
-pub data Answer { query: Query, size: Size }
+pub type Source = engine | sample
+
+// A query, where its result came from, and how many ids that had.
+pub data Answer { query: Query, source: Source, size: Size }
 
 pub data Misordered { query: Query, inversion: Inversion }
 
@@ -22,8 +24,7 @@ pub data Misordered { query: Query, inversion: Inversion }
 pub data Finding {
   check: Check,
   relation: Relation,
-  // This is none if the parts were compared with the loaded records themselves.
-  whole: Answer?,
+  whole: Answer,
   parts: List<Answer>,
   faults: Faults,
   misordered: List<Misordered>,
@@ -43,60 +44,70 @@ pub fn Check.is_supported(self, schema: Schema) -> Bool {
     and (@order.map(order => schema.can_sort_by(order.field)) else true)
 }
 
+// Checks that make the same queries have the same key. A Check can't be a key, as it may hold
+// floats.
+pub fn Check.key(self, missing: Missing) -> Text {
+  group = @law.group(missing)
+  "{group.whole} {group.parts} {@order.map(order => "{order}") else ""}"
+}
+
 pub fn Check.run<E>(self, sample: Sample, engine: fn(Query) -> List<Text> fails E) -> Outcome
     fails E {
   require @is_supported(sample.schema)
 
   group = @law.group(sample.schema.missing)
-  var misordered = List<Misordered>()
+  var results = Results {}
 
   // What was loaded is known, so there's no need to take the engine's word for it.
-  whole_query = Query { filter: group.whole, order: @order }
-  is_whole_sample = group.whole is :everything
-  whole = if is_whole_sample {
-    sample.ids()
-  } else {
-    ask(sample, whole_query, edit misordered, engine)
-  }
+  whole_source: Source = if group.whole is :everything { :sample } else { :engine }
+  results.add(sample, Query { filter: group.whole, order: @order }, whole_source, engine)
 
-  var parts = List<List<Text>>(), answers = List<Answer>()
+  part_source: Source = if group.are_parts_known { :sample } else { :engine }
   for filter in group.parts {
-    query = Query { filter, order: @order }
-    ids = ask(sample, query, edit misordered, engine)
-    answers.push(Answer { query, size: ids.size })
-    parts.push(ids)
+    results.add(sample, Query { filter, order: @order }, part_source, engine)
   }
 
-  faults = judge(sample, group.relation, whole, parts)
+  Results { answers, ids, misordered } = take results
+  faults = judge(sample, group.relation, ids[0], ids[1..])
   if faults.is_empty() and misordered.is_empty() {
-    return :passed(evidence(group.relation, sample.size(), whole.size, parts[0].size))
+    return :passed(evidence(group.relation, sample.size(), ids[0].size, ids[1].size))
   }
 
   :failed(Finding {
     check: self,
     relation: group.relation,
-    whole: if is_whole_sample { none } else { Answer { query: whole_query, size: whole.size } },
-    parts: answers,
+    whole: answers[0],
+    parts: answers[1..],
     faults,
     misordered,
   })
 }
 
-// Runs the query, and adds to `misordered` if it asked for an order that it didn't get.
-fn ask<E>(
+// What a check's queries have returned so far, starting with the whole.
+type Results {
+  answers: List<Answer> = [],
+  ids: List<List<Text>> = [],
+  misordered: List<Misordered> = [],
+}
+
+fn Results.add<E>(
+  edit self,
   sample: Sample,
   query: Query,
-  edit misordered: List<Misordered>,
+  source: Source,
   engine: fn(Query) -> List<Text> fails E,
-) -> List<Text> fails E {
-  claim if query.order is none { misordered.size == (old misordered).size }
+) fails E {
+  claim if query.order is none { @misordered.size == old @misordered.size }
 
-  ids = engine(query)
-  if query.order is some(order) and order.first_inversion(sample, ids) is some(inversion) {
-    misordered.push(Misordered { query, inversion })
+  ids = if source is :engine { engine(query) } else { sample.scan(query.filter) }
+  if source is :engine and query.order is some(order) {
+    if order.first_inversion(sample, ids) is some(inversion) {
+      @misordered.push(Misordered { query, inversion })
+    }
   }
 
-  ids
+  @answers.push(Answer { query, source, size: ids.size })
+  @ids.push(ids)
 }
 
 // Takes the sizes of the sample, of the whole and of the first part. A partition has to divide its

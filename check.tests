@@ -33,8 +33,14 @@ test "a check is evidence only if its leading query matches some records and not
 
 test "a record that no query returns is missed by comparing with what was loaded" {
   found = finding(Check { law: :unfiltered }, :scan_drops_a_record)
-  expect found.whole is none and found.parts.map(part => part.size) == [39]
+  expect found.whole.source == :sample and found.parts.map(part => part.size) == [39]
   expect found.faults.missing.map(count => count.record.id) == ["r7"]
+}
+
+test "a lookup has to find the records that were loaded with the value" {
+  found = finding(Check { law: :lookup("age", :compare(:equal, :int(9))) }, :index_drops_a_record)
+  expect found.faults.missing.map(count => count.record.id) == ["r7"]
+  expect worth(:lookup("age", :compare(:equal, :int(9)))) == :selective
 }
 
 test "a record that's both false and unknown is repeated" {

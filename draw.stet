@@ -19,6 +19,9 @@ pub type Drawer {
   columns: List<Column>,
   max_conditions: Positive,
   rng: random.Rng,
+  drawn: Int = 0,
+  // The values that haven't been looked up yet, as places in `columns` and then in its `values`.
+  lookups: List<(Int, Int)>,
   // One check's conditions often take their values from the same row, so that an `and` of them
   // matches something, and often test the same column, so that an engine is tempted to merge them.
   row: Int = 0,
@@ -27,7 +30,13 @@ pub type Drawer {
 
 pub fn Drawer.new(sample: Sample, seed: Int, max_conditions: Positive) -> Drawer {
   columns = sample.schema.fields.map(field => column_of(sample, field))
-  Drawer { sample, columns, max_conditions, rng: random.new(seed) }
+  var rng = random.new(seed), lookups = List<(Int, Int)>()
+  for column_at, column in columns {
+    for value_at in 0..column.values.size { lookups.push((column_at, value_at)) }
+  }
+
+  rng.shuffle(edit lookups)
+  Drawer { sample, columns, max_conditions, rng, lookups }
 }
 
 fn column_of(sample: Sample, field: Field) -> Column {
@@ -49,20 +58,34 @@ fn placeholder(field: Field) -> Value {
   }
 }
 
-// Returns a check that the schema supports, and that doesn't just compare a query with itself.
+// An index may lose a record under just one value, which chance could take very long to hit. So
+// every fourth check looks up a value that hasn't had its turn, until they all have.
 pub fn Drawer.check(edit self) -> Check {
+  @drawn += 1
+  if @drawn == 1 { return Check { law: :unfiltered } }
+  if @drawn % 4 == 0 and @lookups.pop() is some((column_at, value_at)) {
+    column = @columns[column_at]
+    return Check { law: :lookup(column.field.name, :compare(:equal, column.values[value_at])) }
+  }
+
+  @random_check()
+}
+
+// Returns a check that the schema supports, and that doesn't just compare a query with itself.
+fn Drawer.random_check(edit self) -> Check {
   // Every schema supports `true_false_unknown`, so this ends after a few tries.
   loop {
     if not @sample.rows.is_empty() { @row = @rng.below(@sample.rows.size) }
     @column = @rng.below(@columns.size)
-    check = Check { law: @law(), order: @order() }
+    law = @law() else continue
+    check = Check { law, order: @order() }
     if @is_usable(check) { return check }
   }
 }
 
 fn Drawer.is_usable(self, check: Check) -> Bool {
   group = check.law.group(@sample.schema.missing)
-  group.parts != [group.whole] and check.is_supported(@sample.schema)
+  (group.are_parts_known or group.parts != [group.whole]) and check.is_supported(@sample.schema)
 }
 
 fn Drawer.order(edit self) -> Order? {
@@ -71,9 +94,9 @@ fn Drawer.order(edit self) -> Order? {
   Order { field: name, direction: @pick(Direction.all) }
 }
 
-fn Drawer.law(edit self) -> Law {
+fn Drawer.law(edit self) -> Law? {
   name = @columns[@column].field.name
-  match @rng.below(20) {
+  match @rng.below(24) {
     0..=5 => :true_false_unknown(@scope(), @filter())
     6..=7 => {
       value = @value()
@@ -82,20 +105,20 @@ fn Drawer.law(edit self) -> Law {
     8 => :narrowing(@filter(), @filter())
     9 => :widening(@filter(), @filter())
     10..=11 => :relaxing(name, @condition(), @value())
+    12..=15 => :lookup(name, try @pattern(@value()))
     else => @rewriting()
   }
 }
 
 // The rule is drawn first, or those that fit every filter would crowd out those that fit few.
-fn Drawer.rewriting(edit self) -> Law {
+fn Drawer.rewriting(edit self) -> Law? {
   rule = @pick(Rewrite.all)
-  var law = Law.rewriting(@filter(), rule)
   for _ in 0..10 {
-    if @is_usable(Check { law }) { break }
-    law = :rewriting(@filter(), rule)
+    check = Check { law: :rewriting(@filter(), rule) }
+    if @is_usable(check) { return check.law }
   }
 
-  law
+  none
 }
 
 fn Drawer.scope(edit self) -> Filter {
@@ -107,7 +130,10 @@ fn Drawer.filter(edit self) -> Filter {
   @tree(if @rng.chance(0.3) { 1 } else { 1 + @rng.below(@max_conditions) })
 }
 
+// allow(deep-input): the conditions are split at random, so the depth is near their logarithm.
 fn Drawer.tree(edit self, conditions: Positive) -> Filter {
+  decreases conditions
+
   tree = if conditions == 1 {
     @leaf()
   } else {
@@ -136,8 +162,7 @@ fn Drawer.condition(edit self) -> Condition {
       if other.compare(value) is :less { :between(other, value) } else { :between(value, other) }
     }
     6 => :one_of([value] + List.filled_by(@rng.below(4), _ => @value()))
-    7 => @pattern(value, is_prefix: true).map(prefix => Condition.starts_with(prefix))
-    8 => @pattern(value, is_prefix: false).map(piece => Condition.contains(piece))
+    7..=8 => @pattern(value)
     else => none
   }
 
@@ -145,15 +170,17 @@ fn Drawer.condition(edit self) -> Condition {
   :compare(:equal, value)
 }
 
-// Returns one or more whole characters of a text.
-fn Drawer.pattern(edit self, value: Value, is_prefix: Bool) -> Text? {
+// Returns a search for one or more whole characters of a text.
+fn Drawer.pattern(edit self, value: Value) -> Condition? {
   :text(text) = value else return none
   characters = text.char_list()
   if characters.is_empty() { return none }
 
+  is_prefix = @rng.chance(0.5)
   start = if is_prefix { 0 } else { @rng.below(characters.size) }
-  end = @rng.between(start + 1, characters.size)
-  characters[start..end].map(character => "{character}").join("")
+  end = if @rng.chance(0.3) { characters.size } else { @rng.between(start + 1, characters.size) }
+  piece = characters[start..end].map(character => "{character}").join("")
+  if is_prefix { :starts_with(piece) } else { :contains(piece) }
 }
 
 // Returns a value for the current column. A row's value is likely to be a common one, while the

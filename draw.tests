@@ -43,10 +43,25 @@ test "every law and every rewrite is drawn, with and without an order" {
   expect checks.any(check => check.law is :true_false_unknown(:everything, _))
   expect checks.any(check => check.law is :true_false_unknown(:both(_, _), _))
   expect checks.any(check => check.law is :around_value(_, _, _))
+  expect checks.any(check => check.law is :lookup(_, :starts_with(_)))
+  expect checks.any(check => check.law is :lookup(_, :contains(_)))
   expect checks.any(check => check.law is :narrowing(_, _))
   expect checks.any(check => check.law is :widening(_, _))
   expect checks.any(check => check.law is :relaxing(_, _, _))
   expect 100 < checks.count(check => check.order is not none) < 500
+}
+
+test "the whole sample is checked first, and each value is looked up once" {
+  values = List.filled_by(250, n => Value.int(n))
+  checks = drawn(sample_of(Field { name: "n", kind: :int }, values + values))
+  looked_up = checks.filter_map(check => if check.law is :lookup(_, :compare(:equal, :int(n))) {
+    n
+  } else {
+    none
+  })
+
+  expect checks[0].law == :unfiltered
+  expect looked_up.sorted() == List.filled_by(250, n => n)
 }
 
 test "a field that lacks features is only asked about equality" {

@@ -8,6 +8,9 @@ import ./rewrite { Rewrite, comparison }
 pub type Law =
   // With no filter, the engine returns what was loaded.
   | unfiltered
+  // The engine finds at least the loaded records that meet the condition. The other laws can't see
+  // a record that an index has lost, if the engine works out `not` and != from that same index.
+  | lookup(field: Text, condition: Condition)
   // Within the scope, the filter is true, false or unknown of each record.
   | true_false_unknown(scope: Filter, filter: Filter)
   // Within the scope, each record's field is at, below or above the value, or is missing.
@@ -23,7 +26,13 @@ pub type Law =
 // How the parts' results, taken together, relate to the whole's.
 pub type Relation = partition | containment | equality
 
-pub data Group { relation: Relation, whole: Filter, parts: List<Filter> }
+pub data Group {
+  relation: Relation,
+  whole: Filter,
+  parts: List<Filter>,
+  // Whether the parts' results are read from the sample, and not asked of the engine.
+  are_parts_known: Bool = false,
+}
 
 pub fn Law.group(self, missing: Missing) -> Group {
   claim result.parts.size >= 1
@@ -31,6 +40,10 @@ pub fn Law.group(self, missing: Missing) -> Group {
 
   match self {
     :unfiltered => Group { relation: :equality, whole: :everything, parts: [:everything] }
+    :lookup(name, condition) => {
+      filter = Filter.field(name, condition)
+      Group { relation: :containment, whole: filter, parts: [filter], are_parts_known: true }
+    }
     :true_false_unknown(scope, filter) => true_false_unknown(scope, filter, missing)
     :around_value(scope, name, value) => {
       parts: List<Filter> = [

@@ -90,11 +90,8 @@ pub fn Sample.position(self, id: Str) -> Size? {
 // How many records were loaded, with copies counted.
 pub fn Sample.size(self) -> Int { @rows.sum(row => row.copies) }
 
-// Each id, as often as it was loaded.
-pub fn Sample.ids(self) -> List<Text> { @scan(:everything) }
-
-// What a correct engine returns, found by a plain scan. The checks never compare a filter's result
-// with this. It's for seeing which of two results that disagree is the wrong one.
+// What a correct engine returns, found by a plain scan. An engine may compare texts in its own way,
+// so the checks only rely on this for the whole sample, and for the least that a lookup must find.
 pub fn Sample.scan(self, filter: Filter) -> List<Text> {
   var ids = List<Text>()
   for row in @rows {

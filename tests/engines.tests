@@ -35,6 +35,7 @@ pub fn animals(missing: Missing = :unknown, sorting: Sorting = :missing_last) ->
 pub type Bug =
   | scan_drops_a_record
   | index_drops_a_record
+  | index_misfiles_a_record
   | at_most_is_less
   | between_omits_its_end
   | not_admits_missing
@@ -115,6 +116,10 @@ fn Engine.halves(self, filter: Filter, record: Record) -> Int {
     :is_missing(name) => {
       value = record.fields.get(name) else return 2
       2 * Int(@bug == :zero_counts_as_missing and value == :int(0))
+    }
+    // Every filter agrees with the wrong entry, so the results still add up.
+    :field("tame", condition) if @bug == :index_misfiles_a_record and record.id == "r7" => {
+      2 * Int(@meets(:bool(true), condition))
     }
     :field(name, condition) => {
       if record.fields.get(name) is some(value) { return 2 * Int(@meets(value, condition)) }

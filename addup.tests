@@ -1,0 +1,97 @@
+import ./tests/engines { Bug, Engine, animals, schema }
+
+fn report_on(engine: Engine, options: Options = Options {}) -> Report {
+  verify(engine.sample, query => engine.run(query), options)
+}
+
+test "a correct engine passes, whatever order it returns ties and unordered results in" {
+  sample = animals(each(Missing.all), each(Sorting.all))
+  found = report_on(Engine { sample, is_reversed: each(false, true) }, Options { checks: 300 })
+  expect found.verdict() == :passed
+  expect found.tally.total() == 300 and found.tally.selective > 150
+}
+
+test "an engine that compares texts in its own way passes, if it isn't asked to sort them" {
+  var fields = schema(:unknown).fields
+  fields[1].lacks = [:sorting]
+  sample = Sample.new(Schema { ..schema(:unknown), fields }, animals().rows.map(row => row.record))
+  expect report_on(Engine { sample, ignores_case: true }).verdict() == :passed
+}
+
+data Animal { age: Int?, name: Text?, kg: F64?, tame: Bool?, is_loaded_twice: Bool }
+
+fn records_of(animals: [Animal]) -> List<Record> {
+  var records = List<Record>()
+  for at, animal in animals {
+    var fields = Map<Text, Value>()
+    if animal.age is some(age) { fields["age"] = :int(age) }
+    if animal.name is some(name) { fields["name"] = :text(name) }
+    if animal.kg is some(kg) and kg.is_finite() { fields["kg"] = :float(kg) }
+    if animal.tame is some(tame) { fields["tame"] = :bool(tame) }
+    records.grow_by(1 + Int(animal.is_loaded_twice), Record { id: "{at}", fields })
+  }
+
+  records
+}
+
+test "a correct engine is never accused, whatever it holds" (
+  held: List<Animal>,
+  missing: Missing,
+  sorting: Sorting,
+  seed: Int,
+) {
+  engine = Engine { sample: Sample.new(schema(missing, sorting), records_of(held)) }
+  found = verify(
+    engine.sample,
+    query => {
+      ids = engine.run(query)
+      expect engine.sample.schema.supports(query.filter)
+      expect ids.sorted() == engine.sample.scan(query.filter).sorted()
+      ids
+    },
+    Options { seed, checks: 20 },
+  )
+
+  expect found.findings.is_empty() and found.tally.total() == 20
+}
+
+test "every planted bug is found" {
+  engine = Engine { sample: animals(), bug: each(Bug.all) }
+  expect report_on(engine, Options { seed: each(0..3), max_findings: 1 }).verdict() == :failed
+}
+
+test "an engine is caught if it treats missing values differently from how it's declared to" {
+  declared = each(Missing.all)
+  engine = Engine { sample: animals(each(Missing.all)) }
+  found = verify(animals(declared), query => engine.run(query), Options { max_findings: 1 })
+  expect found.verdict() == if declared == engine.sample.schema.missing { :passed } else { :failed }
+}
+
+test "records that no filter can tell apart give no evidence" {
+  fields: Map<Text, Value> = Map.of_pairs([("age", Value.int(3))])
+  records = List.filled_by(each(0, 1, 5), n => Record { id: "{n}", fields })
+  found = report_on(Engine { sample: Sample.new(schema(:unknown), records) })
+  expect found.verdict() == :inconclusive
+  expect found.tally.selective == 0 and found.tally.total() == 1000
+  expect found.tally.matched_nothing > 0
+  expect (found.tally.matched_everything > 0) == not records.is_empty()
+}
+
+test "drawing the same check again adds no evidence" {
+  flags = Schema { fields: [Field { name: "tame", kind: :bool }], missing: :unknown }
+  records = [true, false].map(flag => {
+    Record { id: "{flag}", fields: Map.of_pairs([("tame", Value.bool(flag))]) }
+  })
+
+  found = report_on(Engine { sample: Sample.new(flags, records) }, Options { max_conditions: 1 })
+  expect found.tally.repeats > 400 and found.tally.total() == 1000
+}
+
+test "a run stops when it has enough findings" {
+  found = report_on(Engine { sample: animals(), bug: :ignores_filter }, Options { max_findings: 2 })
+  expect found.findings.size == 2 and found.tally.total() < 100
+}
+
+data Offline {}
+
+expect verify(animals(), _ => fail Offline {}) fails Offline {}

@@ -1,0 +1,47 @@
+// What a run found, and how much evidence it gathered.
+
+import ./check { Evidence, Finding }
+
+// Each check that was drawn is counted in just one of these.
+pub data Tally {
+  // Passed, with a leading query that matched some records and not others. Only these are evidence.
+  selective: Size = 0,
+  matched_everything: Size = 0,
+  matched_nothing: Size = 0,
+  // Not run, because an earlier check made the same queries.
+  repeats: Size = 0,
+  failed: Size = 0,
+}
+
+pub fn Tally.total(self) -> Int {
+  @selective + @matched_everything + @matched_nothing + @repeats + @failed
+}
+
+pub fn Tally.with_pass(self, evidence: Evidence) -> Tally {
+  claim result.total() == @total() + 1
+  claim result.selective == @selective + Int(evidence is :selective)
+
+  match evidence {
+    :selective => Tally { ..self, selective: @selective + 1 }
+    :matched_everything => Tally { ..self, matched_everything: @matched_everything + 1 }
+    :matched_nothing => Tally { ..self, matched_nothing: @matched_nothing + 1 }
+  }
+}
+
+pub data Report { findings: List<Finding>, tally: Tally }
+
+// A run is inconclusive if nothing failed but no check was evidence, as with a sample of one
+// record.
+pub type Verdict = passed | failed | inconclusive
+
+pub fn Report.verdict(self) -> Verdict {
+  claim (result is :passed) == (@findings.is_empty() and @tally.selective > 0)
+
+  if not @findings.is_empty() {
+    :failed
+  } else if @tally.selective > 0 {
+    :passed
+  } else {
+    :inconclusive
+  }
+}
