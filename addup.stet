@@ -9,6 +9,7 @@ import ./filter
 import ./judge
 import ./law
 import ./order
+import ./reduce { reduce }
 import ./report
 import ./rewrite
 import ./sample
@@ -90,7 +91,8 @@ pub fn verify<E>(
       :passed(evidence) => tally = tally.with_pass(evidence)
       :failed(finding) => {
         tally.failed += 1
-        findings.push(finding)
+        reduced = reduce(sample, finding, engine)
+        if not findings.any(earlier => earlier.check == reduced.check) { findings.push(reduced) }
         if findings.size == options.max_findings { break }
       }
     }

@@ -55,9 +55,24 @@ test "a correct engine is never accused, whatever it holds" (
   expect found.findings.is_empty() and found.tally.total() == 20
 }
 
-test "every planted bug is found" {
+test "every planted bug is found, and each finding is small and can be run again" {
   engine = Engine { sample: animals(), bug: each(Bug.all) }
-  expect report_on(engine, Options { seed: each(0..3), max_findings: 1 }).verdict() == :failed
+  found = report_on(engine, Options { seed: each(0..3) })
+  expect found.verdict() == :failed
+
+  for finding in found.findings {
+    expect finding.check.run(engine.sample, query => engine.run(query)) == :failed(finding)
+    expect finding.check.run(engine.sample, query => Engine { ..engine, bug: none }.run(query))
+      is :passed(_)
+  }
+
+  expect found.findings.any(finding => "{finding.parts[0].query.filter}".size < 60)
+}
+
+test "failures that reduce to the same check are one finding" {
+  found = report_on(Engine { sample: animals(), bug: :scan_drops_a_record })
+  expect found.findings.map(finding => finding.check) == [Check { law: :unfiltered }]
+  expect found.tally.failed > 100
 }
 
 test "an engine is caught if it treats missing values differently from how it's declared to" {

@@ -1,0 +1,82 @@
+import ./filter { Operator }
+import ./order { Order }
+import ./tests/engines { Bug, Engine, animals }
+
+fn age(operator: Operator, years: Int) -> Filter { :field("age", :compare(operator, :int(years))) }
+
+// Surrounds a filter with conditions that have nothing to do with its bug.
+fn cluttered(filter: Filter) -> Filter {
+  named = Filter.negated(:is_missing("name"))
+  :negated(:both(named, :either(filter, :field("name", :one_of([:text("hen"), :text("otter")])))))
+}
+
+fn reduced(check: Check, bug: Bug) -> Finding {
+  engine = Engine { sample: animals(), bug }
+  :failed(finding) = check.run(engine.sample, query => engine.run(query)) else panic("it passed")
+  reduce(engine.sample, finding, query => engine.run(query))
+}
+
+const by_weight = Order { field: "kg", direction: :ascending }
+
+test "all that's beside the point is cut away" {
+  law = Law.rewriting(cluttered(age(:at_most, 9)), :complement)
+  found = reduced(Check { law, order: by_weight }, :at_most_is_less)
+  expect found.check == Check { law: :rewriting(age(:at_most, 9), :complement) }
+  expect found.faults.missing.map(count => count.record.id) == ["r7", "r33"]
+}
+
+test "a scope is dropped" {
+  law = Law.true_false_unknown(:negated(:is_missing("kg")), age(:less, 3))
+  expect reduced(Check { law }, :not_admits_missing).check.law
+    == :true_false_unknown(:everything, age(:less, 3))
+}
+
+test "a list keeps just the choices that matter" {
+  list = Filter.field("age", :one_of([:int(1), :int(9), :int(2), :int(9)]))
+  expect reduced(Check { law: :rewriting(list, :double_negation) }, :list_repeats_matches).check.law
+    == :rewriting(:field("age", :one_of([:int(9), :int(9)])), :double_negation)
+}
+
+test "the order is kept if it's what went wrong" {
+  check = Check {
+    law: :true_false_unknown(:everything, cluttered(age(:less, 3))),
+    order: by_weight,
+  }
+
+  expect reduced(check, each(Bug.ignores_order, Bug.sort_drops_missing)).check
+    == Check { law: :unfiltered, order: by_weight }
+}
+
+test "a failure that doesn't happen again is kept as it was seen" {
+  broken = Engine { sample: animals(), bug: :at_most_is_less }
+  mended = Engine { sample: animals() }
+  check = Check { law: :rewriting(cluttered(age(:at_most, 9)), :complement) }
+  :failed(finding) = check.run(animals(), query => broken.run(query)) else panic("it passed")
+  expect reduce(animals(), finding, query => mended.run(query)) == finding
+}
+
+fn weight(check: Check) -> Int {
+  of_law = match check.law {
+    :unfiltered => 0
+    :lookup(name, condition) | :relaxing(name, condition, _) => 1 + nodes(:field(name, condition))
+    :true_false_unknown(a, b) | :narrowing(a, b) | :widening(a, b) => 1 + nodes(a) + nodes(b)
+    :around_value(filter, _, _) | :rewriting(filter, _) => 1 + nodes(filter)
+  }
+
+  of_law + Int(check.order is not none)
+}
+
+fn nodes(filter: Filter) -> Int {
+  match filter {
+    :everything => 0
+    :field(_, :one_of(choices)) => 1 + choices.size
+    :field(_, :between(_, _)) => 2
+    :field(_, _) | :is_missing(_) => 1
+    :negated(inner) => 1 + nodes(inner)
+    :both(a, b) | :either(a, b) => 1 + nodes(a) + nodes(b)
+  }
+}
+
+test "every candidate is smaller, so reducing ends" (check: Check) {
+  expect candidates(check).all(candidate => weight(candidate) < weight(check))
+}
