@@ -1,7 +1,7 @@
 // Runs one group of queries on the user's engine, and says what that showed.
 
 import ./filter { Filter, Missing }
-import ./judge { Faults, judge }
+import ./judge { Count, Faults, judge }
 import ./law { Group, Law, Relation }
 import ./order { Inversion, Order }
 import ./sample { Sample }
@@ -48,7 +48,7 @@ pub fn Check.is_supported(self, schema: Schema) -> Bool {
 // floats.
 pub fn Check.key(self, missing: Missing) -> Text {
   group = @law.group(missing)
-  "{group.whole} {group.parts} {@order.map(order => "{order}") else ""}"
+  "{Query { filter: group.whole, order: @order }} {group.parts}"
 }
 
 pub fn Check.run<E>(self, sample: Sample, engine: fn(Query) -> List<Text> fails E) -> Outcome
@@ -124,4 +124,52 @@ fn evidence(relation: Relation, loaded: Int, whole: Int, first_part: Int) -> Evi
   } else {
     :selective
   }
+}
+
+pub Query is Shown {
+  fn text(self) -> Text {
+    order = @order else return "{@filter}"
+    "{@filter} order by {order.field} {order.direction}"
+  }
+}
+
+pub Answer is Shown {
+  fn text(self) -> Text {
+    "{@query}  ({@size} {if @source is :engine { "returned" } else { "loaded" }})"
+  }
+}
+
+table heading(relation: Relation) -> Str {
+  :partition   => "The parts should add up to the whole."
+  :containment => "The whole should contain the part."
+  :equality    => "The part should equal the whole."
+}
+
+pub Finding is Shown {
+  fn text(self) -> Text {
+    var lines: List<Text> = [heading(@relation), "  whole: {@whole}"]
+    for at, part in @parts { lines.push("  part {at + 1}: {part}") }
+    lines.append(listed("missing", @faults.missing, count_text))
+    lines.append(listed("repeated", @faults.repeated, count_text))
+    lines.append(listed("not in the sample", @faults.foreign, id => id))
+    lines.append(listed("out of order", @misordered, each => {
+      "{each.inversion.earlier} came before {each.inversion.later} in {each.query}"
+    }))
+
+    lines.join("\n")
+  }
+}
+
+// Only the printed form stops here. The Finding holds them all.
+const most_listed = 3
+
+fn listed<T>(label: Str, items: [T], text_of: fn(T) -> Text) -> List<Text> {
+  var lines = items.first_items(most_listed).map(item => "  {label}: {text_of(item)}")
+  if items.size > most_listed { lines.push("  {label}: {items.size - most_listed} more") }
+  lines
+}
+
+fn count_text(count: Count) -> Text {
+  in_parts = count.in_parts.map(times => "{times}").join(" + ")
+  "{count.record}: loaded {count.loaded}, whole {count.in_whole}, parts {in_parts}"
 }

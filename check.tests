@@ -76,3 +76,26 @@ data Offline {}
 test "the engine's own failure is passed on" {
   expect Check { law: :unfiltered }.run(animals(), _ => fail Offline {}) fails Offline {}
 }
+
+test "a finding prints its queries and the records at fault" {
+  expect "{finding(Check { law: :rewriting(age(:at_most, 9), :complement) }, :at_most_is_less)}"
+    == """
+      The part should equal the whole.
+        whole: age <= 9  (25 returned)
+        part 1: not (age > 9)  (27 returned)
+        missing: r7 \{age: 9, name: "heron", kg: 1.75, tame: false}: loaded 1, whole 0, parts 1
+        missing: r33 \{age: 9, name: "émeu", kg: 0}: loaded 1, whole 0, parts 1
+      """
+}
+
+test "a finding prints foreign ids and inversions, and counts what it leaves out" {
+  order = Order { field: "kg", direction: :ascending }
+  misordered = "{finding(Check { law: :unfiltered, order }, :ignores_order)}"
+  expect misordered.contains("  out of order: r0 \{} came before r1 ")
+  expect misordered.ends_with(" in true order by kg ascending")
+
+  foreign =
+    finding(Check { law: :rewriting(:is_missing("kg"), :repetition) }, :returns_a_deleted_id)
+  expect "{foreign}".ends_with("  not in the sample: gone")
+  expect "{finding(Check { law: :unfiltered }, :returns_nothing)}".ends_with("  missing: 37 more")
+}

@@ -157,6 +157,12 @@ pub Value is Shown {
   }
 }
 
+pub Record is Shown {
+  fn text(self) -> Text {
+    "{@id} \{{@fields.map((name, value) => "{name}: {value}").join(", ")}}"
+  }
+}
+
 pub Condition is Shown {
   fn text(self) -> Text {
     match self {

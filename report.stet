@@ -45,3 +45,20 @@ pub fn Report.verdict(self) -> Verdict {
     :inconclusive
   }
 }
+
+pub Report is Shown {
+  fn text(self) -> Text {
+    findings = @findings.size.with_noun("finding", "findings")
+    checks = @tally.total().with_noun("check", "checks")
+    var text = "{@verdict()}: {findings} in {checks}\n  {@tally}"
+    for finding in @findings { text.add("\n\n{finding}") }
+    text
+  }
+}
+
+pub Tally is Shown {
+  fn text(self) -> Text {
+    "{@selective} selective, {@matched_everything} matched everything, "
+      + "{@matched_nothing} matched nothing, {@repeats} repeats, {@failed} failed"
+  }
+}
