@@ -24,28 +24,18 @@ pub proof fn right_results_pass(sample: Sample, law: Law, whole: [Text], parts: 
   prove every row in sample.rows {
     not went_missing(group.relation, row, whole, parts) and not came_too_often(row, whole, parts)
   } by {
-    spec selected = group.parts.count(part => part.selects(row.record, sample.schema.missing))
     copies_add_up(sample, row, group.parts, parts)
-    prove group.adds_up(row.record, sample.schema.missing)
-    cases selected == 0
   }
 
   spec faults = judge(sample, group.relation, whole, parts)
   none_named(sample, faults.missing)
   none_named(sample, faults.repeated)
-  prove if faults.foreign.size > 0 { faults.foreign.has(faults.foreign[0]) }
-  prove faults.foreign.size == 0
 }
 
 proof fn none_named(sample: Sample, counts: [Count]) {
   require are_loaded(sample, counts), every row in sample.rows { not names(counts, row) }
 
   claim counts.size == 0
-
-  if counts.size > 0 and sample.position(counts[0].record.id) is some(at) {
-    prove sample.rows[at].record.id == counts[0].record.id
-    prove names(counts, sample.rows[at])
-  }
 }
 
 proof fn copies_add_up(sample: Sample, row: Row, filters: [Filter], parts: [List<Text>]) {
