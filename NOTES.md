@@ -12,3 +12,16 @@
 5. Order matters only when the query asks for it.
 6. Queries that match everything or nothing never count as evidence.
 7. A reduced query is one that my engine really got wrong.
+
+## Other rules
+- A record may be listed in the sample more than once, and a query must then return all of its copies or none. Two different records can't share an id.
+- A sample is refused if its schema has no fields or names one twice, or if a record has an undeclared field, a value of the wrong kind, a NaN or an infinity. An empty sample is accepted, and a correct engine's run on it is inconclusive.
+- A field holds one value. Lists and nested objects aren't supported.
+- -0.0 and 0.0 are the same value.
+- A record that both sides of a check repeat is still reported.
+- A check matched nothing if its first part is empty. It matched everything if it's a partition whose first part is the whole, or another check whose whole is the entire sample.
+- The engine is never given an empty list of values, an empty prefix or substring, a range on a Bool, or a number outside the range that the field has in the data. A field that's missing everywhere is asked about 0, "a" or false.
+- Reducing drops conditions, choices and the order. It doesn't change values or remove records. Failures that reduce to the same check are one finding, and the queries that reducing makes aren't tallied.
+- If the engine's function fails, `verify` fails in the same way, and returns no report.
+- Running a hand-made `Check` that the schema doesn't support is the caller's mistake, and panics.
+- A printed finding lists three records of each kind, and says how many more there are.

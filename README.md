@@ -1,3 +1,94 @@
 # addup
 
-Tests a search or filtering engine with related queries whose results must partition, contain or equal one another.
+Finds the rows that a search or filtering engine drops or repeats. You describe your fields, give it the records that you've loaded, and supply a function that runs a filter tree on your engine. It builds related queries from the values in your data, and checks that their results partition, contain or equal one another, including when fields are missing.
+
+Add it to your project with `stet add PATH/TO/THIS/FOLDER local/addup`, and then:
+
+```stet
+import local/addup { Field, Query, Record, Sample, Schema, Value, verify }
+
+fn book(id: Str, year: Int?) -> Record {
+  var fields = Map<Text, Value>()
+  if year is some(known) { fields["year"] = :int(known) }
+  Record { id, fields }
+}
+
+// Put your engine here, and return the ids that it finds. This one runs <= as if it were <.
+fn search(sample: Sample, query: Query) -> List<Text> {
+  if query.filter is :field(name, :compare(:at_most, value)) {
+    return sample.scan(:field(name, :compare(:less, value)))
+  }
+
+  sample.scan(query.filter)
+}
+
+fn main() -> u8 {
+  schema = Schema { fields: [Field { name: "year", kind: :int }], missing: :unknown }
+  sample = Sample.new(schema, [book("emma", 1815), book("dune", 1965), book("beowulf", none)])
+  report = verify(sample, query => search(sample, query))
+  Console.print("{report}")
+  if report.verdict() is :passed { 0 } else { 1 }
+}
+```
+
+That prints a tally, and then findings such as this one:
+
+```
+The whole should contain the part.
+  whole: year <= 1965  (1 returned)
+  part 1: year between 1815 and 1965  (2 returned)
+  missing: dune {year: 1965}: loaded 1, whole 0, parts 1
+```
+
+demo/main.stet tests a small engine that walks the trees itself. test/sqlite.stet turns them into SQL, and finds the row that a damaged SQLite index has lost.
+
+## Describing your engine
+The engine must hold just the sample's records. A record is an id and its fields, which are `:int`, `:float`, `:text` or `:bool`. Leave out a field that's missing. Make the sample varied, with each field missing from some records.
+
+| `Schema.missing` | A condition on a missing field is |
+|-|-|
+| `:unknown` | unknown, and so is its negation, as in SQL |
+| `:no_match` | false, so its negation is true |
+| `:unequal` | false, except that `!=` is true, as in MongoDB |
+
+Queries ask for an order only if you set `Schema.sorting`, to `:missing_lowest`, `:missing_highest`, `:missing_first` or `:missing_last`. A field's `lacks` lists what the engine can't do with it: `:ranges`, `:prefixes`, `:substrings` or `:sorting`.
+
+Texts are expected to sort by their bytes, so give `lacks: [:sorting]` to a field that has another collation. Its filters can still be checked, as long as they all use that one collation and find at least the exact matches.
+
+## The queries
+A `Query` has a `filter`, and may have an `order`, which is a field and a direction. Ties may come in any order.
+
+| `Filter` | Matches |
+|-|-|
+| `:everything` | every record |
+| `:field(name, :compare(operator, value))` | by `=`, `!=`, `<`, `<=`, `>` or `>=`, which is `operator.symbol` |
+| `:field(name, :between(low, high))` | from `low` to `high`, including both |
+| `:field(name, :one_of(values))` | any of the values |
+| `:field(name, :starts_with(text))`, `:field(name, :contains(text))` | a prefix or a substring, with no wildcards |
+| `:is_missing(name)` | records without the field. It's never unknown |
+| `:negated(f)`, `:both(a, b)`, `:either(a, b)` | not, and, or |
+
+A *check* is a group of queries, made of a whole and its parts:
+
+- **Partition.** The records where a filter is true, false and unknown make up the whole. So do those where a field is at, below or above a value, or missing.
+- **Containment.** `a or b` contains `a`, which contains `a and b`. A relaxed condition contains the original. A search for a value, a prefix or a substring contains the records that were loaded with it.
+- **Equality.** The unfiltered query returns what was loaded. A filter agrees with its rewrites, which rewrite.stet lists.
+
+## The report
+`report.verdict()` is `:passed`, `:failed` or `:inconclusive`, which means that nothing failed but no check was evidence. In `report.tally`, only `selective` checks are evidence. Those that `matched_everything` or `matched_nothing`, and `repeats` of earlier ones, are counted separately.
+
+Each of `report.findings` has its reduced queries in `whole` and `parts`. Its `faults` list the records that are `missing` or `repeated` and the ids that are `foreign`, and `misordered` has the results that were out of order. A record is missing if one side lacks it, which may also mean that the other side shouldn't have it. `sample.scan(filter)` shows the right answer, and `finding.check.run(sample, engine)` runs the check again after a fix.
+
+`verify` takes `Options` as a third argument: `seed` (0), `checks` (1,000), `max_conditions` in a drawn filter (4), and `max_findings` (5), at which it stops early. Every fourth check looks up another of the data's values, so to try them all, ask for four times as many checks as the fields have different values. A check makes up to five queries. With a plain scan as the engine, one took about 20 ms on 100,000 records, and 200 ms on a million.
+
+## What's proved
+These hold for every filter, record and treatment of missing values. A filter's meaning is defined by `Filter.truth` in filter.stet, and it's only tested that this follows the tables above.
+
+- Every rewrite leaves a filter true, false and unknown for just the same records.
+- Every check's filters really do partition, contain or equal one another.
+- Results that have the right records, each as often as it was loaded, are never found to have a missing, repeated or foreign one.
+- If none is found, each id is on both sides equally often, or for containment, no more often in the part. The records that are listed as missing or repeated are exactly those that are.
+- A query with no order is never reported as out of order.
+- The verdict is `:passed` just when there are no findings and some check was selective.
+
+The rest is only tested: handing the engine's results to that comparison, checking an order, drawing checks, keeping to `lacks`, reducing, tallying and printing. The tests use a separately written engine, both as it is and with each of 17 planted bugs, and SQLite. A pass is evidence about your engine and not a proof, since the checks are a random selection.
