@@ -31,6 +31,19 @@ test "a check is evidence only if its leading query matches some records and not
   expect worth(:widening(:is_missing("age"), age(:less, 99))) == :matched_everything
 }
 
+test "a record's copies count toward matching everything" {
+  records = animals().rows.map(row => row.record)
+
+  // With 8 more copies, as many records have an age as the sample has rows.
+  sample = Sample.new(animals().schema, records + List.filled(each(1, 8), records[1]))
+  engine = Engine { sample }
+  everything = Check { law: :widening(:is_missing("age"), age(:less, 99)) }
+  expect everything.run(sample, query => engine.run(query)) == :passed(:matched_everything)
+
+  some_of_them = Check { law: :rewriting(age(:less, 99), :complement) }
+  expect some_of_them.run(sample, query => engine.run(query)) == :passed(:selective)
+}
+
 test "a record that no query returns is missed by comparing with what was loaded" {
   found = finding(Check { law: :unfiltered }, :scan_drops_a_record)
   expect found.whole.source == :sample and found.parts.map(part => part.size) == [39]
@@ -59,6 +72,41 @@ test "order matters only when the query asks for it" {
   found = finding(Check { law, order }, :ignores_order)
   expect found.faults.is_empty()
   expect found.misordered.map(each => "{each.query.filter}") == ["age < 5", "not (age >= 5)"]
+}
+
+test "the order of each of a check's queries is looked at" {
+  order = Order { field: "kg", direction: :ascending }
+  check = Check { law: :around_value(:negated(:is_missing("name")), "age", :int(9)), order }
+  group = check.law.group(:unknown)
+  backward = each([group.whole] + group.parts)
+  engine = Engine { sample: animals() }
+  found = check.run(engine.sample, query => {
+    if query.filter == backward { engine.run(query).reversed() } else { engine.run(query) }
+  })
+
+  expect found is :failed(failure)
+    and failure.misordered.map(each => each.query) == [Query { filter: backward, order }]
+}
+
+test "checks that differ in their order, or in any one query, have different keys" {
+  orders: List<Order?> = [
+    none,
+    Order { field: "kg", direction: :ascending },
+    Order { field: "kg", direction: :descending },
+    Order { field: "age", direction: :ascending },
+  ]
+
+  laws: List<Law> = [
+    :widening(age(:less, 5), age(:greater, 7)),
+    :widening(age(:less, 5), age(:greater, 8)),
+    :narrowing(age(:less, 5), age(:greater, 7)),
+    :narrowing(age(:less, 5), age(:greater, 8)),
+    :true_false_unknown(:everything, age(:equal, 5)),
+    :around_value(:everything, "age", :int(5)),
+  ]
+
+  keys = laws.flat_map(law => orders.map(order => Check { law, order }.key(:unknown)))
+  expect Set.of(keys).size == laws.size * orders.size
 }
 
 test "a check is unsupported if its rewrite or its order is" {

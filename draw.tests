@@ -21,6 +21,15 @@ fn conditions_asked(checks: [Check]) -> List<Condition> {
   groups.flat_map(group => [group.whole] + group.parts).flat_map(conditions_in)
 }
 
+fn values_in(condition: Condition) -> List<Value> {
+  match condition {
+    :compare(_, value) => [value]
+    :between(low, high) => [low, high]
+    :one_of(choices) => choices
+    :starts_with(text) | :contains(text) => [:text(text)]
+  }
+}
+
 fn sample_of(field: Field, values: [Value]) -> Sample {
   records = List.filled_by(values.size, at => {
     Record { id: "{at}", fields: Map.of_pairs([(field.name, values[at])]) }
@@ -86,6 +95,19 @@ expect just_above(:float(-F64.max_value()), :float(F64.max_value())) == :float(0
 
 expect just_above(:float(F64.max_value() / 2.0), :float(F64.max_value())) is :float(x)
   and x.is_finite()
+
+expect just_above(:float(1.0), :float(2.0)) == :float(1.5)
+
+test "a float is never outside the data's range" (numbers: List<F64>, seed: Int) {
+  finite = numbers.filter(number => number.is_finite()) + [1.5]
+  sample = sample_of(Field { name: "x", kind: :float }, finite.map(number => Value.float(number)))
+  var drawer = Drawer.new(sample, seed, 2)
+  for value in conditions_asked(List.filled_by(40, _ => drawer.check())).flat_map(values_in) {
+    expect value is :float(asked)
+      and finite.any(number => number <= asked)
+      and finite.any(number => number >= asked)
+  }
+}
 
 test "a pattern is some whole characters of a value, and is never empty" {
   checks = drawn(sample_of(Field { name: "word", kind: :text }, [:text(""), :text("né")]))

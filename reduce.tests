@@ -1,5 +1,6 @@
 import ./filter { Operator }
 import ./order { Order }
+import ./schema { Schema }
 import ./tests/engines { Bug, Engine, animals }
 
 fn age(operator: Operator, years: Int) -> Filter { :field("age", :compare(operator, :int(years))) }
@@ -45,6 +46,26 @@ test "the order is kept if it's what went wrong" {
 
   expect reduced(check, each(Bug.ignores_order, Bug.sort_drops_missing)).check
     == Check { law: :unfiltered, order: by_weight }
+}
+
+test "a smaller check isn't tried if it needs a feature that the field lacks" {
+  var fields = animals().schema.fields
+  fields[0].lacks = [:ranges]
+  records = animals().rows.map(row => row.record)
+  sample = Sample.new(Schema { ..animals().schema, fields }, records)
+
+  // The rule leaves `age in (9)` alone, but would turn `age = 9` into a `between`.
+  check = Check { law: :rewriting(:field("age", :one_of([:int(9)])), :split_comparison) }
+  expect candidates(check).any(candidate => not candidate.is_supported(sample.schema))
+
+  engine = Engine { sample }
+  :failed(finding) = check.run(sample, _ => ["gone"]) else panic("it passed")
+  found = reduce(sample, finding, query => {
+    expect sample.schema.supports(query.filter)
+    engine.run(query)
+  })
+
+  expect found == finding
 }
 
 test "a failure that doesn't happen again is kept as it was seen" {
