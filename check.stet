@@ -44,11 +44,11 @@ pub fn Check.is_supported(self, schema: Schema) -> Bool {
     and (@order.map(order => schema.can_sort_by(order.field)) else true)
 }
 
-// Checks that make the same queries have the same key. A Check can't be a key, as it may hold
-// floats.
+// Checks have the same key if they make the same queries and ask the same of their results. A Check
+// can't be a key, as it may hold floats.
 pub fn Check.key(self, missing: Missing) -> Text {
   group = @law.group(missing)
-  "{Query { filter: group.whole, order: @order }} {group.parts}"
+  "{group.relation} {Query { filter: group.whole, order: @order }} {group.parts}"
 }
 
 pub fn Check.run<E>(self, sample: Sample, engine: fn(Query) -> List<Text> fails E) -> Outcome

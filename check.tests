@@ -109,6 +109,25 @@ test "checks that differ in their order, or in any one query, have different key
   expect Set.of(keys).size == laws.size * orders.size
 }
 
+test "an equality isn't a repeat of a containment that makes the same queries" {
+  a = age(:less, 5)
+  b = age(:greater, 2)
+  contained = Check { law: :narrowing(:both(a, b), :either(a, b)) }
+  equal = Check { law: :rewriting(:both(a, b), :absorption) }
+  expect contained.law.group(:unknown).parts == equal.law.group(:unknown).parts
+
+  // Only the equality notices if the part comes back empty.
+  engine = Engine { sample: animals() }
+  passes = [contained, equal].map(check => {
+    check.run(engine.sample, query => {
+      if query.filter == :both(a, b) { engine.run(query) } else { [] }
+    }) is :passed(_)
+  })
+
+  expect passes == [true, false]
+  expect contained.key(:unknown) != equal.key(:unknown)
+}
+
 test "a check is unsupported if its rewrite or its order is" {
   schema = animals(sorting: :unsupported).schema
   tame = Filter.field("tame", :compare(:equal, :bool(true)))

@@ -8,7 +8,7 @@ pub data Tally {
   selective: Size = 0,
   matched_everything: Size = 0,
   matched_nothing: Size = 0,
-  // Not run, because an earlier check made the same queries.
+  // Not run, because an earlier check asked the same of the same queries.
   repeats: Size = 0,
   failed: Size = 0,
 }
