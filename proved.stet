@@ -5,19 +5,11 @@ import ./judge { Count, are_loaded, came_too_often, judge, names, times_in, went
 import ./law { Law, Relation }
 import ./sample { Row, Sample }
 
-// The ids are those of the records that the filter selects, each as often as it was loaded.
-spec fn is_right(sample: Sample, filter: Filter, ids: [Text]) -> Bool {
-  (every id in ids { sample.position(id) is not none }) and every row in sample.rows {
-    ids.count_of(row.record.id)
-      == if filter.selects(row.record, sample.schema.missing) { row.copies } else { 0 }
-  }
-}
-
 pub proof fn right_results_pass(sample: Sample, law: Law, whole: [Text], parts: [List<Text>]) {
   spec group = law.group(sample.schema.missing)
 
-  require is_right(sample, group.whole, whole), parts.size == group.parts.size
-  require every at, ids in parts { is_right(sample, group.parts[at], ids) }
+  require sample.is_right(group.whole, whole), parts.size == group.parts.size
+  require every at, ids in parts { sample.is_right(group.parts[at], ids) }
 
   claim judge(sample, group.relation, whole, parts).is_empty()
 

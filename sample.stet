@@ -18,6 +18,21 @@ pub type Sample {
   claim every position, row in @rows {
     @positions.get(row.record.id) == position and row.copies >= 1
   }
+  claim is_well_formed(@schema)
+  claim every row in @rows { fits(@schema, row.record) }
+
+spec fn is_well_formed(schema: Schema) -> Bool {
+  schema.fields.size >= 1 and every at, field in schema.fields {
+    every earlier in 0..at { schema.fields[earlier].name != field.name }
+  }
+}
+
+spec fn fits(schema: Schema, record: Record) -> Bool {
+  every name, value in record.fields {
+    (schema.field(name) is some(field) and field.kind == value.kind())
+      and (if value is :float(number) { number.is_finite() })
+  }
+}
 
 pub type SampleError =
   | no_fields
@@ -44,10 +59,35 @@ pub SampleError is Shown {
 
 // A record may be listed more than once, and the engine should then return it that many times.
 pub fn Sample.new(schema: Schema, records: [Record]) -> Sample fails SampleError {
+  claim succeeds == (is_well_formed(schema) and can_be_loaded(schema, records))
+  claim if succeeds { identical(result.schema, schema) and result.holds(records) }
+
   check_schema(schema)
   var sample = Sample { schema, rows: [], positions: Map() }
-  for record in records { sample.add(record) }
+  for at, record in records {
+    invariant identical(sample.schema, schema) and sample.holds(records[..at])
+    invariant can_be_loaded(schema, records[..at])
+
+    sample.add(record)
+  }
+
   sample
+}
+
+spec fn can_be_loaded(schema: Schema, records: [Record]) -> Bool {
+  every record in records {
+    fits(schema, record) and every other in records { other.id != record.id or other == record }
+  }
+}
+
+// Each record has a row, and each row has as many copies as it was listed.
+pub spec fn Sample.holds(self, records: [Record]) -> Bool {
+  (every record in records {
+    @position(record.id) is some(at) and @rows[at].record == record
+  })
+    and every row in @rows {
+      row.copies == records.count(record => record.id == row.record.id)
+    }
 }
 
 fn Sample.add(edit self, record: Record) fails SampleError {
@@ -62,16 +102,24 @@ fn Sample.add(edit self, record: Record) fails SampleError {
 }
 
 fn check_schema(schema: Schema) fails SampleError {
+  claim succeeds == is_well_formed(schema)
+
   if schema.fields.is_empty() { fail :no_fields }
 
   var names = Set<Text>()
-  for field in schema.fields {
+  for at, field in schema.fields {
+    invariant every name: Text {
+      names.has(name) == any earlier in 0..at { schema.fields[earlier].name == name }
+    }
+
     if names.has(field.name) { fail :repeated_field(field.name) }
     names.add(field.name)
   }
 }
 
 fn check_record(schema: Schema, record: Record) fails SampleError {
+  claim succeeds == fits(schema, record)
+
   for name, value in record.fields {
     field = schema.field(name) else fail :undeclared_field(record.id, name)
     if value.kind() != field.kind { fail :wrong_kind(record.id, name, field.kind) }
@@ -93,10 +141,27 @@ pub fn Sample.size(self) -> Int { @rows.sum(row => row.copies) }
 // What a correct engine returns, found by a plain scan. An engine may compare texts in its own way,
 // so the checks only rely on this for the whole sample, and for the least that a lookup must find.
 pub fn Sample.scan(self, filter: Filter) -> List<Text> {
+  claim @is_right(filter, result)
+
   var ids = List<Text>()
-  for row in @rows {
+  for at, row in @rows {
+    invariant every id in ids { @position(id) is not none }
+    invariant every position, other in @rows {
+      ids.count_of(other.record.id) == if position < at { @times_due(filter, other) } else { 0 }
+    }
+
     if filter.selects(row.record, @schema.missing) { ids.grow_by(row.copies, row.record.id) }
   }
 
   ids
+}
+
+// The ids are those of the records that the filter selects, each as often as it was loaded.
+pub spec fn Sample.is_right(self, filter: Filter, ids: [Text]) -> Bool {
+  (every id in ids { @position(id) is not none })
+    and every row in @rows { ids.count_of(row.record.id) == @times_due(filter, row) }
+}
+
+pub spec fn Sample.times_due(self, filter: Filter, row: Row) -> Int {
+  if filter.selects(row.record, @schema.missing) { row.copies } else { 0 }
 }

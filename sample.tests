@@ -39,5 +39,11 @@ test "different records can't share an id" {
 }
 
 test "an error names the record and the field" {
+  expect "{SampleError.no_fields}" == "the schema has no fields"
+  expect "{SampleError.repeated_field("kg")}" == "the field kg is declared twice"
+  expect "{SampleError.undeclared_field("a", "lb")}"
+    == "record a has the field lb, which isn't declared"
+  expect "{SampleError.not_finite("a", "kg")}" == "in record a, kg isn't a finite number"
+  expect "{SampleError.ambiguous_id("a")}" == "two different records have the id a"
   expect "{SampleError.wrong_kind("a", "kg", :float)}" == "in record a, kg should be float"
 }
