@@ -1,6 +1,6 @@
 // The order that a query may ask for, and whether a result is in it.
 
-import ./filter { Record }
+import ./filter { Record, Value }
 import ./sample { Sample }
 import ./schema { Sorting }
 
@@ -31,12 +31,86 @@ pub fn Order.puts_before(self, a: Record, b: Record, sorting: Sorting) -> Bool {
 
 // Ids that aren't in the sample have no place in the order. They're the judge's to report.
 pub fn Order.first_inversion(self, sample: Sample, ids: [Text]) -> Inversion? {
-  positions = ids.filter_map(id => sample.position(id))
-  for at in 1..positions.size {
-    earlier = sample.rows[positions[at - 1]].record
-    later = sample.rows[positions[at]].record
-    if @puts_before(later, earlier, sample.schema.sorting) { return Inversion { earlier, later } }
+  claim (result is none) == @is_kept_by(sample, ids)
+  claim if result is some(inversion) { @is_broken_by(sample, ids, inversion) }
+
+  // The place in the sample's rows of the latest id that has one.
+  var previous: Size? = none
+  spec var previous_at = 0
+  for at, id in ids {
+    invariant @is_kept_by(sample, ids[..at])
+    invariant if previous is none {
+      every i in 0..at { sample.position(ids[i]) is none }
+    }
+
+    invariant if previous is some(last) {
+      0 <= previous_at < at
+        and sample.position(ids[previous_at]) == last
+        and every i in previous_at + 1..at { sample.position(ids[i]) is none }
+    }
+
+    position = sample.position(id) else continue
+    if previous is some(last) {
+      earlier = sample.rows[last].record
+      later = sample.rows[position].record
+      prove @puts_before(later, earlier, sample.schema.sorting)
+        == are_swapped(self, sample, ids[previous_at], id)
+      if @puts_before(later, earlier, sample.schema.sorting) { return Inversion { earlier, later } }
+      prove every i in 0..at { not are_swapped(self, sample, ids[i], id) } by {
+        order_carries_over(self, sample, ids[i], ids[previous_at], id)
+      }
+    }
+
+    previous = position
+    spec previous_at = at
   }
 
   none
+}
+
+// No id comes after one that it belongs before, however far apart the two are.
+pub spec fn Order.is_kept_by(self, sample: Sample, ids: [Text]) -> Bool {
+  every later in 0..ids.size {
+    every earlier in 0..later { not are_swapped(self, sample, ids[earlier], ids[later]) }
+  }
+}
+
+// The inversion's records did come in that order, and shouldn't have.
+pub spec fn Order.is_broken_by(self, sample: Sample, ids: [Text], inversion: Inversion) -> Bool {
+  are_swapped(self, sample, inversion.earlier.id, inversion.later.id) and any later in 0..ids.size {
+    ids[later] == inversion.later.id and ids[..later].has(inversion.earlier.id)
+  }
+}
+
+spec fn are_swapped(order: Order, sample: Sample, earlier: Text, later: Text) -> Bool {
+  sample.position(earlier) is some(a)
+    and sample.position(later) is some(b)
+    and belongs_before(
+      order,
+      sample.schema.sorting,
+      sample.rows[b].record.fields.get(order.field),
+      sample.rows[a].record.fields.get(order.field),
+    )
+}
+
+// Says what each kind of sorting means, without the table that the code uses.
+spec fn belongs_before(order: Order, sorting: Sorting, a: Value?, b: Value?) -> Bool {
+  (lower, higher) = if order.direction is :ascending { (a, b) } else { (b, a) }
+  if lower is some(x) and higher is some(y) { return x.compare(y) is :less }
+
+  match sorting {
+    :missing_lowest => lower is none and higher is not none
+    :missing_highest => higher is none and lower is not none
+    :missing_first => a is none and b is not none
+    :missing_last | :unsupported => b is none and a is not none
+  }
+}
+
+// This is why it's enough to compare neighbors.
+proof fn order_carries_over(order: Order, sample: Sample, a: Text, b: Text, c: Text) {
+  require sample.position(b) is not none
+
+  claim if are_swapped(order, sample, a, c) {
+    are_swapped(order, sample, a, b) or are_swapped(order, sample, b, c)
+  }
 }
