@@ -34,24 +34,17 @@ fn is_repeated(loaded: Int, in_whole: Int, in_parts: Int) -> Bool {
 
 // `whole` and each of `parts` are the ids that a query returned, in any order.
 pub fn judge(sample: Sample, relation: Relation, whole: [Text], parts: [List<Text>]) -> Faults {
-  claim every row in sample.rows {
-    names(result.missing, row) == went_missing(relation, row, whole, parts)
-  }
-
-  claim every row in sample.rows {
-    names(result.repeated, row) == came_too_often(row, whole, parts)
-  }
-
-  claim are_loaded(sample, result.missing) and are_loaded(sample, result.repeated)
-  claim every id: Text {
-    result.foreign.has(id) == is_foreign(sample, id, whole, parts)
-  }
+  claim result.are_those_of(sample, relation, whole, parts)
 
   var foreign = Set<Text>()
   whole_times = count_rows(sample, whole, edit foreign)
   var part_times = List<List<Int>>()
   for at, ids in parts {
     invariant part_times.size == at and every times in part_times { times.size == sample.rows.size }
+    invariant every part, times in part_times {
+      every position, row in sample.rows { times[position] == parts[part].count_of(row.record.id) }
+    }
+
     invariant every position, row in sample.rows {
       part_times.sum(times => times[position]) == times_in(parts[..at], row.record.id)
     }
@@ -65,7 +58,8 @@ pub fn judge(sample: Sample, relation: Relation, whole: [Text], parts: [List<Tex
 
   var missing = List<Count>(), repeated = List<Count>()
   for position, row in sample.rows {
-    invariant are_loaded(sample, missing) and are_loaded(sample, repeated)
+    invariant are_counted(sample, missing, whole, parts)
+      and are_counted(sample, repeated, whole, parts)
     invariant every at, other in sample.rows {
       names(missing, other) == (at < position and went_missing(relation, other, whole, parts))
     }
@@ -112,12 +106,49 @@ fn count_rows(sample: Sample, ids: [Text], edit foreign: Set<Text>) -> List<Int>
   times
 }
 
+// The faults list all that's wrong with these results and nothing else, each thing once.
+pub spec fn Faults.are_those_of(
+  self,
+  sample: Sample,
+  relation: Relation,
+  whole: [Text],
+  parts: [List<Text>],
+) -> Bool {
+  (every row in sample.rows {
+    names(@missing, row) == went_missing(relation, row, whole, parts)
+  })
+    and (every row in sample.rows { names(@repeated, row) == came_too_often(row, whole, parts) })
+    and are_counted(sample, @missing, whole, parts)
+    and are_counted(sample, @repeated, whole, parts)
+    and (every id: Text { @foreign.has(id) == is_foreign(sample, id, whole, parts) })
+    and every at, id in @foreign { not @foreign[..at].has(id) }
+}
+
 pub spec fn names(counts: [Count], row: Row) -> Bool {
   any count in counts { count.record.id == row.record.id }
 }
 
-pub spec fn are_loaded(sample: Sample, counts: [Count]) -> Bool {
-  every count in counts { sample.position(count.record.id) is not none }
+// Each count is of a different record of the sample, and all of its numbers are right.
+pub spec fn are_counted(
+  sample: Sample,
+  counts: [Count],
+  whole: [Text],
+  parts: [List<Text>],
+) -> Bool {
+  every at, count in counts {
+    is_counted(sample, count, whole, parts)
+      and every earlier in 0..at { counts[earlier].record.id != count.record.id }
+  }
+}
+
+spec fn is_counted(sample: Sample, count: Count, whole: [Text], parts: [List<Text>]) -> Bool {
+  id = count.record.id
+  position = sample.position(id) else return false
+  identical(count.record, sample.rows[position].record)
+    and count.loaded == sample.rows[position].copies
+    and count.in_whole == whole.count_of(id)
+    and count.in_parts.size == parts.size
+    and every at, ids in parts { count.in_parts[at] == ids.count_of(id) }
 }
 
 pub spec fn times_in(parts: [List<Text>], id: Text) -> Int {

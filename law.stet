@@ -37,6 +37,21 @@ pub data Group {
 pub fn Law.group(self, missing: Missing) -> Group {
   claim result.parts.size >= 1
   claim every record: Record { result.adds_up(record, missing) }
+  claim result.are_parts_known == (self is :lookup(_, _))
+  claim if self is :true_false_unknown(scope, filter) {
+    result.relation is :partition
+      and identical(result.whole, scope)
+      and result.parts.size == (if missing is :unknown { 3 } else { 2 })
+      and every record: Record { result.sorts_by_truth(filter, record, missing) }
+  }
+
+  claim if self is :around_value(scope, _, _) {
+    result.relation is :partition and identical(result.whole, scope)
+  }
+
+  claim if self is :rewriting(filter, _) {
+    result.relation is :equality and identical(result.whole, filter)
+  }
 
   match self {
     :unfiltered => Group { relation: :equality, whole: :everything, parts: [:everything] }
@@ -74,6 +89,20 @@ pub spec fn Group.adds_up(self, record: Record, missing: Missing) -> Bool {
   in_whole = Int(@whole.selects(record, missing))
   in_parts = @parts.count(part => part.selects(record, missing))
   if @relation is :containment { in_parts <= in_whole } else { in_parts == in_whole }
+}
+
+// Of the whole's records, the first part has just those of which the filter is true, the second
+// those of which it's false, and any third those of which it's unknown.
+spec fn Group.sorts_by_truth(self, filter: Filter, record: Record, missing: Missing) -> Bool {
+  home = match filter.truth(record, missing) {
+    :yes => 0
+    :no => 1
+    :unknown => 2
+  }
+
+  every at, part in @parts {
+    part.selects(record, missing) == (@whole.selects(record, missing) and at == home)
+  }
 }
 
 fn true_false_unknown(scope: Filter, filter: Filter, missing: Missing) -> Group {

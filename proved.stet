@@ -1,7 +1,7 @@
 // Theorems that join the laws to the judge. This file is only here for its proofs.
 
 import ./filter { Filter }
-import ./judge { Count, are_loaded, came_too_often, judge, names, times_in, went_missing }
+import ./judge { Count, came_too_often, judge, names, times_in, went_missing }
 import ./law { Law, Relation }
 import ./sample { Row, Sample }
 
@@ -25,7 +25,8 @@ pub proof fn right_results_pass(sample: Sample, law: Law, whole: [Text], parts: 
 }
 
 proof fn none_named(sample: Sample, counts: [Count]) {
-  require are_loaded(sample, counts), every row in sample.rows { not names(counts, row) }
+  require every count in counts { sample.position(count.record.id) is not none }
+  require every row in sample.rows { not names(counts, row) }
 
   claim counts.size == 0
 }
