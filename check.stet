@@ -1,9 +1,10 @@
 // Runs one group of queries on the user's engine, and says what that showed.
 
 import ./filter { Filter, Missing }
-import ./judge { Count, Faults, judge }
+import ./judge { Count, Faults, add_up, judge }
 import ./law { Group, Law, Relation }
 import ./order { Inversion, Order }
+import ./rules { fetched, is_query_at, were_fetched, were_in_order, were_misordered }
 import ./sample { Sample }
 import ./schema { Schema }
 
@@ -55,7 +56,29 @@ pub fn Check.run<E>(self, sample: Sample, engine: fn(Query) -> List<Text> fails 
     fails E {
   require @is_supported(sample.schema)
 
+  spec due = @law.group(sample.schema.missing)
+
+  claim before fetch(_, query, source) { is_query_at(fetch.calls.size, self, due, query, source) }
+  claim if succeeds { fetch.calls.size == 1 + due.parts.size }
+  claim if succeeds {
+    (result is :passed(_))
+      == (add_up(sample, due.relation, fetched()[0], fetched()[1..]) and were_in_order(sample))
+  }
+
+  claim if succeeds and result is :failed(finding) {
+    identical(finding.check, self)
+      and finding.relation == due.relation
+      and were_fetched(self, due, [finding.whole] + finding.parts)
+      and finding.faults.are_those_of(sample, due.relation, fetched()[0], fetched()[1..])
+      and were_misordered(sample, finding.misordered)
+  }
+
+  claim if succeeds and result is :failed(finding) and @order is none {
+    finding.misordered.is_empty()
+  }
+
   group = @law.group(sample.schema.missing)
+  prove identical(group, due)
   var results = Results {}
 
   // What was loaded is known, so there's no need to take the engine's word for it.
@@ -63,11 +86,18 @@ pub fn Check.run<E>(self, sample: Sample, engine: fn(Query) -> List<Text> fails 
   results.add(sample, Query { filter: group.whole, order: @order }, whole_source, engine)
 
   part_source: Source = if group.are_parts_known { :sample } else { :engine }
-  for filter in group.parts {
+  for at, filter in group.parts {
+    invariant results.ids.size == at + 1 and results.answers.size == at + 1
+    invariant results.ids == fetched() and were_fetched(self, due, results.answers)
+    invariant were_misordered(sample, results.misordered)
+    invariant results.misordered.is_empty() == were_in_order(sample)
+
     results.add(sample, Query { filter, order: @order }, part_source, engine)
   }
 
   Results { answers, ids, misordered } = take results
+  prove identical(ids[0], fetched()[0]) and identical(ids[1..], fetched()[1..])
+  prove identical([answers[0]] + answers[1..], answers)
   faults = judge(sample, group.relation, ids[0], ids[1..])
   if faults.is_empty() and misordered.is_empty() {
     return :passed(evidence(group.relation, sample.size(), ids[0].size, ids[1].size))
@@ -99,7 +129,7 @@ fn Results.add<E>(
 ) fails E {
   claim if query.order is none { @misordered.size == old @misordered.size }
 
-  ids = if source is :engine { engine(query) } else { sample.scan(query.filter) }
+  ids = fetch(sample, query, source, engine)
   if source is :engine and query.order is some(order) {
     if order.first_inversion(sample, ids) is some(inversion) {
       @misordered.push(Misordered { query, inversion })
@@ -108,6 +138,18 @@ fn Results.add<E>(
 
   @answers.push(Answer { query, source, size: ids.size })
   @ids.push(ids)
+}
+
+// Call the engine only from here, or the claims won't see its answer.
+fn fetch<E>(
+  sample: Sample,
+  query: Query,
+  source: Source,
+  engine: fn(Query) -> List<Text> fails E,
+) -> List<Text> fails E {
+  claim if source is :sample { succeeds and sample.is_right(query.filter, result) }
+
+  if source is :engine { engine(query) } else { sample.scan(query.filter) }
 }
 
 // Takes the sizes of the sample, of the whole and of the first part. A partition has to divide its

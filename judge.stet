@@ -35,6 +35,7 @@ fn is_repeated(loaded: Int, in_whole: Int, in_parts: Int) -> Bool {
 // `whole` and each of `parts` are the ids that a query returned, in any order.
 pub fn judge(sample: Sample, relation: Relation, whole: [Text], parts: [List<Text>]) -> Faults {
   claim result.are_those_of(sample, relation, whole, parts)
+  claim result.is_empty() == add_up(sample, relation, whole, parts)
 
   var foreign = Set<Text>()
   whole_times = count_rows(sample, whole, edit foreign)
@@ -106,6 +107,15 @@ fn count_rows(sample: Sample, ids: [Text], edit foreign: Set<Text>) -> List<Int>
   times
 }
 
+// No record is missing or repeated, and no id is foreign.
+pub spec fn add_up(sample: Sample, relation: Relation, whole: [Text], parts: [List<Text>]) -> Bool {
+  opaque
+
+  (every id: Text { not is_foreign(sample, id, whole, parts) }) and every row in sample.rows {
+    not went_missing(relation, row, whole, parts) and not came_too_often(row, whole, parts)
+  }
+}
+
 // The faults list all that's wrong with these results and nothing else, each thing once.
 pub spec fn Faults.are_those_of(
   self,
@@ -114,6 +124,8 @@ pub spec fn Faults.are_those_of(
   whole: [Text],
   parts: [List<Text>],
 ) -> Bool {
+  opaque
+
   (every row in sample.rows {
     names(@missing, row) == went_missing(relation, row, whole, parts)
   })

@@ -1,0 +1,53 @@
+// The terms in which a check's outcome is claimed. None of this is ever built.
+//
+// A claim can't name the calls of the user's engine, so these speak of the calls of `check.fetch`,
+// and assume nothing of what those return. The engine may answer differently each time.
+
+import ./check { Answer, Check, Misordered, Query, Source }
+import ./law { Group }
+import ./sample { Sample }
+
+// The ids that each query has returned so far.
+pub spec fn fetched() -> [List<Text>] { check.fetch.calls.map(call => call.result else []) }
+
+// A check's queries are the whole and then each part, all in the check's order. The engine is asked
+// for all but an unfiltered whole and a lookup's part.
+pub spec fn is_query_at(at: Int, asked: Check, group: Group, query: Query, source: Source) -> Bool {
+  filter = ([group.whole] + group.parts).get(at) else return false
+  is_known = if at == 0 { filter is :everything } else { asked.law is :lookup(_, _) }
+  identical(query.filter, filter) and query.order == asked.order and (source is :sample) == is_known
+}
+
+// Each answer gives one query, where its result came from and how many ids that had.
+pub spec fn were_fetched(asked: Check, group: Group, answers: [Answer]) -> Bool {
+  answers.size == fetched().size and every at, answer in answers {
+    is_query_at(at, asked, group, answer.query, answer.source) and answer.size == fetched()[at].size
+  }
+}
+
+pub spec fn is_in_order(sample: Sample, query: Query, ids: [Text]) -> Bool {
+  if query.order is some(order) { order.is_kept_by(sample, ids) } else { true }
+}
+
+pub spec fn were_in_order(sample: Sample) -> Bool {
+  every check.fetch(_, query, source) returned ids {
+    source is :sample or is_in_order(sample, query, ids)
+  }
+}
+
+// Each of the engine's results that was out of order is listed, and each inversion really happened.
+pub spec fn were_misordered(sample: Sample, listed: [Misordered]) -> Bool {
+  (every check.fetch(_, query, source) returned ids {
+    source is :sample
+      or is_in_order(sample, query, ids)
+      or any each in listed { identical(each.query, query) }
+  })
+    and every each in listed {
+      any check.fetch(_, query, source) returned ids {
+        source is :engine
+          and identical(query, each.query)
+          and query.order is some(order)
+          and order.is_broken_by(sample, ids, each.inversion)
+      }
+    }
+}
