@@ -4,7 +4,10 @@ import ./filter { Filter, Missing }
 import ./judge { Count, Faults, add_up, judge }
 import ./law { Group, Law, Relation }
 import ./order { Inversion, Order }
-import ./rules { fetched, is_query_at, were_fetched, were_in_order, were_misordered }
+import ./proofs/counting { right_results_add_up }
+import ./rules {
+  fetched, is_deserved, is_query_at, was_one_wrong, were_fetched, were_in_order, were_misordered,
+}
 import ./sample { Sample }
 import ./schema { Schema }
 
@@ -73,6 +76,7 @@ pub fn Check.run<E>(self, sample: Sample, engine: fn(Query) -> List<Text> fails 
       and were_misordered(sample, finding.misordered)
   }
 
+  claim if succeeds and result is :failed(finding) { is_deserved(sample, finding) }
   claim if succeeds and result is :failed(finding) and @order is none {
     finding.misordered.is_empty()
   }
@@ -91,8 +95,15 @@ pub fn Check.run<E>(self, sample: Sample, engine: fn(Query) -> List<Text> fails 
     invariant results.ids == fetched() and were_fetched(self, due, results.answers)
     invariant were_misordered(sample, results.misordered)
     invariant results.misordered.is_empty() == were_in_order(sample)
+    invariant was_one_wrong(sample, results.answers) or results.are_right(sample)
 
     results.add(sample, Query { filter, order: @order }, part_source, engine)
+  }
+
+  prove if results.are_right(sample) {
+    add_up(sample, due.relation, results.ids[0], results.ids[1..])
+  } by {
+    right_results_add_up(sample, due, results.ids[0], results.ids[1..])
   }
 
   Results { answers, ids, misordered } = take results
@@ -118,6 +129,12 @@ type Results {
   answers: List<Answer> = [],
   ids: List<List<Text>> = [],
   misordered: List<Misordered> = [],
+}
+
+spec fn Results.are_right(self, sample: Sample) -> Bool {
+  @misordered.is_empty()
+    and @answers.size == @ids.size
+    and every at, ids in @ids { sample.is_right(@answers[at].query.filter, ids) }
 }
 
 fn Results.add<E>(

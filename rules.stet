@@ -3,7 +3,7 @@
 // A claim can't name the calls of the user's engine, so these speak of the calls of `check.fetch`,
 // and assume nothing of what those return. The engine may answer differently each time.
 
-import ./check { Answer, Check, Misordered, Query, Source }
+import ./check { Answer, Check, Finding, Misordered, Query, Source }
 import ./law { Group }
 import ./sample { Sample }
 
@@ -50,4 +50,17 @@ pub spec fn were_misordered(sample: Sample, listed: [Misordered]) -> Bool {
           and order.is_broken_by(sample, ids, each.inversion)
       }
     }
+}
+
+// The engine was asked one of these queries, and returned the wrong records or the wrong order.
+pub spec fn was_one_wrong(sample: Sample, answers: [Answer]) -> Bool {
+  any check.fetch(_, query, source) returned ids {
+    source is :engine
+      and (any answer in answers { identical(answer.query, query) })
+      and not (sample.is_right(query.filter, ids) and is_in_order(sample, query, ids))
+  }
+}
+
+pub spec fn is_deserved(sample: Sample, finding: Finding) -> Bool {
+  was_one_wrong(sample, [finding.whole] + finding.parts)
 }
