@@ -20,7 +20,9 @@ pub fn Faults.is_empty(self) -> Bool {
   @missing.is_empty() and @repeated.is_empty() and @foreign.is_empty()
 }
 
-// A filter can't tell the copies of a record apart, so a side has to return all of them or none.
+// A filter can't tell the copies of a record apart, so a query has to return all of them or none.
+fn is_partial(loaded: Int, returned: Int) -> Bool { 0 < returned < loaded }
+
 fn is_missing(relation: Relation, loaded: Int, in_whole: Int, in_parts: Int) -> Bool {
   whole_needs_it = in_whole > 0 or in_parts > 0
   parts_need_it = in_parts > 0 or (in_whole > 0 and relation is not :containment)
@@ -71,11 +73,12 @@ pub fn judge(sample: Sample, relation: Relation, whole: [Text], parts: [List<Tex
 
     in_whole = whole_times[position]
     in_parts = part_times.sum(times => times[position])
-    prove is_missing(relation, row.copies, in_whole, in_parts)
+    is_split = part_times.any(times => is_partial(row.copies, times[position]))
+    prove (is_split or is_missing(relation, row.copies, in_whole, in_parts))
       == went_missing(relation, row, whole, parts)
     prove is_repeated(row.copies, in_whole, in_parts) == came_too_often(row, whole, parts)
     prove every at, other in sample.rows { (other.record.id == row.record.id) == (at == position) }
-    if is_missing(relation, row.copies, in_whole, in_parts) {
+    if is_split or is_missing(relation, row.copies, in_whole, in_parts) {
       missing.push(count_of(row, in_whole, part_times.map(times => times[position])))
     }
 
@@ -169,7 +172,7 @@ pub spec fn times_in(parts: [List<Text>], id: Text) -> Int {
   parts.sum(ids => ids.count_of(id))
 }
 
-// One side lacks the record where the other has it, or a side has only some of its copies.
+// One side lacks the record where the other has it, or a query has only some of its copies.
 pub spec fn went_missing(relation: Relation, row: Row, whole: [Text], parts: [List<Text>]) -> Bool {
   in_whole = whole.count_of(row.record.id)
   in_parts = times_in(parts, row.record.id)
@@ -177,6 +180,7 @@ pub spec fn went_missing(relation: Relation, row: Row, whole: [Text], parts: [Li
     or (in_parts == 0 and in_whole > 0 and relation != :containment)
     or 0 < in_whole < row.copies
     or 0 < in_parts < row.copies
+    or any ids in parts { 0 < ids.count_of(row.record.id) < row.copies }
 }
 
 pub spec fn came_too_often(row: Row, whole: [Text], parts: [List<Text>]) -> Bool {

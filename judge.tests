@@ -45,6 +45,11 @@ test "one copy of a record that was loaded twice isn't enough" {
   expect faults(:equality, "d", ["d"]) == ("d", "", "")
 }
 
+test "a record's copies can't be split between parts" {
+  expect faults(:partition, "add", ["ad", "d"]) == ("d", "", "")
+  expect faults(:partition, "add", ["a", "d", "", "d"]) == ("d", "", "")
+}
+
 expect faults(:equality, "azy", ["za"]) == ("", "", "zy")
 
 test "a fault says which queries returned the record" {

@@ -17,7 +17,7 @@ pub proof fn right_results_pass(sample: Sample, law: Law, whole: [Text], parts: 
 }
 
 // Whatever the ids are, results that pass have each one equally often on both sides, or for
-// containment, no more often in the part.
+// containment, no more often in the part. Each query has all of a record's copies or none.
 pub proof fn passing_results_add_up(
   sample: Sample,
   relation: Relation,
@@ -29,4 +29,8 @@ pub proof fn passing_results_add_up(
 
   claim times_in(parts, id) <= whole.count_of(id)
   claim relation == :containment or times_in(parts, id) == whole.count_of(id)
+  claim every ids in [whole] + parts {
+    not ids.has(id)
+      or (sample.position(id) is some(at) and ids.count_of(id) == sample.rows[at].copies)
+  }
 }
