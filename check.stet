@@ -4,9 +4,10 @@ import ./filter { Filter, Missing }
 import ./judge { Count, Faults, add_up, judge }
 import ./law { Group, Law, Relation }
 import ./order { Inversion, Order }
-import ./proofs/counting { right_results_add_up }
+import ./proofs/counting { right_results_add_up, sizes_tell }
 import ./rules {
-  fetched, is_deserved, is_query_at, was_one_wrong, were_fetched, were_in_order, were_misordered,
+  divides, evidence_in, fetched, is_deserved, is_query_at, was_one_wrong, were_fetched,
+  were_in_order, were_misordered,
 }
 import ./sample { Sample }
 import ./schema { Schema }
@@ -81,6 +82,12 @@ pub fn Check.run<E>(self, sample: Sample, engine: fn(Query) -> List<Text> fails 
     finding.misordered.is_empty()
   }
 
+  claim if succeeds and result is :passed(found) {
+    found == evidence_in(sample, due.relation, fetched()[0], fetched()[1])
+  }
+
+  claim if succeeds and result is :passed(:selective) { divides(sample, fetched()[1]) }
+
   group = @law.group(sample.schema.missing)
   prove identical(group, due)
   var results = Results {}
@@ -92,7 +99,7 @@ pub fn Check.run<E>(self, sample: Sample, engine: fn(Query) -> List<Text> fails 
   part_source: Source = if group.are_parts_known { :sample } else { :engine }
   for at, filter in group.parts {
     invariant results.ids.size == at + 1 and results.answers.size == at + 1
-    invariant results.ids == fetched() and were_fetched(self, due, results.answers)
+    invariant identical(results.ids, fetched()) and were_fetched(self, due, results.answers)
     invariant were_misordered(sample, results.misordered)
     invariant results.misordered.is_empty() == were_in_order(sample)
     invariant was_one_wrong(sample, results.answers) or results.are_right(sample)
@@ -106,22 +113,7 @@ pub fn Check.run<E>(self, sample: Sample, engine: fn(Query) -> List<Text> fails 
     right_results_add_up(sample, due, results.ids[0], results.ids[1..])
   }
 
-  Results { answers, ids, misordered } = take results
-  prove identical(ids[0], fetched()[0]) and identical(ids[1..], fetched()[1..])
-  prove identical([answers[0]] + answers[1..], answers)
-  faults = judge(sample, group.relation, ids[0], ids[1..])
-  if faults.is_empty() and misordered.is_empty() {
-    return :passed(evidence(group.relation, sample.size(), ids[0].size, ids[1].size))
-  }
-
-  :failed(Finding {
-    check: self,
-    relation: group.relation,
-    whole: answers[0],
-    parts: answers[1..],
-    faults,
-    misordered,
-  })
+  results.outcome(self, sample, group.relation)
 }
 
 // What a check's queries have returned so far, starting with the whole.
@@ -129,6 +121,36 @@ type Results {
   answers: List<Answer> = [],
   ids: List<List<Text>> = [],
   misordered: List<Misordered> = [],
+}
+
+fn Results.outcome(take self, check: Check, sample: Sample, relation: Relation) -> Outcome {
+  require @ids.size >= 2, @answers.size == @ids.size
+
+  spec given = old self
+
+  claim (result is :passed(_))
+    == (add_up(sample, relation, given.ids[0], given.ids[1..]) and given.misordered.is_empty())
+  claim if result is :passed(found) {
+    found == evidence_in(sample, relation, given.ids[0], given.ids[1])
+  }
+
+  claim if result is :passed(:selective) { divides(sample, given.ids[1]) }
+  claim if result is :failed(finding) {
+    identical(finding.check, check)
+      and finding.relation == relation
+      and identical([finding.whole] + finding.parts, given.answers)
+      and finding.faults.are_those_of(sample, relation, given.ids[0], given.ids[1..])
+      and identical(finding.misordered, given.misordered)
+  }
+
+  Results { answers, ids, misordered } = take self
+  faults = judge(sample, relation, ids[0], ids[1..])
+  if faults.is_empty() and misordered.is_empty() {
+    proof sizes_tell(sample, relation, ids[0], ids[1..])
+    return :passed(evidence(relation, sample.size(), ids[0].size, ids[1].size))
+  }
+
+  :failed(Finding { check, relation, whole: answers[0], parts: answers[1..], faults, misordered })
 }
 
 spec fn Results.are_right(self, sample: Sample) -> Bool {

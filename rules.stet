@@ -3,8 +3,8 @@
 // A claim can't name the calls of the user's engine, so these speak of the calls of `check.fetch`,
 // and assume nothing of what those return. The engine may answer differently each time.
 
-import ./check { Answer, Check, Finding, Misordered, Query, Source }
-import ./law { Group }
+import ./check { Answer, Check, Evidence, Finding, Misordered, Query, Source }
+import ./law { Group, Relation }
 import ./sample { Sample }
 
 // The ids that each query has returned so far.
@@ -63,4 +63,37 @@ pub spec fn was_one_wrong(sample: Sample, answers: [Answer]) -> Bool {
 
 pub spec fn is_deserved(sample: Sample, finding: Finding) -> Bool {
   was_one_wrong(sample, [finding.whole] + finding.parts)
+}
+
+// What a check that passed is worth, going by the records in its whole and its first part.
+pub spec fn evidence_in(
+  sample: Sample,
+  relation: Relation,
+  whole: [Text],
+  first: [Text],
+) -> Evidence {
+  if first.size == 0 { return :matched_nothing }
+
+  matches_all = if relation is :partition {
+    covers(sample, first, whole)
+  } else {
+    has_all(sample, whole)
+  }
+
+  if matches_all { :matched_everything } else { :selective }
+}
+
+// The ids have some of the sample's records, and lack others.
+pub spec fn divides(sample: Sample, ids: [Text]) -> Bool {
+  (any row in sample.rows { ids.has(row.record.id) }) and not has_all(sample, ids)
+}
+
+pub spec fn has_all(sample: Sample, ids: [Text]) -> Bool {
+  every row in sample.rows { ids.has(row.record.id) }
+}
+
+pub spec fn covers(sample: Sample, part: [Text], whole: [Text]) -> Bool {
+  every row in sample.rows {
+    if whole.has(row.record.id) { part.has(row.record.id) }
+  }
 }

@@ -2,7 +2,8 @@
 
 import ../filter { Filter, Record }
 import ../judge { add_up, came_too_often, times_in, went_missing }
-import ../law { Group }
+import ../law { Group, Relation }
+import ../rules { covers, divides, has_all }
 import ../sample { Row, Sample }
 
 pub proof fn right_results_add_up(
@@ -38,5 +39,66 @@ proof fn copies_add_up(sample: Sample, row: Row, filters: [Filter], parts: [List
 
   if parts.size > 0 {
     copies_add_up(sample, row, filters[..parts.size - 1], parts[..parts.size - 1])
+  }
+}
+
+// Once results add up, their sizes are enough to tell which of them matched everything.
+pub proof fn sizes_tell(sample: Sample, relation: Relation, whole: [Text], parts: [List<Text>]) {
+  require parts.size >= 1, add_up(sample, relation, whole, parts)
+
+  claim (whole.size == sample.rows.sum(row => row.copies)) == has_all(sample, whole)
+  claim (parts[0].size == whole.size) == covers(sample, parts[0], whole)
+  claim covers(sample, whole, parts[0])
+  claim parts[0].size == 0 or any row in sample.rows { parts[0].has(row.record.id) }
+
+  spec first = parts[0]
+  prove every row in sample.rows {
+    first.count_of(row.record.id) <= times_in(parts, row.record.id)
+  }
+
+  prove every row in sample.rows {
+    whole.count_of(row.record.id) == if whole.has(row.record.id) { row.copies } else { 0 }
+  }
+
+  prove every row in sample.rows {
+    first.count_of(row.record.id) == if first.has(row.record.id) { row.copies } else { 0 }
+  }
+
+  prove covers(sample, whole, first)
+  prove every id in whole { sample.position(id) is not none }
+  prove every id in first { sample.position(id) is not none }
+  size_by_rows(sample, whole)
+  size_by_rows(sample, first)
+  equal_sums(sample.rows, row => whole.count_of(row.record.id), row => row.copies)
+  equal_sums(
+    sample.rows,
+    row => first.count_of(row.record.id),
+    row => whole.count_of(row.record.id),
+  )
+}
+
+proof fn equal_sums(rows: [Row], less: fn(Row) -> Int, more: fn(Row) -> Int) {
+  require every row in rows { less(row) <= more(row) }
+
+  claim rows.sum(less) <= rows.sum(more)
+  claim (rows.sum(less) == rows.sum(more)) == every row in rows { less(row) == more(row) }
+
+  if rows.size > 0 { equal_sums(rows[..rows.size - 1], less, more) }
+}
+
+proof fn size_by_rows(sample: Sample, ids: [Text]) {
+  require every id in ids { sample.position(id) is not none }
+
+  claim ids.size == sample.rows.sum(row => ids.count_of(row.record.id))
+
+  if ids.last() is some(last) and sample.position(last) is some(at) {
+    spec rest = ids[..ids.size - 1]
+    size_by_rows(sample, rest)
+    sum_differs_at(
+      sample.rows,
+      at,
+      row => ids.count_of(row.record.id),
+      row => rest.count_of(row.record.id),
+    )
   }
 }
