@@ -3,6 +3,7 @@
 import ./check { Check, Finding, Query }
 import ./filter { Condition, Filter }
 import ./law { Law }
+import ./rules { is_deserved, was_seen }
 import ./sample { Sample }
 
 // It's the check's recipe that's cut down and not its queries, so they still have to add up. Each
@@ -12,8 +13,19 @@ pub fn reduce<E>(
   take finding: Finding,
   engine: fn(Query) -> List<Text> fails E,
 ) -> Finding fails E {
-  // allow(may-not-terminate): each candidate is smaller than the check that it came from.
+  claim if succeeds {
+    identical(result, old finding) or (was_seen(result) and is_deserved(sample, result))
+  }
+
+  claim if succeeds { check_size(result.check) <= check_size((old finding).check) }
+  claim if succeeds { all_passed(sample, candidates(result.check)) }
+
   loop {
+    invariant identical(finding, old finding)
+      or (was_seen(finding) and is_deserved(sample, finding))
+    invariant check_size(finding.check) <= check_size((old finding).check)
+    decreases check_size(finding.check)
+
     finding = first_failure(sample, candidates(finding.check), engine) else return finding
   }
 }
@@ -23,7 +35,17 @@ fn first_failure<E>(
   checks: [Check],
   engine: fn(Query) -> List<Text> fails E,
 ) -> Finding? fails E {
-  for check in checks {
+  claim if succeeds and result is some(finding) {
+    was_seen(finding)
+      and is_deserved(sample, finding)
+      and any check in checks { identical(check, finding.check) }
+  }
+
+  claim if succeeds and result is none { all_passed(sample, checks) }
+
+  for at, check in checks {
+    invariant all_passed(sample, checks[..at])
+
     if check.is_supported(sample.schema) and check.run(sample, engine) is :failed(finding) {
       return finding
     }
@@ -32,8 +54,18 @@ fn first_failure<E>(
   none
 }
 
+// Each of the checks that the schema supports has been run, and passed.
+spec fn all_passed(sample: Sample, checks: [Check]) -> Bool {
+  every check in checks {
+    not check.is_supported(sample.schema)
+      or any Check.run(tried) returned :passed(_) { identical(tried, check) }
+  }
+}
+
 // The checks that are one step smaller, with the largest steps first.
 fn candidates(check: Check) -> List<Check> {
+  claim every less in result { check_size(less) < check_size(check) }
+
   var checks = List<Check>()
   if check.order is not none { checks.push(Check { law: check.law }) }
   if check.law is not :unfiltered { checks.push(Check { law: :unfiltered, order: check.order }) }
@@ -41,6 +73,8 @@ fn candidates(check: Check) -> List<Check> {
 }
 
 fn smaller_laws(law: Law) -> List<Law> {
+  claim every less in result { law_size(less) < law_size(law) }
+
   match law {
     :unfiltered => []
     :lookup(name, condition) => smaller_conditions(condition).map(less => Law.lookup(name, less))
@@ -60,15 +94,23 @@ fn smaller_laws(law: Law) -> List<Law> {
 }
 
 fn smaller_pairs(a: Filter, b: Filter) -> List<(Filter, Filter)> {
+  claim every pair in result {
+    filter_size(pair.0) + filter_size(pair.1) < filter_size(a) + filter_size(b)
+  }
+
   smaller_operands(a).map(less => (less, copy b)) + smaller_operands(b).map(less => (copy a, less))
 }
 
 // One of a law's own filters may be left out altogether.
 fn smaller_operands(filter: Filter) -> List<Filter> {
+  claim every less in result { filter_size(less) < filter_size(filter) }
+
   if filter is :everything { [] } else { [Filter.everything] + smaller_filters(filter) }
 }
 
 fn smaller_filters(filter: Filter) -> List<Filter> {
+  claim every less in result { filter_size(less) < filter_size(filter) }
+
   match filter {
     :everything | :is_missing(_) => []
     :field(name, condition) => smaller_conditions(condition).map(less => Filter.field(name, less))
@@ -88,6 +130,8 @@ fn smaller_filters(filter: Filter) -> List<Filter> {
 
 // Values are kept as they are, since they came from the data and point to the records concerned.
 fn smaller_conditions(condition: Condition) -> List<Condition> {
+  claim every less in result { condition_size(less) < condition_size(condition) }
+
   match condition {
     :compare(_, _) | :starts_with(_) | :contains(_) => []
     :between(low, high) => [:compare(:at_least, low), :compare(:at_most, high)]
@@ -95,5 +139,39 @@ fn smaller_conditions(condition: Condition) -> List<Condition> {
     :one_of(choices) => {
       List.filled_by(choices.size, at => Condition.one_of(choices[..at] + choices[at + 1..]))
     }
+  }
+}
+
+spec fn check_size(check: Check) -> Int { law_size(check.law) + Int(check.order is not none) }
+
+spec fn law_size(law: Law) -> Int {
+  claim result >= 0
+
+  match law {
+    :unfiltered => 0
+    :lookup(_, condition) | :relaxing(_, condition, _) => condition_size(condition)
+    :true_false_unknown(a, b) | :narrowing(a, b) | :widening(a, b) =>
+      1 + filter_size(a) + filter_size(b)
+    :around_value(filter, _, _) | :rewriting(filter, _) => 1 + filter_size(filter)
+  }
+}
+
+spec fn filter_size(filter: Filter) -> Int {
+  claim result >= Int(filter is not :everything)
+
+  match filter {
+    :everything => 0
+    :is_missing(_) => 1
+    :field(_, condition) => condition_size(condition)
+    :negated(inner) => 1 + filter_size(inner)
+    :both(a, b) | :either(a, b) => 1 + filter_size(a) + filter_size(b)
+  }
+}
+
+spec fn condition_size(condition: Condition) -> Int {
+  match condition {
+    :compare(_, _) | :starts_with(_) | :contains(_) => 1
+    :between(_, _) => 2
+    :one_of(choices) => 1 + choices.size
   }
 }

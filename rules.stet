@@ -65,6 +65,11 @@ pub spec fn is_deserved(sample: Sample, finding: Finding) -> Bool {
   was_one_wrong(sample, [finding.whole] + finding.parts)
 }
 
+// A run of some check gave just this finding.
+pub spec fn was_seen(finding: Finding) -> Bool {
+  any Check.run returned :failed(seen) { identical(seen, finding) }
+}
+
 // What a check that passed is worth, going by the records in its whole and its first part.
 pub spec fn evidence_in(
   sample: Sample,
