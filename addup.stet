@@ -12,6 +12,9 @@ import ./order
 import ./reduce { reduce }
 import ./report
 import ./rewrite
+import ./rules {
+  counts_every_pass, has_every_run_passed, is_deserved, passes, was_always_right, was_seen,
+}
 import ./sample
 import ./schema
 
@@ -75,10 +78,43 @@ pub fn verify<E>(
   engine: fn(Query) -> List<Text> fails E,
   options: Options = Options {},
 ) -> Report fails E {
+  claim before Check.run(_, given) { identical(given, sample) }
+  claim before check.fetch(_, query) {
+    sample.schema.supports(query.filter)
+      and if query.order is some(asked) { sample.schema.can_sort_by(asked.field) }
+  }
+
+  claim if succeeds { Check.run called }
+
+  // A correct engine is never accused, and no check that failed goes unreported.
+  claim if succeeds and was_always_right(sample) { result.findings.is_empty() }
+  claim if succeeds {
+    every finding in result.findings { was_seen(finding) and is_deserved(sample, finding) }
+  }
+
+  claim if succeeds { result.findings.is_empty() == has_every_run_passed() }
+
+  // The runs that reducing makes aren't tallied, so a report with findings may count fewer.
+  claim if succeeds { result.tally.selective <= passes(:selective) }
+  claim if succeeds and result.findings.is_empty() {
+    counts_every_pass(result.tally) and result.tally.failed == 0
+  }
+
+  claim if succeeds {
+    result.tally.total() == options.checks or result.findings.size == options.max_findings
+  }
+
   var drawer = Drawer.new(sample, options.seed, options.max_conditions)
   var findings = List<Finding>(), tally = Tally {}, asked = Set<Text>()
 
-  for _ in 0..options.checks {
+  for done in 0..options.checks {
+    invariant tally.total() == done
+    invariant if done > 0 { Check.run called } else { asked.is_empty() }
+    invariant every finding in findings { was_seen(finding) and is_deserved(sample, finding) }
+    invariant findings.is_empty() == has_every_run_passed()
+    invariant tally.selective <= passes(:selective)
+    invariant if findings.is_empty() { counts_every_pass(tally) and tally.failed == 0 }
+
     drawn = drawer.check()
     key = drawn.key(sample.schema.missing)
     if asked.has(key) {

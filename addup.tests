@@ -102,6 +102,37 @@ test "drawing the same check again adds no evidence" {
   expect found.tally.repeats > 400 and found.tally.total() == 1000
 }
 
+test "the tally agrees with a plain count of the checks that were drawn" {
+  records = animals().rows.first_items(8).map(row => row.record)
+  sample = Sample.new(schema(each(Missing.all)), records + records[..3])
+  engine = Engine { sample }
+  options = Options { seed: 7, checks: 400, max_conditions: 2 }
+
+  var drawer = Drawer.new(sample, options.seed, options.max_conditions)
+  var seen = List<(Group, Order?)>(), expected = Tally {}
+  for _ in 0..options.checks {
+    drawn = drawer.check()
+    group = drawn.law.group(sample.schema.missing)
+    whole = Set.of(engine.run(Query { filter: group.whole }))
+    first = Set.of(engine.run(Query { filter: group.parts[0] }))
+    if seen.has((group, drawn.order)) {
+      expected.repeats += 1
+    } else if first.is_empty() {
+      expected.matched_nothing += 1
+    } else if first.size == 8
+        or whole.size == if group.relation is :partition { first.size } else { 8 } {
+      expected.matched_everything += 1
+    } else {
+      expected.selective += 1
+    }
+
+    seen.push((group, drawn.order))
+  }
+
+  expect report_on(engine, options).tally == expected
+  expect [expected.repeats, expected.matched_nothing, expected.matched_everything].all(n => n > 0)
+}
+
 test "a run stops when it has enough findings" {
   found = report_on(Engine { sample: animals(), bug: :ignores_filter }, Options { max_findings: 2 })
   expect found.findings.size == 2 and found.tally.total() < 100

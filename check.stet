@@ -78,10 +78,6 @@ pub fn Check.run<E>(self, sample: Sample, engine: fn(Query) -> List<Text> fails 
   }
 
   claim if succeeds and result is :failed(finding) { is_deserved(sample, finding) }
-  claim if succeeds and result is :failed(finding) and @order is none {
-    finding.misordered.is_empty()
-  }
-
   claim if succeeds and result is :passed(found) {
     found == evidence_in(sample, due.relation, fetched()[0], fetched()[1])
   }

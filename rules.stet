@@ -5,6 +5,7 @@
 
 import ./check { Answer, Check, Evidence, Finding, Misordered, Query, Source }
 import ./law { Group, Relation }
+import ./report { Tally }
 import ./sample { Sample }
 
 // The ids that each query has returned so far.
@@ -61,8 +62,11 @@ pub spec fn was_one_wrong(sample: Sample, answers: [Answer]) -> Bool {
   }
 }
 
+// The engine got one of the finding's queries wrong, and isn't blamed for an order that nobody
+// asked for.
 pub spec fn is_deserved(sample: Sample, finding: Finding) -> Bool {
   was_one_wrong(sample, [finding.whole] + finding.parts)
+    and (finding.check.order is not none or finding.misordered.is_empty())
 }
 
 // A run of some check gave just this finding.
@@ -101,4 +105,26 @@ pub spec fn covers(sample: Sample, part: [Text], whole: [Text]) -> Bool {
   every row in sample.rows {
     if whole.has(row.record.id) { part.has(row.record.id) }
   }
+}
+
+// Each of the engine's answers had the right records, in the order that was asked for.
+pub spec fn was_always_right(sample: Sample) -> Bool {
+  every check.fetch(_, query, source) returned ids {
+    source is :sample or (sample.is_right(query.filter, ids) and is_in_order(sample, query, ids))
+  }
+}
+
+pub spec fn has_every_run_passed() -> Bool {
+  every Check.run returned outcome { outcome is :passed(_) }
+}
+
+pub spec fn passes(evidence: Evidence) -> Int {
+  Check.run.calls.count(call => call.result is some(:passed(found)) and found == evidence)
+}
+
+// The tally has each check that passed, under what it was worth.
+pub spec fn counts_every_pass(tally: Tally) -> Bool {
+  tally.selective == passes(:selective)
+    and tally.matched_everything == passes(:matched_everything)
+    and tally.matched_nothing == passes(:matched_nothing)
 }
