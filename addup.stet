@@ -3,6 +3,8 @@
 
 pub module
 
+must only panic explicitly
+
 import ./check
 import ./draw { Drawer }
 import ./filter
@@ -78,7 +80,10 @@ pub fn verify<E>(
   engine: fn(Query) -> List<Text> fails E,
   options: Options = Options {},
 ) -> Report fails E {
-  claim before Check.run(_, given) { identical(given, sample) }
+  claim before Check.run(tried, given) {
+    identical(given, sample) and tried.is_supported(sample.schema)
+  }
+
   claim before check.fetch(_, query) {
     sample.schema.supports(query.filter)
       and if query.order is some(asked) { sample.schema.can_sort_by(asked.field) }

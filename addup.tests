@@ -141,3 +141,22 @@ test "a run stops when it has enough findings" {
 data Offline {}
 
 expect verify(animals(), _ => fail Offline {}) fails Offline {}
+
+test "the engine's failure is passed on whenever it comes, even while a check is being reduced" {
+  engine = Engine { sample: animals(), bug: :not_admits_missing }
+  options = Options { max_findings: 1 }
+  var calls = 0
+  _ = verify(engine.sample, query => {
+    calls += 1
+    engine.run(query)
+  }, options)
+
+  for failing in 0..calls {
+    var made = 0
+    expect verify(engine.sample, query => {
+      made += 1
+      if made == failing + 1 { fail Offline {} }
+      engine.run(query)
+    }, options) fails Offline {}
+  }
+}

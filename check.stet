@@ -56,10 +56,9 @@ pub fn Check.key(self, missing: Missing) -> Text {
   "{group.relation} {Query { filter: group.whole, order: @order }} {group.parts}"
 }
 
+// It panics if the check is one that the schema doesn't support, which `verify` never draws.
 pub fn Check.run<E>(self, sample: Sample, engine: fn(Query) -> List<Text> fails E) -> Outcome
     fails E {
-  require @is_supported(sample.schema)
-
   spec due = @law.group(sample.schema.missing)
 
   claim before fetch(_, query, source) { is_query_at(fetch.calls.size, self, due, query, source) }
@@ -83,6 +82,8 @@ pub fn Check.run<E>(self, sample: Sample, engine: fn(Query) -> List<Text> fails 
   }
 
   claim if succeeds and result is :passed(:selective) { divides(sample, fetched()[1]) }
+
+  if not @is_supported(sample.schema) { panic("the schema doesn't support this check") }
 
   group = @law.group(sample.schema.missing)
   prove identical(group, due)
@@ -163,6 +164,9 @@ fn Results.add<E>(
   engine: fn(Query) -> List<Text> fails E,
 ) fails E {
   claim if query.order is none { @misordered.size == old @misordered.size }
+  claim if succeeds {
+    @ids.size == old @ids.size + 1 and @answers.size == old @answers.size + 1
+  }
 
   ids = fetch(sample, query, source, engine)
   if source is :engine and query.order is some(order) {

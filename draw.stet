@@ -14,6 +14,12 @@ pub type Positive = Int where it >= 1
 // A field, and the different values that it has in the sample, from the least.
 type Column { field: Field, values: List<Value> } where values.size >= 1
 
+spec fn Column.is_of(self, sample: Sample) -> Bool {
+  sample.schema.field(@field.name) is some(field)
+    and field.kind == @field.kind
+    and every value in @values { value.kind() == @field.kind }
+}
+
 pub type Drawer {
   sample: read Sample,
   columns: List<Column>,
@@ -21,16 +27,22 @@ pub type Drawer {
   rng: random.Rng,
   drawn: Int = 0,
   // The values that haven't been looked up yet, as places in `columns` and then in its `values`.
-  lookups: List<(Int, Int)>,
+  lookups: List<(Size, Size)>,
   // One check's conditions often take their values from the same row, so that an `and` of them
   // matches something, and often test the same column, so that an engine is tempted to merge them.
   row: Int = 0,
-  column: Int = 0,
-}
+  column: Size = 0,
+} where column < columns.size
+  claim every lookup in @lookups {
+    lookup.0 < @columns.size and lookup.1 < @columns[lookup.0].values.size
+  }
+  claim every each in @columns { each.is_of(@sample) }
 
 pub fn Drawer.new(sample: Sample, seed: Int, max_conditions: Positive) -> Drawer {
+  claim identical(result.sample, sample)
+
   columns = sample.schema.fields.map(field => column_of(sample, field))
-  var rng = random.new(seed), lookups = List<(Int, Int)>()
+  var rng = random.new(seed), lookups = List<(Size, Size)>()
   for column_at, column in columns {
     for value_at in 0..column.values.size { lookups.push((column_at, value_at)) }
   }
@@ -40,6 +52,10 @@ pub fn Drawer.new(sample: Sample, seed: Int, max_conditions: Positive) -> Drawer
 }
 
 fn column_of(sample: Sample, field: Field) -> Column {
+  claim if sample.schema.field(field.name) is some(declared) and declared.kind == field.kind {
+    result.is_of(sample)
+  }
+
   var values = sample.rows.filter_map(row => row.record.fields.get(field.name))
   values.sort_with((a, b) => a.compare(b) is :less)
   values.dedup()
@@ -61,26 +77,44 @@ fn placeholder(field: Field) -> Value {
 // An index may lose a record under just one value, which chance could take very long to hit. So
 // every fourth check looks up a value that hasn't had its turn, until they all have.
 pub fn Drawer.check(edit self) -> Check {
+  claim result.is_supported(@sample.schema) and identical(@sample, old @sample)
+
   @drawn += 1
   if @drawn == 1 { return Check { law: :unfiltered } }
   if @drawn % 4 == 0 and @lookups.pop() is some((column_at, value_at)) {
-    column = @columns[column_at]
-    return Check { law: :lookup(column.field.name, :compare(:equal, column.values[value_at])) }
+    return Check { law: @lookup(column_at, value_at) }
   }
 
   @random_check()
 }
 
+fn Drawer.lookup(self, column_at: Size, value_at: Size) -> Law {
+  proved require column_at < @columns.size and value_at < @columns[column_at].values.size
+
+  claim never panics
+
+  if @columns.get(column_at) is some(column) and column.values.get(value_at) is some(value) {
+    return :lookup(column.field.name, :compare(:equal, value))
+  }
+
+  panic("each lookup is of a column's value")
+}
+
+// A quarter of all tries are `true_false_unknown`, which every schema supports. So the chance that
+// this many fail is under 1 in 10^24, and the check that's given then is tallied as a repeat.
+const most_tries = 200
+
 // Returns a check that the schema supports, and that doesn't just compare a query with itself.
 fn Drawer.random_check(edit self) -> Check {
-  // Every schema supports `true_false_unknown`, so this ends after a few tries.
-  loop {
+  for _ in 0..most_tries {
     if not @sample.rows.is_empty() { @row = @rng.below(@sample.rows.size) }
     @column = @rng.below(@columns.size)
     law = @law() else continue
     check = Check { law, order: @order() }
     if @is_usable(check) { return check }
   }
+
+  Check { law: :unfiltered }
 }
 
 fn Drawer.is_usable(self, check: Check) -> Bool {
@@ -204,12 +238,28 @@ fn Drawer.value(edit self) -> Value {
 // Returns a value that probably no record has. A number stays within the data's range, which the
 // engine is known to be able to hold.
 fn just_above(value: Value, next: Value) -> Value {
+  claim if value is :int(low) and next is :int(high) and low <= high {
+    result is :int(number) and low <= number <= high
+  }
+
+  claim if value is :float(low)
+      and next is :float(high)
+      and low.is_finite()
+      and high.is_finite()
+      and low <= high {
+    result is :float(number) and low <= number <= high
+  }
+
   match (value, next) {
-    (:int(number), _) => :int(number + 1)
+    (:int(low), :int(high)) if low < high => :int(low + 1)
     (:float(low), :float(high)) => :float((low / 2.0 + high / 2.0).clamp(low, high))
     (:text(text), _) => :text(text + "a")
     else => value
   }
 }
 
-fn Drawer.pick<T: Copy>(edit self, choices: [T]) -> T { choices[@rng.below(choices.size)] }
+fn Drawer.pick<T: Copy>(edit self, choices: [T]) -> T {
+  require choices.size >= 1
+
+  choices[@rng.below(choices.size)]
+}

@@ -23,14 +23,14 @@ pub fn Faults.is_empty(self) -> Bool {
 // A filter can't tell the copies of a record apart, so a query has to return all of them or none.
 fn is_partial(loaded: Int, returned: Int) -> Bool { 0 < returned < loaded }
 
-fn is_missing(relation: Relation, loaded: Int, in_whole: Int, in_parts: Int) -> Bool {
+fn is_missing(relation: Relation, loaded: Int, in_whole: Int, in_parts: i128) -> Bool {
   whole_needs_it = in_whole > 0 or in_parts > 0
   parts_need_it = in_parts > 0 or (in_whole > 0 and relation is not :containment)
   (whole_needs_it and in_whole < loaded) or (parts_need_it and in_parts < loaded)
 }
 
 // This holds even if both sides repeat the record, and so agree.
-fn is_repeated(loaded: Int, in_whole: Int, in_parts: Int) -> Bool {
+fn is_repeated(loaded: Int, in_whole: Int, in_parts: i128) -> Bool {
   in_whole > loaded or in_parts > loaded
 }
 
@@ -72,7 +72,7 @@ pub fn judge(sample: Sample, relation: Relation, whole: [Text], parts: [List<Tex
     }
 
     in_whole = whole_times[position]
-    in_parts = part_times.sum(times => times[position])
+    in_parts = part_times.sum(times => i128(times[position]))
     is_split = part_times.any(times => is_partial(row.copies, times[position]))
     prove (is_split or is_missing(relation, row.copies, in_whole, in_parts))
       == went_missing(relation, row, whole, parts)

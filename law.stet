@@ -32,10 +32,9 @@ pub data Group {
   parts: List<Filter>,
   // Whether the parts' results are read from the sample, and not asked of the engine.
   are_parts_known: Bool = false,
-}
+} where parts.size >= 1
 
 pub fn Law.group(self, missing: Missing) -> Group {
-  claim result.parts.size >= 1
   claim every record: Record { result.adds_up(record, missing) }
   claim result.are_parts_known == (self is :lookup(_, _))
   claim if self is :true_false_unknown(scope, filter) {

@@ -1,5 +1,6 @@
-// Theorems that join the laws to the judge. This file is only here for its proofs.
+// Theorems about the package as a whole. This file is only here for its proofs.
 
+import ./addup { Options, Query, Report, verify }
 import ./judge { judge, times_in }
 import ./law { Law, Relation }
 import ./proofs/counting { right_results_add_up }
@@ -33,4 +34,16 @@ pub proof fn passing_results_add_up(
     not ids.has(id)
       or (sample.position(id) is some(at) and ids.count_of(id) == sample.rows[at].copies)
   }
+}
+
+// The package's own loops and recursions all end. This isn't claimed on `verify`, since a user's
+// engine may wait for as long as it likes.
+pub fn verify_ends(
+  sample: Sample,
+  engine: pure fn(Query) -> List<Text>,
+  options: Options,
+) -> Report {
+  claim terminates
+
+  verify(sample, engine, options)
 }

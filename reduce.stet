@@ -20,6 +20,7 @@ pub fn reduce<E>(
   claim if succeeds { check_size(result.check) <= check_size((old finding).check) }
   claim if succeeds { all_passed(sample, candidates(result.check)) }
 
+  // allow(may-not-terminate): `stet prove` shows that it ends, from the claim on `candidates`.
   loop {
     invariant identical(finding, old finding)
       or (was_seen(finding) and is_deserved(sample, finding))

@@ -21,11 +21,14 @@ pub fn Tally.with_pass(self, evidence: Evidence) -> Tally {
   claim result.total() == @total() + 1
   claim result.selective == @selective + Int(evidence is :selective)
 
+  var next = self
   match evidence {
-    :selective => Tally { ..self, selective: @selective + 1 }
-    :matched_everything => Tally { ..self, matched_everything: @matched_everything + 1 }
-    :matched_nothing => Tally { ..self, matched_nothing: @matched_nothing + 1 }
+    :selective => next.selective += 1
+    :matched_everything => next.matched_everything += 1
+    :matched_nothing => next.matched_nothing += 1
   }
+
+  next
 }
 
 pub data Report { findings: List<Finding>, tally: Tally }

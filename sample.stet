@@ -11,18 +11,20 @@ pub type Sample {
   pub readonly rows: List<Row>,
   // The place in `rows` of each id.
   positions: Map<Text, Size>,
-}
+  loaded: Size,
+} where schema.fields.size >= 1
+  claim @loaded == @rows.sum(row => row.copies)
   claim every id, position in @positions {
     position < @rows.size and @rows[position].record.id == id
   }
   claim every position, row in @rows {
     @positions.get(row.record.id) == position and row.copies >= 1
   }
-  claim is_well_formed(@schema)
+  claim has_unique_names(@schema)
   claim every row in @rows { fits(@schema, row.record) }
 
-spec fn is_well_formed(schema: Schema) -> Bool {
-  schema.fields.size >= 1 and every at, field in schema.fields {
+spec fn has_unique_names(schema: Schema) -> Bool {
+  every at, field in schema.fields {
     every earlier in 0..at { schema.fields[earlier].name != field.name }
   }
 }
@@ -59,16 +61,37 @@ pub SampleError is Shown {
 
 // A record may be listed more than once, and the engine should then return it that many times.
 pub fn Sample.new(schema: Schema, records: [Record]) -> Sample fails SampleError {
-  claim succeeds == (is_well_formed(schema) and can_be_loaded(schema, records))
+  claim succeeds
+    == (schema.fields.size >= 1 and has_unique_names(schema) and can_be_loaded(schema, records))
   claim if succeeds { identical(result.schema, schema) and result.holds(records) }
 
-  check_schema(schema)
-  var sample = Sample { schema, rows: [], positions: Map() }
+  if schema.fields.is_empty() { fail :no_fields }
+  check_names(schema)
+  var sample = Sample { schema, rows: [], positions: Map(), loaded: 0 }
   for at, record in records {
     invariant identical(sample.schema, schema) and sample.holds(records[..at])
     invariant can_be_loaded(schema, records[..at])
 
+    // An earlier record with this id equals its row's, so `add` compares this one with them all.
+    prove every other in records[..at] {
+      if other.id == record.id {
+        sample.position(record.id) is some(row)
+          and (sample.rows[row].record == record) == (other == record)
+          and (other == record) == (record == other)
+      }
+    }
+
+    prove if fits(schema, record) { record == record }
     sample.add(record)
+    prove every other in records[..at] {
+      sample.position(other.id) is some(row) and sample.rows[row].record == other
+    }
+
+    prove sample.position(record.id) is some(row) and sample.rows[row].record == record
+    prove every row in sample.rows {
+      row.copies
+        == records[..at].count(other => other.id == row.record.id) + Int(record.id == row.record.id)
+    }
   }
 
   sample
@@ -91,20 +114,25 @@ pub spec fn Sample.holds(self, records: [Record]) -> Bool {
 }
 
 fn Sample.add(edit self, record: Record) fails SampleError {
+  claim succeeds
+    == (fits(@schema, record)
+      and if (old self).position(record.id) is some(at) { (old @rows)[at].record == record })
+  claim identical(@schema, old @schema)
+
   check_record(@schema, record)
-  if @positions.get(record.id) is some(position) {
+  if @position(record.id) is some(position) {
     if @rows[position].record != record { fail :ambiguous_id(record.id) }
     @rows[position].copies += 1
   } else {
     @positions[record.id] = @rows.size
     @rows.push(Row { record, copies: 1 })
   }
+
+  @loaded += 1
 }
 
-fn check_schema(schema: Schema) fails SampleError {
-  claim succeeds == is_well_formed(schema)
-
-  if schema.fields.is_empty() { fail :no_fields }
+fn check_names(schema: Schema) fails SampleError {
+  claim succeeds == has_unique_names(schema)
 
   var names = Set<Text>()
   for at, field in schema.fields {
@@ -131,12 +159,16 @@ fn check_record(schema: Schema, record: Record) fails SampleError {
 pub fn Sample.position(self, id: Str) -> Size? {
   claim if result is some(position) { position < @rows.size }
   claim every position, row in @rows { (row.record.id == id) == (result == position) }
+  claim never panics
 
-  @positions.get(id)
+  // Without this test, a user's `stet add` would have to prove the claims to know that it holds.
+  position = try @positions.get(id)
+  if position >= @rows.size { panic("each position is that of a row") }
+  position
 }
 
 // How many records were loaded, with copies counted.
-pub fn Sample.size(self) -> Int { @rows.sum(row => row.copies) }
+pub fn Sample.size(self) -> Int { @loaded }
 
 // What a correct engine returns, found by a plain scan. An engine may compare texts in its own way,
 // so the checks only rely on this for the whole sample, and for the least that a lookup must find.

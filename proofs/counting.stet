@@ -1,7 +1,7 @@
 // Lemmas that count a result's ids by the sample's rows.
 
 import ../filter { Filter, Record }
-import ../judge { add_up, came_too_often, times_in, went_missing }
+import ../judge { add_up, came_too_often, is_foreign, times_in, went_missing }
 import ../law { Group, Relation }
 import ../rules { covers, divides, has_all }
 import ../sample { Row, Sample }
@@ -65,8 +65,8 @@ pub proof fn sizes_tell(sample: Sample, relation: Relation, whole: [Text], parts
   }
 
   prove covers(sample, whole, first)
-  prove every id in whole { sample.position(id) is not none }
-  prove every id in first { sample.position(id) is not none }
+  prove every id in whole { not is_foreign(sample, id, whole, parts) }
+  prove every id in first { not is_foreign(sample, id, whole, parts) }
   size_by_rows(sample, whole)
   size_by_rows(sample, first)
   equal_sums(sample.rows, row => whole.count_of(row.record.id), row => row.copies)
@@ -87,11 +87,13 @@ proof fn equal_sums(rows: [Row], less: fn(Row) -> Int, more: fn(Row) -> Int) {
 }
 
 proof fn size_by_rows(sample: Sample, ids: [Text]) {
-  require every id in ids { sample.position(id) is not none }
+  require every id in ids {
+    any row in sample.rows { row.record.id == id }
+  }
 
   claim ids.size == sample.rows.sum(row => ids.count_of(row.record.id))
 
-  if ids.last() is some(last) and sample.position(last) is some(at) {
+  if ids.last() is some(last) and sample.rows.find_where(row => row.record.id == last) is some(at) {
     spec rest = ids[..ids.size - 1]
     size_by_rows(sample, rest)
     sum_differs_at(
