@@ -133,6 +133,24 @@ test "the tally agrees with a plain count of the checks that were drawn" {
   expect [expected.repeats, expected.matched_nothing, expected.matched_everything].all(n => n > 0)
 }
 
+test "another seed makes other queries" {
+  engine = Engine { sample: animals() }
+  asked = [0, 0, 1].map(seed => {
+    var queries = List<Query>()
+    _ = verify(
+      engine.sample,
+      query => {
+        queries.push(query)
+        engine.run(query)
+      },
+      Options { seed, checks: 20 },
+    )
+    queries
+  })
+
+  expect asked[0] == asked[1] and asked[0] != asked[2]
+}
+
 test "a run stops when it has enough findings" {
   found = report_on(Engine { sample: animals(), bug: :ignores_filter }, Options { max_findings: 2 })
   expect found.findings.size == 2 and found.tally.total() < 100

@@ -60,6 +60,57 @@ test "every law and every rewrite is drawn, with and without an order" {
   expect 100 < checks.count(check => check.order is not none) < 500
 }
 
+test "drawn filters use every operator and connective, and mix their fields" {
+  checks = drawn(animals())
+  filters = checks.filter_map(check => {
+    if check.law is :true_false_unknown(_, filter) { filter } else { none }
+  })
+
+  conditions = filters.flat_map(conditions_in)
+  for operator in Operator.all {
+    expect conditions.any(condition => condition is :compare(used, _) and used == operator)
+  }
+
+  ranges = conditions.filter(condition => condition is :between(_, _)).map(values_in)
+  expect ranges.size > 0 and ranges.all(ends => ends[0].compare(ends[1]) != :greater)
+  expect conditions.any(condition => condition is :one_of([_, _, _, _]))
+  expect filters.any(filter => filter is :is_missing(_))
+  expect filters.any(filter => filter is :negated(:either(_, _)))
+  expect filters.any(filter => filter is :both(:field(a, _), :field(b, _)) and a == b)
+  expect filters.any(filter => filter is :both(:field(a, _), :field(b, _)) and a != b)
+
+  for field in animals().schema.fields {
+    for direction in Direction.all {
+      expect checks.any(check => check.order == Order { field: field.name, direction })
+    }
+  }
+}
+
+test "after the first, no check compares one of the engine's results with itself" {
+  flags = sample_of(Field { name: "tame", kind: :bool }, [:bool(true), :bool(false)])
+  for check in drawn(each(animals(), flags))[1..] {
+    group = check.law.group(:unknown)
+    expect check.law is :lookup(_, _) or group.parts != [group.whole]
+  }
+}
+
+test "a field that's missing everywhere is asked about a placeholder" {
+  value: Value = each(Value.int(0), Value.float(0.0), Value.text("a"), Value.bool(false))
+  asked = conditions_asked(drawn(sample_of(Field { name: "x", kind: value.kind() }, [])))
+  expect asked.size > 0 and asked.flat_map(values_in).all(found => found == value)
+}
+
+test "a short run's lookups are every fourth check, and are spread over the fields" {
+  checks = drawn(animals())[..80]
+  var fields = Set<Text>()
+  for at, check in checks {
+    expect (check.law is :lookup(_, :compare(_, _))) == (at % 4 == 3)
+    if check.law is :lookup(name, :compare(_, _)) { fields.add(name) }
+  }
+
+  expect fields.has("age") and fields.has("name") and fields.has("kg")
+}
+
 test "the whole sample is checked first, and each value is looked up once" {
   values = List.filled_by(250, n => Value.int(n))
   checks = drawn(sample_of(Field { name: "n", kind: :int }, values + values))
@@ -114,6 +165,10 @@ test "a pattern is some whole characters of a value, and is never empty" {
   pieces = conditions_asked(checks)
     .filter_map(asked => if asked is :contains(piece) { piece } else { none })
   expect Set.of(pieces).keys().sorted() == ["a", "n", "né", "é"]
+
+  prefixes = conditions_asked(checks)
+    .filter_map(asked => if asked is :starts_with(prefix) { prefix } else { none })
+  expect Set.of(prefixes).keys().sorted() == ["a", "n", "né"]
 }
 
 test "a drawn filter has up to the given number of conditions" {

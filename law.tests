@@ -33,6 +33,11 @@ test "a bound on a number only moves outward" {
   expect relaxed(:compare(:at_least, :float(3.0)), :float(1.5)) == :compare(:at_least, :float(1.5))
 }
 
+test "an equality or a list gains a choice" {
+  expect relaxed(:compare(:equal, :int(3)), :int(7)) == :one_of([:int(3), :int(7)])
+  expect relaxed(:one_of([:int(3)]), :int(7)) == :one_of([:int(3), :int(7)])
+}
+
 test "a bound on a text stays where it is" {
   expect relaxed(:compare(:less, :text("B")), :text("a")) == :compare(:at_most, :text("B"))
 }
