@@ -69,6 +69,62 @@ test "every planted bug is found, and each finding is small and can be run again
   expect found.findings.any(finding => "{finding.parts[0].query.filter}".size < 60)
 }
 
+// What README.md and NOTES.md say an engine is never given, without asking `Schema.supports`.
+fn is_fair(sample: Sample, filter: Filter) -> Bool {
+  match filter {
+    :everything | :is_missing(_) => true
+    :negated(inner) => is_fair(sample, inner)
+    :both(a, b) | :either(a, b) => is_fair(sample, a) and is_fair(sample, b)
+    :field(name, condition) => {
+      lacks = lacked_by(sample, name)
+      has_ranges = name != "tame" and not lacks.has(:ranges)
+      match condition {
+        :compare(:equal | :not_equal, value) => is_in_range(name, value)
+        :compare(_, value) => has_ranges and is_in_range(name, value)
+        :between(low, high) => has_ranges and is_in_range(name, low) and is_in_range(name, high)
+        :one_of(choices) => choices.size > 0 and choices.all(value => is_in_range(name, value))
+        :starts_with(prefix) => name == "name" and prefix != "" and not lacks.has(:prefixes)
+        :contains(piece) => name == "name" and piece != "" and not lacks.has(:substrings)
+      }
+    }
+  }
+}
+
+fn lacked_by(sample: Sample, name: Str) -> List<Feature> {
+  sample.schema.fields.filter(field => field.name == name).flat_map(field => field.lacks)
+}
+
+// These are the ranges that `animals` has.
+fn is_in_range(name: Str, value: Value) -> Bool {
+  match value {
+    :int(years) => name == "age" and -1 <= years <= 11
+    :float(kg) => name == "kg" and 0.0 <= kg <= 2.5
+    :text(_) => name == "name"
+    :bool(_) => name == "tame"
+  }
+}
+
+test "an engine is only given what it can run, even while its failures are reduced" (
+  lacks: [List<Feature>; 4],
+  missing: Missing,
+  bug: Bug,
+  seed: Int,
+) {
+  var fields = schema(missing).fields
+  for at, lacked in lacks { fields[at].lacks = lacked }
+  sample = Sample.new(Schema { ..schema(missing), fields }, animals().rows.map(row => row.record))
+  engine = Engine { sample, bug }
+  _ = verify(
+    sample,
+    query => {
+      expect is_fair(sample, query.filter)
+      expect not (query.order is some(asked) and lacked_by(sample, asked.field).has(:sorting))
+      engine.run(query)
+    },
+    Options { seed, checks: 30 },
+  )
+}
+
 test "failures that reduce to the same check are one finding" {
   found = report_on(Engine { sample: animals(), bug: :scan_drops_a_record })
   expect found.findings.map(finding => finding.check) == [Check { law: :unfiltered }]

@@ -26,6 +26,55 @@ test "all that's beside the point is cut away" {
   expect found.faults.missing.map(count => count.record.id) == ["r7", "r33"]
 }
 
+test "each kind of law is cut down, and keeps its order while that matters" {
+  culprit = age(:at_least, 3)
+  clutter = cluttered(culprit)
+  cases: List<(Law, Law)> = [
+    (:true_false_unknown(clutter, clutter), :true_false_unknown(:everything, culprit)),
+    (:around_value(clutter, "kg", :float(1.0)), :around_value(culprit, "kg", :float(1.0))),
+    (:narrowing(clutter, clutter), :narrowing(:everything, culprit)),
+    (:widening(clutter, clutter), :widening(:everything, culprit)),
+    (
+      :rewriting(:either(:is_missing("kg"), clutter), :absorption),
+      :rewriting(culprit, :absorption),
+    ),
+    (
+      :relaxing("age", :between(:int(3), :int(9)), :int(1)),
+      :relaxing("age", :compare(:at_least, :int(3)), :int(1)),
+    ),
+    (:lookup("age", :between(:int(3), :int(9))), :lookup("age", :compare(:at_least, :int(3)))),
+  ]
+
+  engine = Engine { sample: animals() }
+  for (large, small) in cases {
+    :failed(finding) = Check { law: large, order: by_weight }.run(
+      engine.sample,
+      query => backward_if_bounded(engine, query),
+    ) else panic("it passed")
+    found = reduce(engine.sample, finding, query => backward_if_bounded(engine, query))
+    expect found.check == Check { law: small, order: by_weight }
+  }
+}
+
+// An engine that sorts backward if the query has 3 as a lower bound on the age.
+fn backward_if_bounded(engine: Engine, query: Query) -> List<Text> {
+  spelled = "{query.filter}"
+  is_bounded = spelled.contains("age >= 3") or spelled.contains("age between 3")
+  if is_bounded { engine.run(query).reversed() } else { engine.run(query) }
+}
+
+test "either side of `and` and `or` can be cut down while the other stays" {
+  a = age(:less, 1)
+  b = age(:less, 2)
+  expect smaller_filters(:both(:negated(a), :negated(b)))
+    == [:negated(a), :negated(b), :both(a, :negated(b)), :both(:negated(a), b)]
+  expect smaller_filters(:either(:negated(a), :negated(b)))
+    == [:negated(a), :negated(b), :either(a, :negated(b)), :either(:negated(a), b)]
+}
+
+expect smaller_conditions(:between(:int(1), :int(2)))
+  == [:compare(:at_least, :int(1)), :compare(:at_most, :int(2))]
+
 test "a scope is dropped" {
   law = Law.true_false_unknown(:negated(:is_missing("kg")), age(:less, 3))
   expect reduced(Check { law }, :not_admits_missing).check.law
