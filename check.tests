@@ -1,3 +1,5 @@
+import sim
+import tasks
 import ./filter { Operator }
 import ./tests/engines { Bug, Engine, animals }
 
@@ -53,6 +55,7 @@ test "a record that no query returns is missed by comparing with what was loaded
 test "a lookup has to find the records that were loaded with the value" {
   found = finding(Check { law: :lookup("age", :compare(:equal, :int(9))) }, :index_drops_a_record)
   expect found.faults.missing.map(count => count.record.id) == ["r7"]
+  expect "{found}".starts_with("The whole should contain the part.\n")
   expect worth(:lookup("age", :compare(:equal, :int(9)))) == :selective
 }
 
@@ -136,6 +139,15 @@ test "a check is unsupported if its rewrite or its order is" {
 
   order = Order { field: "age", direction: :ascending }
   expect not Check { law: :unfiltered, order }.is_supported(schema)
+}
+
+test "running an unsupported check panics" {
+  sim.allow_panics(1)
+  sample = animals()
+  check = Check { law: :lookup("tame", :compare(:less, :bool(true))) }
+  expect tasks.isolated(
+    () => check.run(sample, query => sample.scan(query.filter))
+  ) fails tasks.StopReport { .. }
 }
 
 data Offline {}

@@ -15,6 +15,16 @@ test "each operator accepts what its symbol says" (a: Int, b: Int, missing: Miss
   expect age(:at_least, b).selects(aged(a), missing) == (a >= b)
 }
 
+test "texts compare by their bytes, and floats by their values" (a: Text, b: Text, x: F64, y: F64) {
+  for other in [b, a, a + " ", a.upper_ascii()] {
+    expect (Value.text(a).compare(:text(other)) == :equal) == (a.bytes == other.bytes)
+    expect (Value.text(a).compare(:text(other)) == :less) == (a.bytes < other.bytes)
+  }
+
+  expect (Value.float(x).compare(:float(y)) == :equal) == (x == y)
+  expect (Value.float(x).compare(:float(y)) == :less) == (x < y)
+}
+
 test "between includes both ends, and is empty if they're reversed" {
   years = each(0..6)
   expect Condition.between(:int(2), :int(4)).is_met_by(:int(years)) == (2 <= years <= 4)
@@ -55,4 +65,17 @@ test "a filter prints with its grouping and its texts quoted" {
   name = Filter.field("name", :one_of([:text("a\"b"), :text("")]))
   filter = Filter.both(:either(age(:less, 3), :is_missing("age")), :negated(name))
   expect "{filter}" == `(age < 3 or age is missing) and not (name in ("a\"b", ""))`
+}
+
+// A check's key is made of its printed filters, so whatever they leave out is skipped as a repeat.
+test "a condition prints all that it holds" {
+  expect "{Condition.between(:int(1), :int(2))}" == "between 1 and 2"
+  expect "{Condition.starts_with("a b")}" == `starts with "a b"`
+  expect "{Condition.contains("a b")}" == `contains "a b"`
+  expect Operator.all.map(operator => "{Condition.compare(operator, :bool(true))}")
+    == ["= true", "!= true", "< true", "<= true", "> true", ">= true"]
+}
+
+test "a float prints with all of its digits" (number: F64) {
+  if number.is_finite() { expect "{Value.float(number)}".to_float() == number }
 }

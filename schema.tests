@@ -27,6 +27,7 @@ test "a filter is unsupported if any part of it is" {
     :field("price", :starts_with("1")),
     :field("price", :compare(:equal, :text("1"))),
     :field("price", :between(:int(1), :float(2.0))),
+    :field("price", :between(:float(1.0), :int(2))),
     :field("price", :one_of([:int(1), :bool(true)])),
     :field("price", :one_of([])),
     :field("weight", :compare(:equal, :int(1))),
