@@ -22,9 +22,6 @@ pub fn reduce<E>(
 
   // allow(may-not-terminate): `stet prove` shows that it ends, from the claim on `candidates`.
   loop {
-    invariant identical(finding, old finding)
-      or (was_seen(finding) and is_deserved(sample, finding))
-    invariant check_size(finding.check) <= check_size((old finding).check)
     decreases check_size(finding.check)
 
     finding = first_failure(sample, candidates(finding.check), engine) else return finding

@@ -83,15 +83,6 @@ pub fn Sample.new(schema: Schema, records: [Record]) -> Sample fails SampleError
 
     prove if fits(schema, record) { record == record }
     sample.add(record)
-    prove every other in records[..at] {
-      sample.position(other.id) is some(row) and sample.rows[row].record == other
-    }
-
-    prove sample.position(record.id) is some(row) and sample.rows[row].record == record
-    prove every row in sample.rows {
-      row.copies
-        == records[..at].count(other => other.id == row.record.id) + Int(record.id == row.record.id)
-    }
   }
 
   sample

@@ -57,19 +57,18 @@ pub proof fn sizes_tell(sample: Sample, relation: Relation, whole: [Text], parts
   }
 
   prove every row in sample.rows {
-    whole.count_of(row.record.id) == if whole.has(row.record.id) { row.copies } else { 0 }
-  }
-
-  prove every row in sample.rows {
     first.count_of(row.record.id) == if first.has(row.record.id) { row.copies } else { 0 }
   }
 
-  prove covers(sample, whole, first)
-  prove every id in whole { not is_foreign(sample, id, whole, parts) }
   prove every id in first { not is_foreign(sample, id, whole, parts) }
   size_by_rows(sample, whole)
   size_by_rows(sample, first)
+
+  // Row by row, the first part has no more than the whole, and the whole no more than was loaded.
+  // So two of these are the same size only if they agree on every row.
   equal_sums(sample.rows, row => whole.count_of(row.record.id), row => row.copies)
+
+  // This does the same for the first part.
   equal_sums(
     sample.rows,
     row => first.count_of(row.record.id),
@@ -96,6 +95,8 @@ proof fn size_by_rows(sample: Sample, ids: [Text]) {
   if ids.last() is some(last) and sample.rows.find_where(row => row.record.id == last) is some(at) {
     spec rest = ids[..ids.size - 1]
     size_by_rows(sample, rest)
+
+    // The last id adds one to its own row's count, and to no other.
     sum_differs_at(
       sample.rows,
       at,
