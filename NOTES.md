@@ -14,7 +14,7 @@
 7. A reduced query is one that my engine really got wrong.
 
 ## Other rules
-- A record may be listed in the sample more than once, and a query must then return all of its copies or none. Two different records can't share an id.
+- A record may be listed in the sample more than once, and a query must then return all of its copies or none. If one returns only some, the record is reported as missing, even when another part has the rest. Two different records can't share an id.
 - A sample is refused if its schema has no fields or names one twice, or if a record has an undeclared field, a value of the wrong kind, a NaN or an infinity. An empty sample is accepted, and a correct engine's run on it is inconclusive.
 - A field holds one value. Lists and nested objects aren't supported.
 - -0.0 and 0.0 are the same value.

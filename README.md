@@ -82,13 +82,44 @@ Each of `report.findings` has its reduced queries in `whole` and `parts`. Its `f
 `verify` takes `Options` as a third argument: `seed` (0), `checks` (1,000), `max_conditions` in a drawn filter (4), and `max_findings` (5), at which it stops early. Every fourth check looks up another of the data's values, so to try them all, ask for four times as many checks as the fields have different values. A check makes up to five queries. With a plain scan as the engine, one took about 20 ms on 100,000 records, and 200 ms on a million.
 
 ## What's proved
-These hold for every filter, record and treatment of missing values. A filter's meaning is defined by `Filter.truth` in filter.stet, and it's only tested that this follows the tables above.
+These hold for every sample, treatment of missing values and engine, even one that answers differently each time. An answer is *right* if it has the records that `Filter.truth` in filter.stet selects, each as often as it was loaded, and in order if the query asks for one. rules.stet defines the terms that the claims use.
 
+**The queries**
 - Every rewrite leaves a filter true, false and unknown for just the same records.
-- Every check's filters really do partition, contain or equal one another.
-- Results that have the right records, each as often as it was loaded, are never found to have a missing, repeated or foreign one.
-- If none is found, each id is on both sides equally often, or for containment, no more often in the part. The records that are listed as missing or repeated are exactly those that are.
-- A query with no order is never reported as out of order.
-- The verdict is `:passed` just when there are no findings and some check was selective.
+- Every check's filters really do partition, contain or equal one another. The parts of a true, false and unknown partition are just the whole's records of which the filter is true, false and unknown.
+- `verify` only gives the engine queries that `Schema.supports` and `Schema.can_sort_by` allow.
 
-The rest is only tested: handing the engine's results to that comparison, checking an order, drawing checks, keeping to `lacks`, reducing, tallying and printing. The tests use a separately written engine, both as it is and with each of 17 planted bugs, and SQLite. A pass is evidence about your engine and not a proof, since the checks are a random selection.
+**The sample**
+- It's accepted just when the schema has fields with different names, every record fits them, and no two different records share an id. It then has each record as often as it was listed.
+- `sample.scan` returns the right records.
+
+**One check, by `Check.run`**
+- It passes just when the results add up and are in any order that was asked for. Each id is then on both sides equally often, or for containment, no more often in the part, and each query has all of a record's copies or none.
+- Otherwise the finding lists exactly the records that are missing or repeated and the ids that are foreign, each once, and every number in it is right.
+- It also lists each result that was out of order, with two records that really came the wrong way round. A check with no order is never reported as out of order.
+- A pass is tallied by the records that its queries returned. It's `selective` only if its first part had some of the sample's records and lacked others.
+
+**A whole run, by `verify`**
+- An engine whose answers are all right gets no findings.
+- Each finding, once reduced, is the outcome of a check that was really run, and the engine's answer to one of its queries wasn't right. If any check fails, there's at least one finding.
+- Reducing never makes a check larger, and stops only when each of the next smaller checks that it knows has passed or is unsupported.
+- `tally.selective` is never more than the number of selective passes. If there are no findings, it and the other two kinds of pass are counted exactly. The tally adds up to `checks`, unless the run reached `max_findings`.
+- The verdict is `:passed` just when there are no findings and some check was selective.
+- It ends, if the engine does. That's proved for an engine with no effects.
+
+### Where the proofs stop
+The claims rest on a few definitions that the code shares, so it's only tested that these say what this page does: `Filter.truth`, `Value.compare`, and the schema's account of `lacks`. The claims see the engine through `fetch` in check.stet, and it's only tested that this hands over queries and answers unchanged, and that nothing else calls the engine. They don't cover an engine that itself calls this package's checks.
+
+These are only tested too:
+- Which checks are drawn, that their numbers stay in the data's range, and that their patterns aren't empty.
+- Which checks are skipped as repeats, which smaller checks reducing tries, and which failures are merged into one finding.
+- That an engine with its own collation passes, and that an engine's failure is passed on.
+- Printing.
+
+The tests use a separately written engine, both as it is and with each of 17 planted bugs, and SQLite. A pass is evidence about your engine and not a proof, since the checks are a random selection.
+
+### What's checked at run time
+No index can be out of range. `stet add` still reports these:
+- **3 calls of `panic`.** `Check.run` panics on a hand-made check that the schema doesn't support. It's proved that `verify` never gives it one, and that the other two can't be reached.
+- **17 guards.** Eight are on counters, which would have to reach 2^56. Nine are on the depth of recursion over a filter, which only matters if it's nested thousands deep.
+- **1 loop,** the reducer's. `stet prove` shows that it ends, but `stet add` doesn't run that proof.
