@@ -138,6 +138,15 @@ test "an engine is caught if it treats missing values differently from how it's 
   expect found.verdict() == if declared == engine.sample.schema.missing { :passed } else { :failed }
 }
 
+test "an engine that stores a missing number as 0 is caught" {
+  sample = animals(each(Missing.all), :unsupported)
+  var held = sample.rows.map(row => row.record)
+  for edit record in held { _ = record.fields.get_or_insert("age", :int(0)) }
+
+  engine = Engine { sample: Sample.new(sample.schema, held) }
+  expect verify(sample, query => engine.run(query)).verdict() == :failed
+}
+
 test "records that no filter can tell apart give no evidence" {
   fields: Map<Text, Value> = Map.of_pairs([("age", Value.int(3))])
   records = List.filled_by(each(0, 1, 5), n => Record { id: "{n}", fields })
