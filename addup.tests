@@ -147,6 +147,39 @@ test "an engine that stores a missing number as 0 is caught" {
   expect verify(sample, query => engine.run(query)).verdict() == :failed
 }
 
+fn ids_at_fault(found: Report) -> Set<Text> {
+  counts = found.findings.flat_map(finding => finding.faults.missing + finding.faults.repeated)
+  Set.of(counts.map(count => count.record.id))
+}
+
+// Such an engine's answers all agree with one another, so only the sample can show it up.
+test "a record is named if the engine gained, lost or changed any one of its fields" (
+  at: u8,
+  missing: Missing,
+  seed: Int,
+) {
+  sample = animals(missing, :unsupported)
+  name = each(sample.schema.fields).name
+  var held = sample.rows.map(row => row.record)
+
+  // The first record has no fields, and the second has them all.
+  value: Value? = held[each(0, 1)].fields.get(name)
+  var record = held[at % 40]
+  if value is some(other) {
+    record.fields[name] = other
+  } else {
+    _ = record.fields.swap_remove(name)
+  }
+
+  changed: List<Text> = if record == held[at % 40] { [] } else { [record.id] }
+  held[at % 40] = record
+
+  // The animals have 33 different values.
+  options = Options { seed, checks: 4 * 33, max_findings: 1 }
+  engine = Engine { sample: Sample.new(sample.schema, held) }
+  expect ids_at_fault(verify(sample, query => engine.run(query), options)).keys() == changed
+}
+
 test "records that no filter can tell apart give no evidence" {
   fields: Map<Text, Value> = Map.of_pairs([("age", Value.int(3))])
   records = List.filled_by(each(0, 1, 5), n => Record { id: "{n}", fields })
