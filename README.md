@@ -72,7 +72,7 @@ A *check* is a group of queries, made of a whole and its parts:
 
 - **Partition.** The records where a filter is true, false and unknown make up the whole. So do those where a field is at, below or above a value, or missing.
 - **Containment.** `a or b` contains `a`, which contains `a and b`. A relaxed condition contains the original. A search for a value, a prefix or a substring contains the records that were loaded with it.
-- **Equality.** The unfiltered query returns what was loaded. A filter agrees with its rewrites, which rewrite.stet lists.
+- **Equality.** The unfiltered query returns what was loaded, and `:is_missing` returns the records that were loaded without the field. A filter agrees with its rewrites, which rewrite.stet lists.
 
 ## The report
 `report.verdict()` is `:passed`, `:failed` or `:inconclusive`, which means that nothing failed but no check was evidence. In `report.tally`, only `selective` checks are evidence. Those that `matched_everything` or `matched_nothing`, and `repeats` of earlier ones, are counted separately.

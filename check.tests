@@ -59,6 +59,13 @@ test "a lookup has to find the records that were loaded with the value" {
   expect worth(:lookup("age", :compare(:equal, :int(9)))) == :selective
 }
 
+test "a field has to be missing from just the records that were loaded without it" {
+  found = finding(Check { law: :absence("age") }, :zero_counts_as_missing)
+  expect found.whole.source == :engine and found.parts.map(part => part.source) == [:sample]
+  expect found.faults.missing.map(count => count.record.id) == ["r2", "r28"]
+  expect worth(:absence("age")) == :selective
+}
+
 test "a record that's both false and unknown is repeated" {
   found =
     finding(Check { law: :true_false_unknown(:everything, age(:less, 5)) }, :not_admits_missing)

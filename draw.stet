@@ -7,7 +7,7 @@ import ./law { Law }
 import ./order { Direction, Order }
 import ./rewrite { Rewrite }
 import ./sample { Sample }
-import ./schema { Field }
+import ./schema { Field, Schema }
 
 pub type Positive = Int where it >= 1
 
@@ -20,12 +20,19 @@ spec fn Column.is_of(self, sample: Sample) -> Bool {
     and every value in @values { value.kind() == @field.kind }
 }
 
+spec fn is_fixed_for(schema: Schema, check: Check) -> Bool {
+  (check.law is :unfiltered or (check.law is :absence(name) and schema.field(name) is not none))
+    and check.order is none
+}
+
 pub type Drawer {
   sample: read Sample,
   columns: List<Column>,
   max_conditions: Positive,
   rng: random.Rng,
   drawn: Int = 0,
+  // The fixed checks that haven't been drawn yet, with the next one last.
+  fixed: List<Check>,
   // The values that haven't been looked up yet, as places in `columns` and then in its `values`.
   lookups: List<(Size, Size)>,
   // One check's conditions often take their values from the same row, so that an `and` of them
@@ -37,6 +44,7 @@ pub type Drawer {
     lookup.0 < @columns.size and lookup.1 < @columns[lookup.0].values.size
   }
   claim every each in @columns { each.is_of(@sample) }
+  claim every each in @fixed { is_fixed_for(@sample.schema, each) }
 
 pub fn Drawer.new(sample: Sample, seed: Int, max_conditions: Positive) -> Drawer {
   claim identical(result.sample, sample)
@@ -48,7 +56,17 @@ pub fn Drawer.new(sample: Sample, seed: Int, max_conditions: Positive) -> Drawer
   }
 
   rng.shuffle(edit lookups)
-  Drawer { sample, columns, max_conditions, rng, lookups }
+  fixed = fixed_checks(sample.schema).reversed()
+  Drawer { sample, columns, max_conditions, rng, fixed, lookups }
+}
+
+// These compare the engine with the sample, and don't depend on its values or on the seed.
+fn fixed_checks(schema: Schema) -> List<Check> {
+  claim every check in result { is_fixed_for(schema, check) }
+
+  var checks: List<Check> = [Check { law: :unfiltered }]
+  for field in schema.fields { checks.push(Check { law: :absence(field.name) }) }
+  checks
 }
 
 fn column_of(sample: Sample, field: Field) -> Column {
@@ -75,12 +93,13 @@ fn placeholder(field: Field) -> Value {
 }
 
 // An index may lose a record under just one value, which chance could take very long to hit. So
-// every fourth check looks up a value that hasn't had its turn, until they all have.
+// every fourth check looks up a value that hasn't had its turn, until they all have. The fixed
+// checks are spaced in the same way, so that those of a wide schema don't crowd out the others.
 pub fn Drawer.check(edit self) -> Check {
   claim result.is_supported(@sample.schema) and identical(@sample, old @sample)
 
   @drawn += 1
-  if @drawn == 1 { return Check { law: :unfiltered } }
+  if @drawn % 4 == 1 and @fixed.pop() is some(check) { return check }
   if @drawn % 4 == 0 and @lookups.pop() is some((column_at, value_at)) {
     return Check { law: @lookup(column_at, value_at) }
   }

@@ -90,7 +90,7 @@ test "after the first, no check compares one of the engine's results with itself
   flags = sample_of(Field { name: "tame", kind: :bool }, [:bool(true), :bool(false)])
   for check in drawn(each(animals(), flags))[1..] {
     group = check.law.group(:unknown)
-    expect check.law is :lookup(_, _) or group.parts != [group.whole]
+    expect check.law is :lookup(_, _) | :absence(_) or group.parts != [group.whole]
   }
 }
 

@@ -11,6 +11,9 @@ pub type Law =
   // The engine finds at least the loaded records that meet the condition. The other laws can't see
   // a record that an index has lost, if the engine works out `not` and != from that same index.
   | lookup(field: Text, condition: Condition)
+  // The engine says that a field is missing from just the records that were loaded without it. The
+  // other laws all hold of an engine that has stored a default in its place.
+  | absence(field: Text)
   // Within the scope, the filter is true, false or unknown of each record.
   | true_false_unknown(scope: Filter, filter: Filter)
   // Within the scope, each record's field is at, below or above the value, or is missing.
@@ -36,7 +39,7 @@ pub data Group {
 
 pub fn Law.group(self, missing: Missing) -> Group {
   claim every record: Record { result.adds_up(record, missing) }
-  claim result.are_parts_known == (self is :lookup(_, _))
+  claim result.are_parts_known == (self is :lookup(_, _) | :absence(_))
   claim if self is :true_false_unknown(scope, filter) {
     result.relation is :partition
       and identical(result.whole, scope)
@@ -57,6 +60,10 @@ pub fn Law.group(self, missing: Missing) -> Group {
     :lookup(name, condition) => {
       filter = Filter.field(name, condition)
       Group { relation: :containment, whole: filter, parts: [filter], are_parts_known: true }
+    }
+    :absence(name) => {
+      filter = Filter.is_missing(name)
+      Group { relation: :equality, whole: filter, parts: [filter], are_parts_known: true }
     }
     :true_false_unknown(scope, filter) => true_false_unknown(scope, filter, missing)
     :around_value(scope, name, value) => {

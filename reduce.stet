@@ -74,7 +74,7 @@ fn smaller_laws(law: Law) -> List<Law> {
   claim every less in result { law_size(less) < law_size(law) }
 
   match law {
-    :unfiltered => []
+    :unfiltered | :absence(_) => []
     :lookup(name, condition) => smaller_conditions(condition).map(less => Law.lookup(name, less))
     :true_false_unknown(scope, filter) => {
       smaller_pairs(scope, filter).map(((a, b)) => Law.true_false_unknown(a, b))
@@ -147,6 +147,7 @@ spec fn law_size(law: Law) -> Int {
 
   match law {
     :unfiltered => 0
+    :absence(_) => 1
     :lookup(_, condition) | :relaxing(_, condition, _) => condition_size(condition)
     :true_false_unknown(a, b) | :narrowing(a, b) | :widening(a, b) =>
       1 + filter_size(a) + filter_size(b)

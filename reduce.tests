@@ -128,6 +128,7 @@ test "a failure that doesn't happen again is kept as it was seen" {
 fn weight(check: Check) -> Int {
   of_law = match check.law {
     :unfiltered => 0
+    :absence(_) => 1
     :lookup(name, condition) | :relaxing(name, condition, _) => 1 + nodes(:field(name, condition))
     :true_false_unknown(a, b) | :narrowing(a, b) | :widening(a, b) => 1 + nodes(a) + nodes(b)
     :around_value(filter, _, _) | :rewriting(filter, _) => 1 + nodes(filter)

@@ -12,10 +12,10 @@ import ./sample { Sample }
 pub spec fn fetched() -> [List<Text>] { check.fetch.calls.map(call => call.result else []) }
 
 // A check's queries are the whole and then each part, all in the check's order. The engine is asked
-// for all but an unfiltered whole and a lookup's part.
+// for all but an unfiltered whole, and the part of a lookup or an absence.
 pub spec fn is_query_at(at: Int, asked: Check, group: Group, query: Query, source: Source) -> Bool {
   filter = ([group.whole] + group.parts).get(at) else return false
-  is_known = if at == 0 { filter is :everything } else { asked.law is :lookup(_, _) }
+  is_known = if at == 0 { filter is :everything } else { asked.law is :lookup(_, _) | :absence(_) }
   identical(query.filter, filter) and query.order == asked.order and (source is :sample) == is_known
 }
 

@@ -162,7 +162,8 @@ pub fn Sample.position(self, id: Str) -> Size? {
 pub fn Sample.size(self) -> Int { @loaded }
 
 // What a correct engine returns, found by a plain scan. An engine may compare texts in its own way,
-// so the checks only rely on this for the whole sample, and for the least that a lookup must find.
+// so the checks only rely on this for the whole sample, for the records that lack a field, and for
+// the least that a lookup must find.
 pub fn Sample.scan(self, filter: Filter) -> List<Text> {
   claim @is_right(filter, result)
 
