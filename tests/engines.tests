@@ -50,6 +50,7 @@ pub type Bug =
   | ignores_filter
   | ignores_order
   | sort_drops_missing
+  | unfiltered_sort_drops_missing
 
 // The last two options aren't bugs, and a check must put up with them.
 pub data Engine {
@@ -67,6 +68,10 @@ pub fn Engine.run(self, query: Query) -> List<Text> {
 
   if @is_reversed { found.reverse() }
   if query.order is some(order) and @bug != :ignores_order {
+    if @bug == :unfiltered_sort_drops_missing and query.filter is :everything {
+      found.retain(record => record.fields.has(order.field))
+    }
+
     found = @sorted(found, order.field, order.direction is :descending)
   }
 
