@@ -69,6 +69,39 @@ test "every planted bug is found, and each finding is small and can be run again
   expect found.findings.any(finding => "{finding.parts[0].query.filter}".size < 60)
 }
 
+// The outermost step of a filter, by which an engine might choose a shortcut.
+fn shape(filter: Filter) -> Str {
+  match filter {
+    :everything => "true"
+    :field(_, :compare(operator, _)) => operator.symbol
+    :field(_, :between(_, _)) => "between"
+    :field(_, :one_of(_)) => "in"
+    :field(_, :starts_with(_)) => "prefix"
+    :field(_, :contains(_)) => "substring"
+    :is_missing(_) => "missing"
+    :negated(_) => "not"
+    :both(_, _) => "and"
+    :either(_, _) => "or"
+  }
+}
+
+test "a shortcut that drops a record is caught, whichever shape of query and sorting it's for" {
+  broken = each("true = != < <= > >= between in prefix substring missing not and or".words().list())
+  direction: Direction? = each(none, Direction.ascending, Direction.descending)
+  engine = Engine { sample: animals() }
+  found = verify(
+    engine.sample,
+    query => {
+      var ids = engine.run(query)
+      if shape(query.filter) == broken and query.order?.direction == direction { _ = ids.pop() }
+      ids
+    },
+    Options { checks: 4000, max_findings: 1 },
+  )
+
+  expect found.verdict() == :failed
+}
+
 // What README.md and NOTES.md say an engine is never given, without asking `Schema.supports`.
 fn is_fair(sample: Sample, filter: Filter) -> Bool {
   match filter {
