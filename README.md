@@ -72,14 +72,14 @@ A *check* is a group of queries, made of a whole and its parts:
 
 - **Partition.** The records where a filter is true, false and unknown make up the whole. So do those where a field is at, below or above a value, or missing.
 - **Containment.** `a or b` contains `a`, which contains `a and b`. A relaxed condition contains the original. A search for a value, a prefix or a substring contains the records that were loaded with it.
-- **Equality.** The unfiltered query returns what was loaded, and `:is_missing` returns the records that were loaded without the field. A filter agrees with its rewrites, which rewrite.stet lists.
+- **Equality.** The unfiltered query returns what was loaded, both unsorted and in each order. `:is_missing` returns the records that were loaded without the field. A filter agrees with its rewrites, which rewrite.stet lists.
 
 ## The report
 `report.verdict()` is `:passed`, `:failed` or `:inconclusive`, which means that nothing failed but no check was evidence. In `report.tally`, only `selective` checks are evidence. Those that `matched_everything` or `matched_nothing`, and `repeats` of earlier ones, are counted separately.
 
 Each of `report.findings` has its reduced queries in `whole` and `parts`. Its `faults` list the records that are `missing` or `repeated` and the ids that are `foreign`, and `misordered` has the results that were out of order. A record is missing if one side lacks it, which may also mean that the other side shouldn't have it. `sample.scan(filter)` shows the right answer, and `finding.check.run(sample, engine)` runs the check again after a fix.
 
-`verify` takes `Options` as a third argument: `seed` (0), `checks` (1,000), `max_conditions` in a drawn filter (4), and `max_findings` (5), at which it stops early. Every fourth check looks up another of the data's values, so to try them all, ask for four times as many checks as the fields have different values. A check makes up to five queries. With a plain scan as the engine, one took about 20 ms on 100,000 records, and 200 ms on a million.
+`verify` takes `Options` as a third argument: `seed` (0), `checks` (1,000), `max_conditions` in a drawn filter (4), and `max_findings` (5), at which it stops early. Every fourth check looks up another of the data's values, so to try them all, ask for four times as many checks as the fields have different values. A field that's missing everywhere counts as having one. Another fourth try each field's `:is_missing` and then its two orders, which takes about 12 checks a field. A check makes up to five queries. With a plain scan as the engine, one took about 20 ms on 100,000 records, and 200 ms on a million.
 
 ## What's proved
 These hold for every sample, treatment of missing values and engine, even one that answers differently each time. An answer is *right* if it has the records that `Filter.truth` in filter.stet selects, each as often as it was loaded, and in order if the query asks for one. rules.stet defines the terms that the claims use.
@@ -116,7 +116,7 @@ These are only tested too:
 - That an engine with its own collation passes, and that an engine's failure is passed on.
 - Printing.
 
-The tests use a separately written engine, both as it is and with each of 17 planted bugs, and SQLite. A pass is evidence about your engine and not a proof, since the checks are a random selection.
+The tests use a separately written engine, both as it is and with each of 18 planted bugs, and SQLite. A pass is evidence about your engine and not a proof, since the checks are a random selection.
 
 ### What's checked at run time
 No index can be out of range. `stet add` still reports these:

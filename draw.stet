@@ -22,7 +22,7 @@ spec fn Column.is_of(self, sample: Sample) -> Bool {
 
 spec fn is_fixed_for(schema: Schema, check: Check) -> Bool {
   (check.law is :unfiltered or (check.law is :absence(name) and schema.field(name) is not none))
-    and check.order is none
+    and if check.order is some(order) { schema.can_sort_by(order.field) }
 }
 
 pub type Drawer {
@@ -66,6 +66,15 @@ fn fixed_checks(schema: Schema) -> List<Check> {
 
   var checks: List<Check> = [Check { law: :unfiltered }]
   for field in schema.fields { checks.push(Check { law: :absence(field.name) }) }
+
+  // No other check has the engine sort with no filter, which it may do by walking an index.
+  for field in schema.fields {
+    if not schema.can_sort_by(field.name) { continue }
+    for direction in Direction.all {
+      checks.push(Check { law: :unfiltered, order: Order { field: field.name, direction } })
+    }
+  }
+
   checks
 }
 

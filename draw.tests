@@ -1,3 +1,4 @@
+import ./check { Query }
 import ./filter { Missing, Record }
 import ./schema { Schema }
 import ./tests/engines { animals }
@@ -86,11 +87,38 @@ test "drawn filters use every operator and connective, and mix their fields" {
   }
 }
 
-test "after the first, no check compares one of the engine's results with itself" {
+test "every fourth check is a fixed one, until each field's absence and orders have been tried" {
+  fields: List<Field> = [
+    Field { name: "a", kind: :int },
+    Field { name: "b", kind: :text, lacks: [:sorting] },
+    Field { name: "c", kind: :bool },
+  ]
+
+  checks = drawn(Sample.new(Schema { fields, missing: :unknown, sorting: :missing_last }, []))
+  var queries = List<Text>()
+  for at, check in checks {
+    if check.law is not :unfiltered | :absence(_) { continue }
+    expect at == 4 * queries.size
+    queries.push("{Query { filter: check.law.group(:unknown).whole, order: check.order }}")
+  }
+
+  expect queries.join("\n") == """
+    true
+    a is missing
+    b is missing
+    c is missing
+    true order by a ascending
+    true order by a descending
+    true order by c ascending
+    true order by c descending
+    """
+}
+
+test "no check compares one of the engine's results with itself" {
   flags = sample_of(Field { name: "tame", kind: :bool }, [:bool(true), :bool(false)])
-  for check in drawn(each(animals(), flags))[1..] {
+  for check in drawn(each(animals(), flags)) {
     group = check.law.group(:unknown)
-    expect check.law is :lookup(_, _) | :absence(_) or group.parts != [group.whole]
+    expect check.law is :unfiltered | :lookup(_, _) | :absence(_) or group.parts != [group.whole]
   }
 }
 
