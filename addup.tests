@@ -213,6 +213,12 @@ test "a record is named if the engine gained, lost or changed any one of its fie
   expect ids_at_fault(verify(sample, query => engine.run(query), options)).keys() == changed
 }
 
+test "a stray id in every result doesn't hide the record that an index has lost" {
+  engine = Engine { sample: animals(), bug: :index_drops_a_record }
+  found = verify(engine.sample, query => engine.run(query) + ["gone"], Options { checks: 200 })
+  expect ids_at_fault(found).keys() == ["r7"]
+}
+
 test "records that no filter can tell apart give no evidence" {
   fields: Map<Text, Value> = Map.of_pairs([("age", Value.int(3))])
   records = List.filled_by(each(0, 1, 5), n => Record { id: "{n}", fields })
