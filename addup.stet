@@ -15,7 +15,8 @@ import ./reduce { reduce }
 import ./report
 import ./rewrite
 import ./rules {
-  counts_every_pass, has_every_run_passed, is_deserved, passes, was_always_right, was_seen,
+  counts_every_pass, cover_every_failure, failures, has_every_run_passed, is_deserved, passes,
+  was_always_right, was_seen,
 }
 import ./sample
 import ./schema
@@ -99,6 +100,10 @@ pub fn verify<E>(
 
   claim if succeeds { result.findings.is_empty() == has_every_run_passed() }
 
+  // Neither reducing nor merging lets one fault hide another.
+  claim if succeeds { result.tally.failed == failures() }
+  claim if succeeds { cover_every_failure(result.findings) }
+
   // The runs that reducing makes aren't tallied, so a report with findings may count fewer.
   claim if succeeds { result.tally.selective <= passes(:selective) }
   claim if succeeds and result.findings.is_empty() {
@@ -117,6 +122,7 @@ pub fn verify<E>(
     invariant if done > 0 { Check.run called } else { asked.is_empty() }
     invariant every finding in findings { was_seen(finding) and is_deserved(sample, finding) }
     invariant findings.is_empty() == has_every_run_passed()
+    invariant tally.failed == failures() and cover_every_failure(findings)
     invariant tally.selective <= passes(:selective)
     invariant if findings.is_empty() { counts_every_pass(tally) and tally.failed == 0 }
 

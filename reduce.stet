@@ -3,7 +3,7 @@
 import ./check { Check, Finding, Query }
 import ./filter { Condition, Filter }
 import ./law { Law }
-import ./rules { is_deserved, was_seen }
+import ./rules { is_deserved, keeps_a_record, was_seen }
 import ./sample { Sample }
 
 // It's the check's recipe that's cut down and not its queries, so they still have to add up. Each
@@ -17,6 +17,7 @@ pub fn reduce<E>(
     identical(result, old finding) or (was_seen(result) and is_deserved(sample, result))
   }
 
+  claim if succeeds { keeps_a_record(result, old finding) }
   claim if succeeds { check_size(result.check) <= check_size((old finding).check) }
   claim if succeeds { all_passed(sample, candidates(result.check)) }
 

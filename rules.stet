@@ -5,6 +5,7 @@
 
 import ./check { Answer, Check, Evidence, Finding, Misordered, Query, Source }
 import ./law { Group, Relation }
+import ./reduce
 import ./report { Tally }
 import ./sample { Sample }
 
@@ -67,6 +68,27 @@ pub spec fn was_one_wrong(sample: Sample, answers: [Answer]) -> Bool {
 pub spec fn is_deserved(sample: Sample, finding: Finding) -> Bool {
   was_one_wrong(sample, [finding.whole] + finding.parts)
     and (finding.check.order is not none or finding.misordered.is_empty())
+}
+
+// The finding lists this record as missing or repeated.
+pub spec fn blames(finding: Finding, id: Text) -> Bool {
+  (any count in finding.faults.missing { count.record.id == id })
+    or any count in finding.faults.repeated { count.record.id == id }
+}
+
+// If any records went missing or were repeated in `first`, the finding lists one of them.
+pub spec fn keeps_a_record(finding: Finding, first: Finding) -> Bool {
+  (every id: Text { not blames(first, id) })
+    or any id: Text { blames(first, id) and blames(finding, id) }
+}
+
+// Each drawn check that fails is given to `reduce`, and the smaller ones that it tries aren't.
+pub spec fn failures() -> Int { reduce.reduce.calls.size }
+
+pub spec fn cover_every_failure(findings: [Finding]) -> Bool {
+  every reduce.reduce(_, first) returned _ {
+    any finding in findings { keeps_a_record(finding, first) }
+  }
 }
 
 // A run of some check gave just this finding.
