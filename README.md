@@ -102,7 +102,8 @@ These hold for every sample, treatment of missing values and engine, even one th
 **A whole run, by `verify`**
 - An engine whose answers are all right gets no findings.
 - Each finding, once reduced, is the outcome of a check that was really run, and the engine's answer to one of its queries wasn't right. If any check fails, there's at least one finding.
-- Reducing never makes a check larger, and stops only when each of the next smaller checks that it knows has passed or is unsupported.
+- If a failure that's given to the reducer has missing or repeated records, some finding lists at least one of them.
+- Reducing never makes a check larger, and stops only when each of the next smaller checks that it knows has passed, has none of those records at fault or is unsupported.
 - `tally.selective` is never more than the number of selective passes. If there are no findings, it and the other two kinds of pass are counted exactly. The tally adds up to `checks`, unless the run reached `max_findings`.
 - The verdict is `:passed` just when there are no findings and some check was selective.
 - It ends, if the engine does. That's proved for an engine with no effects.

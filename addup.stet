@@ -139,7 +139,8 @@ pub fn verify<E>(
       :failed(finding) => {
         tally.failed += 1
         reduced = reduce(sample, finding, engine)
-        if not findings.any(earlier => earlier.check == reduced.check) { findings.push(reduced) }
+        is_known = findings.any(known => known.check == reduced.check and known.stands_for(finding))
+        if not is_known { findings.push(reduced) }
         if findings.size == options.max_findings { break }
       }
     }

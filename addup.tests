@@ -219,6 +219,22 @@ test "a stray id in every result doesn't hide the record that an index has lost"
   expect ids_at_fault(found).keys() == ["r7"]
 }
 
+test "a record that's lost partway through a run isn't merged with one that was lost before" {
+  engine = Engine { sample: animals() }
+  var calls = 0
+  found = verify(
+    engine.sample,
+    query => {
+      calls += 1
+      engine.run(query).filter(id => id != if calls == 1 { "r1" } else { "r2" })
+    },
+    Options { checks: 50 },
+  )
+
+  expect found.findings.map(finding => finding.check.law) == [:unfiltered, :unfiltered]
+  expect ids_at_fault(found).keys() == ["r1", "r2"]
+}
+
 test "records that no filter can tell apart give no evidence" {
   fields: Map<Text, Value> = Map.of_pairs([("age", Value.int(3))])
   records = List.filled_by(each(0, 1, 5), n => Record { id: "{n}", fields })

@@ -6,8 +6,8 @@ import ./law { Group, Law, Relation }
 import ./order { Inversion, Order }
 import ./proofs/counting { right_results_add_up, sizes_tell }
 import ./rules {
-  divides, evidence_in, fetched, is_deserved, is_query_at, was_one_wrong, were_fetched,
-  were_in_order, were_misordered,
+  blames, divides, evidence_in, fetched, is_deserved, is_query_at, keeps_a_record, was_one_wrong,
+  were_fetched, were_in_order, were_misordered,
 }
 import ./sample { Sample }
 import ./schema { Schema }
@@ -33,6 +33,24 @@ pub data Finding {
   parts: List<Answer>,
   faults: Faults,
   misordered: List<Misordered>,
+}
+
+// Whether this can be reported in place of `first`. One that has none of its records may be about
+// another bug altogether.
+pub fn Finding.stands_for(self, first: Finding) -> Bool {
+  claim result == keeps_a_record(self, first)
+
+  wanted = first.record_ids()
+  wanted.is_empty() or wanted.has_any(@record_ids())
+}
+
+fn Finding.record_ids(self) -> Set<Text> {
+  claim every id: Text { result.has(id) == blames(self, id) }
+
+  var ids = Set<Text>()
+  for count in @faults.missing { ids.add(count.record.id) }
+  for count in @faults.repeated { ids.add(count.record.id) }
+  ids
 }
 
 // What a check that passed is worth. An engine that ignored the filter would pass one whose leading

@@ -8,44 +8,47 @@ import ./sample { Sample }
 
 // It's the check's recipe that's cut down and not its queries, so they still have to add up. Each
 // step runs them again, and the finding that's returned is the last failure that was really seen.
-pub fn reduce<E>(
-  sample: Sample,
-  take finding: Finding,
-  engine: fn(Query) -> List<Text> fails E,
-) -> Finding fails E {
+pub fn reduce<E>(sample: Sample, first: Finding, engine: fn(Query) -> List<Text> fails E) -> Finding
+    fails E {
   claim if succeeds {
-    identical(result, old finding) or (was_seen(result) and is_deserved(sample, result))
+    identical(result, first) or (was_seen(result) and is_deserved(sample, result))
   }
 
-  claim if succeeds { keeps_a_record(result, old finding) }
-  claim if succeeds { check_size(result.check) <= check_size((old finding).check) }
-  claim if succeeds { all_passed(sample, candidates(result.check)) }
+  claim if succeeds { keeps_a_record(result, first) }
+  claim if succeeds { check_size(result.check) <= check_size(first.check) }
+  claim if succeeds { are_ruled_out(sample, first, candidates(result.check)) }
+
+  var finding = first
 
   // allow(may-not-terminate): `stet prove` shows that it ends, from the claim on `candidates`.
   loop {
+    invariant keeps_a_record(finding, first)
     decreases check_size(finding.check)
 
-    finding = first_failure(sample, candidates(finding.check), engine) else return finding
+    finding = next_failure(sample, first, candidates(finding.check), engine) else return finding
   }
 }
 
-fn first_failure<E>(
+fn next_failure<E>(
   sample: Sample,
+  first: Finding,
   checks: [Check],
   engine: fn(Query) -> List<Text> fails E,
 ) -> Finding? fails E {
   claim if succeeds and result is some(finding) {
     was_seen(finding)
       and is_deserved(sample, finding)
+      and keeps_a_record(finding, first)
       and any check in checks { identical(check, finding.check) }
   }
 
-  claim if succeeds and result is none { all_passed(sample, checks) }
+  claim if succeeds and result is none { are_ruled_out(sample, first, checks) }
 
   for at, check in checks {
-    invariant all_passed(sample, checks[..at])
+    invariant are_ruled_out(sample, first, checks[..at])
 
-    if check.is_supported(sample.schema) and check.run(sample, engine) is :failed(finding) {
+    if not check.is_supported(sample.schema) { continue }
+    if check.run(sample, engine) is :failed(finding) and finding.stands_for(first) {
       return finding
     }
   }
@@ -53,11 +56,14 @@ fn first_failure<E>(
   none
 }
 
-// Each of the checks that the schema supports has been run, and passed.
-spec fn all_passed(sample: Sample, checks: [Check]) -> Bool {
+// Each of the checks that the schema supports has been run, and either passed or had none of the
+// first finding's records at fault.
+spec fn are_ruled_out(sample: Sample, first: Finding, checks: [Check]) -> Bool {
   every check in checks {
     not check.is_supported(sample.schema)
-      or any Check.run(tried) returned :passed(_) { identical(tried, check) }
+      or any Check.run(tried) returned outcome {
+        identical(tried, check) and not (outcome is :failed(other) and keeps_a_record(other, first))
+      }
   }
 }
 
