@@ -1,3 +1,4 @@
+import tasks
 import ./filter { Operator }
 import ./order { Order }
 import ./schema { Schema }
@@ -123,6 +124,21 @@ test "a failure that doesn't happen again is kept as it was seen" {
   check = Check { law: :rewriting(cluttered(age(:at_most, 9)), :complement) }
   :failed(finding) = check.run(animals(), query => broken.run(query)) else panic("it passed")
   expect reduce(animals(), finding, query => mended.run(query)) == finding
+}
+
+fn any_of(filters: [Filter]) -> Filter {
+  if filters is [only] { return only }
+  half = filters.size / 2
+  :either(any_of(filters[..half]), any_of(filters[half..]))
+}
+
+test "a filter of 2,000 conditions is reduced in little memory" {
+  filter = any_of(List.filled(1999, age(:less, -9)) + [age(:at_most, 9)])
+  found = tasks.isolated(limits: tasks.Limits { memory: 32 << 20 }, () => {
+    reduced(Check { law: :rewriting(filter, :complement) }, :at_most_is_less)
+  })
+
+  expect found.check.law == :rewriting(age(:at_most, 9), :complement)
 }
 
 fn weight(check: Check) -> Int {
