@@ -1,3 +1,4 @@
+import tasks
 import ./tests/engines { Bug, Engine, animals, schema }
 
 fn report_on(engine: Engine, options: Options = Options {}) -> Report {
@@ -156,6 +157,33 @@ test "an engine is only given what it can run, even while its failures are reduc
     },
     Options { seed, checks: 30 },
   )
+}
+
+fn leaves(filter: Filter) -> Int {
+  match filter {
+    :everything | :field(_, _) | :is_missing(_) => 1
+    :negated(inner) => leaves(inner)
+    :both(a, b) | :either(a, b) => leaves(a) + leaves(b)
+  }
+}
+
+// This is the hardest kind to reduce, since all of the large steps make the failure go away.
+test "reducing costs in proportion to the filter, even if only large ones go wrong" {
+  limit = each(8, 32, 128)
+  options = Options { seed: each(0..4), max_conditions: 2 * limit, max_findings: 1 }
+  (found, calls) = tasks.isolated(limits: tasks.Limits { memory: 4 << 20 }, () => {
+    sample = animals(sorting: :unsupported)
+    var made = 0
+    outcome = verify(sample, query => {
+      made += 1
+      if leaves(query.filter) > limit { [] } else { sample.scan(query.filter) }
+    }, options)
+
+    (outcome, made)
+  })
+
+  expect found.verdict() == :failed
+  expect calls <= 5 * found.tally.total() + 20 * options.max_conditions
 }
 
 test "failures that reduce to the same check are one finding" {
