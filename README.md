@@ -123,4 +123,4 @@ The tests use a separately written engine, both as it is and with each of 18 pla
 No index can be out of range. `stet add` still reports these:
 - **3 calls of `panic`.** `Check.run` panics on a hand-made check that the schema doesn't support. It's proved that `verify` never gives it one, and that the other two can't be reached.
 - **17 guards.** Eight are on counters, which would have to reach 2^56. Nine are on the depth of recursion over a filter, which only matters if it's nested thousands deep.
-- **1 loop,** the reducer's. `stet prove` shows that it ends, but `stet add` doesn't run that proof.
+- **2 loops,** the reducer's. `stet prove` shows that they end, but `stet add` doesn't run that proof.

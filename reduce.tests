@@ -18,6 +18,21 @@ fn reduced(check: Check, bug: Bug) -> Finding {
   reduce(engine.sample, finding, query => engine.run(query))
 }
 
+fn all_of<T: Owned + Copy>(at: fn(Size) -> T?) -> List<T> {
+  var items = List<T>()
+  while at(items.size) is some(item) { items.push(item) }
+  items
+}
+
+fn candidates(check: Check) -> List<Check> { all_of(place => candidate(check, place)) }
+
+fn smaller_filters(filter: Filter) -> List<Filter> {
+  all_of(place => {
+    var turn = Countdown { left: place }
+    smaller_filter(filter, edit turn)
+  })
+}
+
 const by_weight = Order { field: "kg", direction: :ascending }
 
 test "all that's beside the point is cut away" {
@@ -73,8 +88,8 @@ test "either side of `and` and `or` can be cut down while the other stays" {
     == [:negated(a), :negated(b), :either(a, :negated(b)), :either(:negated(a), b)]
 }
 
-expect smaller_conditions(:between(:int(1), :int(2)))
-  == [:compare(:at_least, :int(1)), :compare(:at_most, :int(2))]
+expect smaller_filters(:field("age", :between(:int(1), :int(2))))
+  == [age(:at_least, 1), age(:at_most, 2)]
 
 test "a scope is dropped" {
   law = Law.true_false_unknown(:negated(:is_missing("kg")), age(:less, 3))
