@@ -138,6 +138,22 @@ test "an equality isn't a repeat of a containment that makes the same queries" {
   expect contained.key(:unknown) != equal.key(:unknown)
 }
 
+test "an equality is a repeat of itself the other way round" {
+  as_list = Check { law: :rewriting(age(:equal, 1), :equal_as_list) }
+  from_list = Check { law: :rewriting(:field("age", :one_of([:int(1)])), :split_list) }
+  expect as_list.key(:unknown) == from_list.key(:unknown)
+}
+
+test "a field whose name reads like a filter isn't taken for that filter" {
+  filters: List<Filter> = [
+    :is_missing("a is missing or b"),
+    :either(:is_missing("a"), :is_missing("b")),
+  ]
+
+  keys = filters.map(filter => Check { law: :rewriting(filter, :double_negation) }.key(:unknown))
+  expect keys[0] != keys[1]
+}
+
 test "a check is unsupported if its rewrite or its order is" {
   schema = animals(sorting: :unsupported).schema
   tame = Filter.field("tame", :compare(:equal, :bool(true)))
