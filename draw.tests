@@ -1,5 +1,6 @@
 import ./check { Query }
 import ./filter { Missing, Record }
+import ./law { Group }
 import ./schema { Schema }
 import ./tests/engines { animals }
 
@@ -206,4 +207,20 @@ test "a drawn filter has up to the given number of conditions" {
   })
 
   expect sizes.max() == limit
+}
+
+// What NOTES.md calls a repeat, without printing anything.
+fn asks_the_same(a: Group, b: Group) -> Bool {
+  a == b or (a.relation is :equality and a == Group { ..b, whole: b.parts[0], parts: [b.whole] })
+}
+
+test "drawn checks have the same key just when they ask the same, whatever the fields are called" {
+  names: List<Text> = ["a", each("b", "a = false and a", "a = false or a", `a" = false or "a`, "")]
+  fields = names.map(name => Field { name, kind: :bool })
+  checks = drawn(Sample.new(Schema { fields, missing: :no_match }, []), 0, 2)
+  groups = checks.map(check => check.law.group(:no_match))
+  keys = checks.map(check => check.key(:no_match))
+  for at, group in groups {
+    expect keys.find(keys[at]) == groups.find_where(other => asks_the_same(other, group))
+  }
 }
