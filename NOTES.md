@@ -25,4 +25,5 @@
 - Reducing drops conditions, choices and the order. It doesn't change values or remove records. A reduced query may show only some of the records that the larger one did. Failures that reduce to the same check are one finding, unless the later one is all about other records. The queries that reducing makes aren't tallied.
 - If the engine's function fails, `verify` fails in the same way, and returns no report.
 - Running a hand-made `Check` that the schema doesn't support is the caller's mistake, and panics.
+- A printed query quotes a field's name if it has anything but ASCII letters, digits, `_` and `.`.
 - A printed finding lists three records of each kind, and says how many more there are.

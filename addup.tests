@@ -308,6 +308,9 @@ test "the tally agrees with a plain count of the checks that were drawn" {
     }
 
     seen.push((group, drawn.order))
+    if group.relation is :equality {
+      seen.push((Group { ..group, whole: group.parts[0], parts: [group.whole] }, drawn.order))
+    }
   }
 
   expect report_on(engine, options).tally == expected

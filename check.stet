@@ -1,6 +1,6 @@
 // Runs one group of queries on the user's engine, and says what that showed.
 
-import ./filter { Filter, Missing }
+import ./filter { Filter, Missing, spelled_name }
 import ./judge { Count, Faults, add_up, judge }
 import ./law { Group, Law, Relation }
 import ./order { Inversion, Order }
@@ -71,7 +71,9 @@ pub fn Check.is_supported(self, schema: Schema) -> Bool {
 // can't be a key, as it may hold floats.
 pub fn Check.key(self, missing: Missing) -> Text {
   group = @law.group(missing)
-  "{group.relation} {Query { filter: group.whole, order: @order }} {group.parts}"
+  var queries = ([group.whole] + group.parts).map(filter => "{Query { filter, order: @order }}")
+  if group.relation is :equality { queries.sort() }
+  "{group.relation} {queries.join(", ")}"
 }
 
 // It panics if the check is one that the schema doesn't support, which `verify` never draws.
@@ -228,7 +230,7 @@ fn evidence(relation: Relation, loaded: Int, whole: Int, first_part: Int) -> Evi
 pub Query is Shown {
   fn text(self) -> Text {
     order = @order else return "{@filter}"
-    "{@filter} order by {order.field} {order.direction}"
+    "{@filter} order by {spelled_name(order.field)} {order.direction}"
   }
 }
 

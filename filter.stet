@@ -182,8 +182,8 @@ pub Filter is Shown {
 fn Filter.spelled(self) -> Text {
   match self {
     :everything => "true"
-    :field(name, condition) => "{name} {condition}"
-    :is_missing(name) => "{name} is missing"
+    :field(name, condition) => "{spelled_name(name)} {condition}"
+    :is_missing(name) => "{spelled_name(name)} is missing"
     :negated(inner) => "not ({inner.spelled()})"
     :both(a, b) => "{a.as_operand()} and {b.as_operand()}"
     :either(a, b) => "{a.as_operand()} or {b.as_operand()}"
@@ -192,4 +192,10 @@ fn Filter.spelled(self) -> Text {
 
 fn Filter.as_operand(self) -> Text {
   if self is :both(_, _) | :either(_, _) { "({@spelled()})" } else { @spelled() }
+}
+
+// A field's name is quoted unless it's a plain word, so that two queries never print alike.
+pub fn spelled_name(name: Str) -> Text {
+  is_word = name.bytes.all(byte => byte.is_letter() or byte.is_digit() or byte is '_' | '.')
+  if is_word and not name.is_empty() { name } else { json.quote(name) }
 }

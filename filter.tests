@@ -79,3 +79,6 @@ test "a condition prints all that it holds" {
 test "a float prints with all of its digits" (number: F64) {
   if number.is_finite() { expect "{Value.float(number)}".to_float() == number }
 }
+
+expect "{Filter.is_missing("author.first_name2")}" == "author.first_name2 is missing"
+expect "{Filter.is_missing("terms and conditions")}" == `"terms and conditions" is missing`
