@@ -164,6 +164,11 @@ test "a check is unsupported if its rewrite or its order is" {
   expect not Check { law: :unfiltered, order }.is_supported(schema)
 }
 
+test "a hand-made check about NaN can't accuse a correct engine" {
+  check = Check { law: :lookup("kg", :compare(:greater, :float(0.0 / 0.0))) }
+  expect not check.is_supported(animals().schema) or outcome(check) is :passed(_)
+}
+
 test "running an unsupported check panics" {
   sim.allow_panics(1)
   sample = animals()
