@@ -1,10 +1,12 @@
 // Theorems about the package as a whole. This file is only here for its proofs.
 
 import ./addup { Options, Query, Report, verify }
+import ./filter { Condition, Operator, Value }
 import ./judge { judge, times_in }
 import ./law { Law, Relation }
 import ./proofs/counting { right_results_add_up }
 import ./sample { Sample }
+import ./schema { Field }
 
 pub proof fn right_results_pass(sample: Sample, law: Law, whole: [Text], parts: [List<Text>]) {
   spec group = law.group(sample.schema.missing)
@@ -34,6 +36,27 @@ pub proof fn passing_results_add_up(
     not ids.has(id)
       or (sample.position(id) is some(at) and ids.count_of(id) == sample.rows[at].copies)
   }
+}
+
+// The other claims share `Value.compare` with the code. This says, without it, that each comparison
+// that an engine can be given means what its symbol does.
+pub proof fn comparisons_are_plain(field: Field, held: Value, operator: Operator, asked: Value) {
+  require held.kind() == field.kind, field.supports(:compare(operator, asked))
+  require if held is :float(number) { number.is_finite() }
+
+  claim Condition.compare(operator, asked).is_met_by(held) == match (held, asked) {
+    (:int(a), :int(b)) => allows(operator, a < b, a == b, a > b)
+    (:float(a), :float(b)) => allows(operator, a < b, a == b, a > b)
+    (:text(a), :text(b)) => allows(operator, a < b, a == b, a > b)
+    (:bool(a), :bool(b)) => allows(operator, a < b, a == b, a > b)
+    else => false
+  }
+}
+
+spec fn allows(operator: Operator, is_less: Bool, is_equal: Bool, is_greater: Bool) -> Bool {
+  (is_less and operator is :less | :at_most | :not_equal)
+    or (is_equal and operator is :equal | :at_most | :at_least)
+    or (is_greater and operator is :greater | :at_least | :not_equal)
 }
 
 // The package's own loops and recursions all end. This isn't claimed on `verify`, since a user's
