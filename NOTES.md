@@ -24,6 +24,6 @@
 - The engine is never given an empty list of values, an empty prefix or substring, a range on a Bool, or a number outside the range that the field has in the data. A field that's missing everywhere is asked about 0, "a" or false.
 - Reducing drops conditions, choices and the order. It doesn't change values or remove records. A reduced query may show only some of the records that the larger one did. Failures that reduce to the same check are one finding, unless the later one is all about other records. The queries that reducing makes aren't tallied.
 - If the engine's function fails, `verify` fails in the same way, and returns no report.
-- Running a hand-made `Check` that the schema doesn't support is the caller's mistake, and panics.
+- Running a hand-made `Check` that the schema doesn't support, such as one with a NaN, is the caller's mistake, and panics.
 - A printed query quotes a field's name if it has anything but ASCII letters, digits, `_` and `.`.
 - A printed finding lists three records of each kind, and says how many more there are.

@@ -17,7 +17,7 @@ type Column { field: Field, values: List<Value> } where values.size >= 1
 spec fn Column.is_of(self, sample: Sample) -> Bool {
   sample.schema.field(@field.name) is some(field)
     and field.kind == @field.kind
-    and every value in @values { value.kind() == @field.kind }
+    and every value in @values { @field.compares_with(value) }
 }
 
 spec fn is_fixed_for(schema: Schema, check: Check) -> Bool {

@@ -1,6 +1,6 @@
 // The user's description of her fields, and of what her engine can do with them.
 
-import ./filter { Condition, Filter, Kind, Missing }
+import ./filter { Condition, Filter, Kind, Missing, Value }
 
 // Something that not every engine offers on every field. `ranges` is <, <=, >, >= and between.
 pub type Feature = ranges | prefixes | substrings | sorting
@@ -27,14 +27,19 @@ pub fn Field.offers(self, feature: Feature) -> Bool {
   suits(feature, @kind) and not @lacks.has(feature)
 }
 
+// Engines disagree about where NaN belongs, so no answer about it could be called wrong.
+pub fn Field.compares_with(self, value: Value) -> Bool {
+  value.kind() == @kind and not (value is :float(number) and number.is_nan())
+}
+
 pub fn Field.supports(self, condition: Condition) -> Bool {
   match condition {
     :compare(operator, value) => {
-      value.kind() == @kind and (operator is :equal | :not_equal or @offers(:ranges))
+      @compares_with(value) and (operator is :equal | :not_equal or @offers(:ranges))
     }
-    :between(low, high) => low.kind() == @kind and high.kind() == @kind and @offers(:ranges)
+    :between(low, high) => @compares_with(low) and @compares_with(high) and @offers(:ranges)
     // Engines disagree about an empty list, and many reject one.
-    :one_of(choices) => not choices.is_empty() and choices.all(choice => choice.kind() == @kind)
+    :one_of(choices) => not choices.is_empty() and choices.all(choice => @compares_with(choice))
     :starts_with(_) => @offers(:prefixes)
     :contains(_) => @offers(:substrings)
   }

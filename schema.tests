@@ -40,6 +40,18 @@ test "a filter is unsupported if any part of it is" {
   }
 }
 
+test "no condition can hold a NaN, though it can hold an infinity" {
+  number = each(0.0 / 0.0, F64.infinity())
+  condition = each(
+    Condition.compare(:equal, :float(number)),
+    Condition.between(:float(number), :float(1.0)),
+    Condition.between(:float(1.0), :float(number)),
+    Condition.one_of([:float(1.0), :float(number)]),
+  )
+
+  expect Field { name: "kg", kind: :float }.supports(condition) == not number.is_nan()
+}
+
 test "a field can be sorted by only if both it and the engine allow that" {
   expect not shop().can_sort_by("price")
 
