@@ -85,6 +85,7 @@ Each of `report.findings` has its reduced queries in `whole` and `parts`. Its `f
 These hold for every sample, treatment of missing values and engine, even one that answers differently each time. An answer is *right* if it has the records that `Filter.truth` in filter.stet selects, each as often as it was loaded, and in order if the query asks for one. rules.stet defines the terms that the claims use.
 
 **The queries**
+- Each of the six operators means what its symbol does, and a condition on a missing field follows the table above.
 - Every rewrite leaves a filter true, false and unknown for just the same records.
 - Every check's filters really do partition, contain or equal one another. The parts of a true, false and unknown partition are just the whole's records of which the filter is true, false and unknown.
 - `verify` only gives the engine queries that `Schema.supports` and `Schema.can_sort_by` allow.
@@ -105,11 +106,11 @@ These hold for every sample, treatment of missing values and engine, even one th
 - If a failure that's given to the reducer has missing or repeated records, some finding lists at least one of them.
 - Reducing never makes a check larger, and stops only when each of the next smaller checks that it knows has passed, has none of those records at fault or is unsupported.
 - `tally.selective` is never more than the number of selective passes. If there are no findings, it and the other two kinds of pass are counted exactly. The tally adds up to `checks`, unless the run reached `max_findings`.
-- The verdict is `:passed` just when there are no findings and some check was selective.
+- The verdict is `:passed` just when there are no findings and some check was selective, and `:failed` just when there's a finding.
 - It ends, if the engine does. That's proved for an engine with no effects.
 
 ### Where the proofs stop
-The claims rest on a few definitions that the code shares, so it's only tested that these say what this page does: `Filter.truth`, `Value.compare`, and the schema's account of `lacks`. The claims see the engine through `fetch` in check.stet, and it's only tested that this hands over queries and answers unchanged, and that nothing else calls the engine. They don't cover an engine that itself calls this package's checks.
+The claims rest on a few definitions that the code shares, so it's only tested that these say what this page does: `Filter.truth` for filters other than a comparison, and the schema's account of `lacks`. The claims see the engine through `fetch` in check.stet. It's proved that this hands over queries and answers unchanged, for an engine with no effects, and only tested that nothing else calls the engine. They don't cover an engine that itself calls this package's checks.
 
 These are only tested too:
 - Which checks are drawn, that their numbers stay in the data's range, and that their patterns aren't empty.

@@ -200,7 +200,7 @@ fn Results.add<E>(
 }
 
 // Call the engine only from here, or the claims won't see its answer.
-fn fetch<E>(
+pub fn fetch<E>(
   sample: Sample,
   query: Query,
   source: Source,

@@ -1,7 +1,8 @@
 // Theorems about the package as a whole. This file is only here for its proofs.
 
 import ./addup { Options, Query, Report, verify }
-import ./filter { Condition, Operator, Value }
+import ./check { fetch }
+import ./filter { Condition, Filter, Operator, Record, Value }
 import ./judge { judge, times_in }
 import ./law { Law, Relation }
 import ./proofs/counting { right_results_add_up }
@@ -57,6 +58,32 @@ spec fn allows(operator: Operator, is_less: Bool, is_equal: Bool, is_greater: Bo
   (is_less and operator is :less | :at_most | :not_equal)
     or (is_equal and operator is :equal | :at_most | :at_least)
     or (is_greater and operator is :greater | :at_least | :not_equal)
+}
+
+// README.md's table of the treatments of missing values.
+pub proof fn missing_is_as_declared(record: Record, name: Text, condition: Condition) {
+  require not record.fields.has(name)
+
+  spec asked = Filter.field(name, condition)
+  spec negated = Filter.negated(asked)
+  spec is_unequal = condition is :compare(:not_equal, _)
+
+  claim asked.truth(record, :unknown) is :unknown and negated.truth(record, :unknown) is :unknown
+  claim not asked.selects(record, :no_match) and negated.selects(record, :no_match)
+  claim asked.selects(record, :unequal) == is_unequal
+    and negated.selects(record, :unequal) != is_unequal
+}
+
+// The other claims see the engine only through `fetch`. An engine with effects might answer
+// these two calls differently.
+pub fn fetch_changes_nothing(
+  sample: Sample,
+  query: Query,
+  engine: pure fn(Query) -> List<Text>,
+) -> Bool {
+  claim result
+
+  fetch(sample, query, :engine, engine) == engine(query)
 }
 
 // The package's own loops and recursions all end. This isn't claimed on `verify`, since a user's

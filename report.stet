@@ -39,6 +39,7 @@ pub type Verdict = passed | failed | inconclusive
 
 pub fn Report.verdict(self) -> Verdict {
   claim (result is :passed) == (@findings.is_empty() and @tally.selective > 0)
+  claim (result is :failed) == not @findings.is_empty()
 
   if not @findings.is_empty() {
     :failed
