@@ -122,6 +122,6 @@ The tests use a separately written engine, both as it is and with each of 18 pla
 
 ### What's checked at run time
 No index can be out of range. `stet add` still reports these:
-- **3 calls of `panic`.** `Check.run` panics on a hand-made check that the schema doesn't support. It's proved that `verify` never gives it one, and that the other two can't be reached.
+- **4 calls of `panic`.** `Check.run` panics on a hand-made check that the schema doesn't support. It's proved that `verify` never gives it one, and that two others can't be reached. The last would take 200 unusable draws in a row, which has a chance of under 1 in 10^24.
 - **17 guards.** Eight are on counters, which would have to reach 2^56. Nine are on the depth of recursion over a filter, which only matters if it's nested thousands deep.
 - **2 loops,** the reducer's. `stet prove` shows that they end, but `stet add` doesn't run that proof.

@@ -129,7 +129,7 @@ fn Drawer.lookup(self, column_at: Size, value_at: Size) -> Law {
 }
 
 // A quarter of all tries are `true_false_unknown`, which every schema supports. So the chance that
-// this many fail is under 1 in 10^24, and the check that's given then is tallied as a repeat.
+// this many fail is under 1 in 10^24.
 const most_tries = 200
 
 // Returns a check that the schema supports, and that doesn't just compare a query with itself.
@@ -142,7 +142,7 @@ fn Drawer.random_check(edit self) -> Check {
     if @is_usable(check) { return check }
   }
 
-  Check { law: :unfiltered }
+  panic("every schema supports some of the checks that are drawn")
 }
 
 fn Drawer.is_usable(self, check: Check) -> Bool {
