@@ -1,7 +1,8 @@
 # Notes
 
 ## Open questions about the spec
-- **Is the sample all that the engine holds?** We take it that it is. An id that isn't in the sample is reported as a fault.
+- **Should a lookup have to find just the loaded records, and not at least them?** We ask for at least them, so that an engine may have its own collation. But then one that matches too much passes, if it does so consistently: a prefix that's run as a substring, say, or a stale index that lists a record as both true and false. Its `not` drops those records unseen. The alternative is exact lookups, with a way to declare a field that isn't exact.
+- **Is the sample all that the engine holds?** We take it that it is. An id that isn't in the sample is reported as a fault, so an engine that holds more can never pass. The alternative is an option to ignore such ids, which would also ignore deleted ones.
 - **What is tallied, a query or a group of related queries?** We tally each group, called a check, by its leading query. Counting queries one by one would let a check that shows nothing add to the evidence by its other queries.
 
 ## Rules that must always hold

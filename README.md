@@ -103,7 +103,7 @@ These hold for every sample, treatment of missing values and engine, even one th
 **A whole run, by `verify`**
 - An engine whose answers are all right gets no findings.
 - Each finding, once reduced, is the outcome of a check that was really run, and the engine's answer to one of its queries wasn't right. If any check fails, there's at least one finding.
-- If a failure that's given to the reducer has missing or repeated records, some finding lists at least one of them.
+- If a failure had missing or repeated records before it was reduced, some finding lists at least one of them. `tally.failed` is the number of failures that were reduced.
 - Reducing never makes a check larger, and stops only when each of the next smaller checks that it knows has passed, has none of those records at fault or is unsupported.
 - `tally.selective` is never more than the number of selective passes. If there are no findings, it and the other two kinds of pass are counted exactly. The tally adds up to `checks`, unless the run reached `max_findings`.
 - The verdict is `:passed` just when there are no findings and some check was selective, and `:failed` just when there's a finding.
@@ -114,14 +114,14 @@ The claims rest on a few definitions that the code shares, so it's only tested t
 
 These are only tested too:
 - Which checks are drawn, that their numbers stay in the data's range, and that their patterns aren't empty.
-- Which checks are skipped as repeats, which smaller checks reducing tries, and which failures are merged into one finding.
+- Which checks are skipped as repeats, that every failure goes to be reduced, which smaller checks reducing tries, and which failures are merged into one finding.
 - That an engine with its own collation passes, and that an engine's failure is passed on.
 - Printing.
 
-The tests use a separately written engine, both as it is and with each of 18 planted bugs, and SQLite. A pass is evidence about your engine and not a proof, since the checks are a random selection.
+The tests use a separately written engine, both as it is and with each of 18 planted bugs, and SQLite. A pass is evidence about your engine and not a proof, since the checks are a random selection. And since a lookup may find more than was loaded, an engine that consistently matches too much can pass, such as one that runs every prefix as a substring.
 
 ### What's checked at run time
 No index can be out of range. `stet add` still reports these:
 - **4 calls of `panic`.** `Check.run` panics on a hand-made check that the schema doesn't support. It's proved that `verify` never gives it one, and that two others can't be reached. The last would take 200 unusable draws in a row, which has a chance of under 1 in 10^24.
-- **17 guards.** Eight are on counters, which would have to reach 2^56. Nine are on the depth of recursion over a filter, which only matters if it's nested thousands deep.
+- **18 guards.** Nine are on counters, which would have to reach 2^56. Nine are on the depth of recursion over a filter, which only matters if it's nested thousands deep.
 - **2 loops,** the reducer's. `stet prove` shows that they end, but `stet add` doesn't run that proof.
