@@ -184,6 +184,11 @@ test "the engine's own failure is passed on" {
   expect Check { law: :unfiltered }.run(animals(), _ => fail Offline {}) fails Offline {}
 }
 
+test "an order's field is quoted as a filter's is" {
+  order = Order { field: "last seen", direction: :ascending }
+  expect "{Query { filter: :everything, order }}" == `true order by "last seen" ascending`
+}
+
 test "a finding prints its queries and the records at fault" {
   expect "{finding(Check { law: :rewriting(age(:at_most, 9), :complement) }, :at_most_is_less)}"
     == """

@@ -91,6 +91,12 @@ test "either side of `and` and `or` can be cut down while the other stays" {
 expect smaller_filters(:field("age", :between(:int(1), :int(2))))
   == [age(:at_least, 1), age(:at_most, 2)]
 
+test "any one of a list's choices can be dropped" {
+  list = Filter.field("age", :one_of([:int(1), :int(2), :int(3)]))
+  expect smaller_filters(list).map(less => "{less}")
+    == ["age in (2, 3)", "age in (1, 3)", "age in (1, 2)"]
+}
+
 test "a scope is dropped" {
   law = Law.true_false_unknown(:negated(:is_missing("kg")), age(:less, 3))
   expect reduced(Check { law }, :not_admits_missing).check.law
