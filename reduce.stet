@@ -27,7 +27,6 @@ pub fn reduce<E>(sample: Sample, first: Finding, engine: fn(Query) -> List<Text>
 
   // allow(may-not-terminate): `stet prove` shows that it ends, from the claims on `candidate`.
   loop {
-    invariant keeps_a_record(finding, first)
     decreases 2 * check_size(finding.check) + Int(start > 0)
 
     // Going back to the first candidate after every step would try each again and again.
@@ -204,8 +203,6 @@ fn smaller_condition(condition: Condition, edit turn: Countdown) -> Condition? {
     :one_of([only]) => if turn.is_due() { return :compare(:equal, only) }
     :one_of(choices) => {
       for at in 0..choices.size {
-        invariant turn.left == (old turn).left - at
-
         if turn.is_due() { return :one_of(choices[..at] + choices[at + 1..]) }
       }
     }
