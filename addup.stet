@@ -100,7 +100,7 @@ pub fn verify<E>(
 
   claim if succeeds { result.findings.is_empty() == has_every_run_passed() }
 
-  // Neither reducing nor merging lets one fault hide another.
+  // However a failure is reduced or merged, the report still has one of its records.
   claim if succeeds { result.tally.failed == failures() }
   claim if succeeds { cover_every_failure(result.findings) }
 

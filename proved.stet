@@ -2,7 +2,7 @@
 
 import ./addup { Options, Query, Report, verify }
 import ./check { fetch }
-import ./filter { Condition, Filter, Operator, Record, Value }
+import ./filter { Condition, Filter, Missing, Operator, Record, Value }
 import ./judge { judge, times_in }
 import ./law { Law, Relation }
 import ./proofs/counting { right_results_add_up }
@@ -45,12 +45,21 @@ pub proof fn comparisons_are_plain(field: Field, held: Value, operator: Operator
   require held.kind() == field.kind, field.supports(:compare(operator, asked))
   require if held is :float(number) { number.is_finite() }
 
-  claim Condition.compare(operator, asked).is_met_by(held) == match (held, asked) {
+  spec holds = match (held, asked) {
     (:int(a), :int(b)) => allows(operator, a < b, a == b, a > b)
     (:float(a), :float(b)) => allows(operator, a < b, a == b, a > b)
     (:text(a), :text(b)) => allows(operator, a < b, a == b, a > b)
     (:bool(a), :bool(b)) => allows(operator, a < b, a == b, a > b)
     else => false
+  }
+
+  claim every record: Record {
+    every missing: Missing {
+      if record.fields.get(field.name) is some(found) and identical(found, held) {
+        Filter.field(field.name, :compare(operator, asked)).truth(record, missing)
+          == if holds { :yes } else { :no }
+      }
+    }
   }
 }
 
