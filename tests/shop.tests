@@ -1,0 +1,71 @@
+// Engines that return records which they shouldn't, on a sample that's small enough to read.
+
+import ../addup { Options, Verdict, verify }
+import ../check { Check, Finding }
+import ../filter { Missing, Record, Value }
+import ../judge { Count }
+import ../law { Law }
+import ../sample { Sample }
+import ../schema { Field, Schema }
+import ./engines { Engine }
+
+fn item(id: Str, title: Str, price: F64, sale: Bool) -> Record {
+  pairs: List<(Text, Value)> = [
+    ("title", :text(title)),
+    ("price", :float(price)),
+    ("sale", :bool(sale)),
+  ]
+  Record { id, fields: Map.of_pairs(pairs) }
+}
+
+fn shop(missing: Missing = :unknown) -> Sample {
+  fields: List<Field> = [
+    Field { name: "title", kind: :text },
+    Field { name: "price", kind: :float },
+    Field { name: "sale", kind: :bool },
+  ]
+
+  records = [
+    item("a", "oak lamp", 1.25, true),
+    item("b", "lamp oak", 1.75, false),
+    item("c", "Oak Lamp", 3.5, false),
+    item("d", "desk", 9.0, true),
+    Record { id: "e", fields: Map() },
+  ]
+
+  Sample.new(Schema { fields, missing }, records)
+}
+
+// What an engine holds if it has changed or lost one of a record's fields.
+fn shop_with(id: Str, name: Str, value: Value?) -> Sample {
+  var held = shop().rows.map(row => row.record)
+  for edit record in held {
+    if record.id != id { continue }
+    _ = record.fields.swap_remove(name)
+    if value is some(other) { record.fields[name] = other }
+  }
+
+  Sample.new(shop().schema, held)
+}
+
+fn verdict(sample: Sample, engine: Engine, seed: Int) -> Verdict {
+  verify(sample, query => engine.run(query), Options { seed }).verdict()
+}
+
+fn lookup(name: Str, value: Value) -> Law { :lookup(name, :compare(:equal, value)) }
+
+fn finding(sample: Sample, engine: Engine, law: Law) -> Finding {
+  :failed(found) = Check { law }.run(sample, query => engine.run(query)) else panic("it passed")
+  found
+}
+
+// Each letter is an id.
+fn ids_of(counts: [Count]) -> Text { counts.map(count => count.record.id).join("") }
+
+test "a record whose price was lost is extra in `is missing`, and missing from its lookup" {
+  sample = shop()
+  engine = Engine { sample: shop_with("d", "price", none) }
+  expect verdict(sample, engine, each(0..10)) == :failed
+  expect ids_of(finding(sample, engine, :absence("price")).faults.missing) == ""
+  expect ids_of(finding(sample, engine, lookup("price", :float(9.0))).faults.missing) == "d"
+}
