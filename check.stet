@@ -6,8 +6,8 @@ import ./law { Group, Law, Relation }
 import ./order { Inversion, Order }
 import ./proofs/counting { right_results_add_up, sizes_tell }
 import ./rules {
-  blames, divides, evidence_in, fetched, is_deserved, is_query_at, keeps_a_record, was_one_wrong,
-  were_fetched, were_in_order, were_misordered,
+  blames, divides, evidence_in, fetched, is_deserved, is_query_at, keeps_a_record,
+  lists_the_missing, was_one_wrong, were_fetched, were_in_order, were_misordered,
 }
 import ./sample { Sample }
 import ./schema { Schema }
@@ -102,6 +102,11 @@ pub fn Check.run<E>(self, sample: Sample, engine: fn(Query) -> List<Text> fails 
   }
 
   claim if succeeds and result is :passed(:selective) { divides(sample, fetched()[1]) }
+
+  // Where the right answer is known, a record is called missing just if the engine left it out.
+  claim if succeeds and result is :failed(finding) and @law is :absence(_) {
+    lists_the_missing(sample, finding, fetched()[0])
+  }
 
   if not @is_supported(sample.schema) { panic("the schema doesn't support this check") }
 

@@ -4,6 +4,7 @@
 // and assume nothing of what those return. The engine may answer differently each time.
 
 import ./check { Answer, Check, Evidence, Finding, Misordered, Query, Source }
+import ./judge { names }
 import ./law { Group, Relation }
 import ./reduce
 import ./report { Tally }
@@ -68,6 +69,14 @@ pub spec fn was_one_wrong(sample: Sample, answers: [Answer]) -> Bool {
 pub spec fn is_deserved(sample: Sample, finding: Finding) -> Bool {
   was_one_wrong(sample, [finding.whole] + finding.parts)
     and (finding.check.order is not none or finding.misordered.is_empty())
+}
+
+// The finding's missing records are just those that its whole should have returned more often.
+pub spec fn lists_the_missing(sample: Sample, finding: Finding, ids: [Text]) -> Bool {
+  every row in sample.rows {
+    names(finding.faults.missing, row)
+      == (ids.count_of(row.record.id) < sample.times_due(finding.whole.query.filter, row))
+  }
 }
 
 // The finding lists this record as missing or repeated.
