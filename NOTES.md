@@ -13,13 +13,14 @@
 5. Order matters only when the query asks for it.
 6. Queries that match everything or nothing never count as evidence.
 7. A reduced query is one that my engine really got wrong.
+8. A record that's called extra was really returned by that query, and doesn't meet it.
 
 ## Other rules
-- A record may be listed in the sample more than once, and a query must then return all of its copies or none. If one returns only some, the record is reported as missing, even when another part has the rest. Two different records can't share an id.
+- A record may be listed in the sample more than once, and a query must then return all of its copies or none. If one returns only some, the record is reported as missing, even when another part has the rest, unless it's extra. Two different records can't share an id.
 - A sample is refused if its schema has no fields or names one twice, or if a record has an undeclared field, a value of the wrong kind, a NaN or an infinity. An empty sample is accepted, and a correct engine's run on it is inconclusive.
 - A field holds one value. Lists and nested objects aren't supported.
 - -0.0 and 0.0 are the same value.
-- A record that both sides of a check repeat is still reported.
+- A record that both sides of a check repeat is still reported. An extra record that comes more often than it was loaded is also reported as repeated.
 - A check is a repeat, and isn't run, if an earlier one made the same queries with the same sorting, and expected the same relation of them.
 - A check matched nothing if its first part is empty. It matched everything if it's a partition whose first part is the whole, or another check whose whole is the entire sample.
 - The engine is never given an empty list of values, an empty prefix or substring, a range on a Bool, or a number outside the range that the field has in the data. A field that's missing everywhere is asked about 0, "a" or false.

@@ -209,7 +209,8 @@ test "an engine that stores a missing number as 0 is caught" {
 }
 
 fn ids_at_fault(found: Report) -> Set<Text> {
-  counts = found.findings.flat_map(finding => finding.faults.missing + finding.faults.repeated)
+  faults = found.findings.map(finding => finding.faults)
+  counts = faults.flat_map(each => each.missing + each.extra + each.repeated)
   Set.of(counts.map(count => count.record.id))
 }
 
@@ -245,6 +246,13 @@ test "a stray id in every result doesn't hide the record that an index has lost"
   engine = Engine { sample: animals(), bug: :index_drops_a_record }
   found = verify(engine.sample, query => engine.run(query) + ["gone"], Options { checks: 200 })
   expect ids_at_fault(found).keys() == ["r7"]
+}
+
+test "a stray id in every result doesn't hide the records that are extra" {
+  engine = Engine { sample: animals(), bug: :zero_counts_as_missing }
+  found = verify(engine.sample, query => engine.run(query) + ["gone"], Options { checks: 5 })
+  extra = found.findings.flat_map(finding => finding.faults.extra)
+  expect extra.map(count => count.record.id) == ["r2", "r28"]
 }
 
 test "a record that's lost partway through a run isn't merged with one that was lost before" {

@@ -4,10 +4,11 @@ import ./filter { Filter, Missing, spelled_name }
 import ./judge { Count, Faults, add_up, judge }
 import ./law { Group, Law, Relation }
 import ./order { Inversion, Order }
+import ./proofs/comparing { faults_are_differences }
 import ./proofs/counting { right_results_add_up, sizes_tell }
 import ./rules {
   blames, divides, evidence_in, fetched, is_deserved, is_query_at, keeps_a_record,
-  lists_the_missing, was_one_wrong, were_fetched, were_in_order, were_misordered,
+  lists_differences, was_one_wrong, were_fetched, were_in_order, were_misordered,
 }
 import ./sample { Sample }
 import ./schema { Schema }
@@ -49,6 +50,7 @@ fn Finding.record_ids(self) -> Set<Text> {
 
   var ids = Set<Text>()
   for count in @faults.missing { ids.add(count.record.id) }
+  for count in @faults.extra { ids.add(count.record.id) }
   for count in @faults.repeated { ids.add(count.record.id) }
   ids
 }
@@ -92,7 +94,7 @@ pub fn Check.run<E>(self, sample: Sample, engine: fn(Query) -> List<Text> fails 
     identical(finding.check, self)
       and finding.relation == due.relation
       and were_fetched(self, due, [finding.whole] + finding.parts)
-      and finding.faults.are_those_of(sample, due.relation, fetched()[0], fetched()[1..])
+      and finding.faults.are_those_of(sample, due, fetched()[0], fetched()[1..])
       and were_misordered(sample, finding.misordered)
   }
 
@@ -103,9 +105,14 @@ pub fn Check.run<E>(self, sample: Sample, engine: fn(Query) -> List<Text> fails 
 
   claim if succeeds and result is :passed(:selective) { divides(sample, fetched()[1]) }
 
-  // Where the right answer is known, a record is called missing just if the engine left it out.
-  claim if succeeds and result is :failed(finding) and @law is :absence(_) {
-    lists_the_missing(sample, finding, fetched()[0])
+  // Where the right answer is known, a record is called missing just if the engine left it out, and
+  // extra just if the engine shouldn't have returned it. Nowhere else is one called extra.
+  claim if succeeds and result is :failed(finding) {
+    if @law is :absence(_) {
+      lists_differences(sample, finding.faults, due.whole, fetched()[0])
+    } else {
+      finding.faults.extra.is_empty()
+    }
   }
 
   if not @is_supported(sample.schema) { panic("the schema doesn't support this check") }
@@ -125,6 +132,7 @@ pub fn Check.run<E>(self, sample: Sample, engine: fn(Query) -> List<Text> fails 
     invariant were_misordered(sample, results.misordered)
     invariant results.misordered.is_empty() == were_in_order(sample)
     invariant was_one_wrong(sample, results.answers) or results.are_right(sample)
+    invariant if group.are_parts_known and at > 0 { sample.is_right(group.whole, results.ids[1]) }
 
     results.add(sample, Query { filter, order: @order }, part_source, engine)
   }
@@ -135,7 +143,13 @@ pub fn Check.run<E>(self, sample: Sample, engine: fn(Query) -> List<Text> fails 
     right_results_add_up(sample, due, results.ids[0], results.ids[1..])
   }
 
-  results.outcome(self, sample, group.relation)
+  spec ids = results.ids
+  outcome = results.outcome(self, sample, group)
+  if outcome is :failed(finding) {
+    proof faults_are_differences(sample, group, finding.faults, ids[0], ids[1..])
+  }
+
+  outcome
 }
 
 // What a check's queries have returned so far, starting with the whole.
@@ -145,28 +159,30 @@ type Results {
   misordered: List<Misordered> = [],
 }
 
-fn Results.outcome(take self, check: Check, sample: Sample, relation: Relation) -> Outcome {
+fn Results.outcome(take self, check: Check, sample: Sample, group: Group) -> Outcome {
   require @ids.size >= 2, @answers.size == @ids.size
 
   spec given = old self
 
   claim (result is :passed(_))
-    == (add_up(sample, relation, given.ids[0], given.ids[1..]) and given.misordered.is_empty())
+    == (add_up(sample, group.relation, given.ids[0], given.ids[1..])
+      and given.misordered.is_empty())
   claim if result is :passed(found) {
-    found == evidence_in(sample, relation, given.ids[0], given.ids[1])
+    found == evidence_in(sample, group.relation, given.ids[0], given.ids[1])
   }
 
   claim if result is :passed(:selective) { divides(sample, given.ids[1]) }
   claim if result is :failed(finding) {
     identical(finding.check, check)
-      and finding.relation == relation
+      and finding.relation == group.relation
       and identical([finding.whole] + finding.parts, given.answers)
-      and finding.faults.are_those_of(sample, relation, given.ids[0], given.ids[1..])
+      and finding.faults.are_those_of(sample, group, given.ids[0], given.ids[1..])
       and identical(finding.misordered, given.misordered)
   }
 
   Results { answers, ids, misordered } = take self
-  faults = judge(sample, relation, ids[0], ids[1..])
+  relation = group.relation
+  faults = judge(sample, group, ids[0], ids[1..])
   if faults.is_empty() and misordered.is_empty() {
     proof sizes_tell(sample, relation, ids[0], ids[1..])
     return :passed(evidence(relation, sample.size(), ids[0].size, ids[1].size))
@@ -256,6 +272,7 @@ pub Finding is Shown {
     var lines: List<Text> = [heading(@relation), "  whole: {@whole}"]
     for at, part in @parts { lines.push("  part {at + 1}: {part}") }
     lines.append(listed("missing", @faults.missing, count_text))
+    lines.append(listed("extra", @faults.extra, count_text))
     lines.append(listed("repeated", @faults.repeated, count_text))
     lines.append(listed("not in the sample", @faults.foreign, id => id))
     lines.append(listed("out of order", @misordered, each => {

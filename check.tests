@@ -62,7 +62,8 @@ test "a lookup has to find the records that were loaded with the value" {
 test "a field has to be missing from just the records that were loaded without it" {
   found = finding(Check { law: :absence("age") }, :zero_counts_as_missing)
   expect found.whole.source == :engine and found.parts.map(part => part.source) == [:sample]
-  expect found.faults.missing.map(count => count.record.id) == ["r2", "r28"]
+  expect found.faults.extra.map(count => count.record.id) == ["r2", "r28"]
+  expect found.faults.missing.is_empty()
   expect worth(:absence("age")) == :selective
 }
 

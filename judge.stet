@@ -1,7 +1,7 @@
 // Compares the results of a group's queries, with duplicates counted.
 
 import ./filter { Record }
-import ./law { Relation }
+import ./law { Group, Relation }
 import ./sample { Row, Sample }
 
 // How many times a record was loaded, and how many times each query returned it.
@@ -10,6 +10,9 @@ pub data Count { record: Record, loaded: Int, in_whole: Int, in_parts: List<Int>
 pub data Faults {
   // Records that one side returned, and the other had to return as well but didn't.
   missing: List<Count>,
+  // Records that the engine returned, and that the sample shows it shouldn't have. These aren't
+  // also listed as missing from the sample's side.
+  extra: List<Count>,
   // Records that a side returned more often than they were loaded.
   repeated: List<Count>,
   // Ids that aren't in the sample.
@@ -17,7 +20,7 @@ pub data Faults {
 }
 
 pub fn Faults.is_empty(self) -> Bool {
-  @missing.is_empty() and @repeated.is_empty() and @foreign.is_empty()
+  @missing.is_empty() and @extra.is_empty() and @repeated.is_empty() and @foreign.is_empty()
 }
 
 // A filter can't tell the copies of a record apart, so a query has to return all of them or none.
@@ -29,15 +32,20 @@ fn is_missing(relation: Relation, loaded: Int, in_whole: Int, in_parts: i128) ->
   (whole_needs_it and in_whole < loaded) or (parts_need_it and in_parts < loaded)
 }
 
+// When two of the engine's answers disagree, there's no telling which one is wrong.
+fn is_extra(group: Group, in_whole: Int, in_parts: i128) -> Bool {
+  group.are_parts_known and group.relation is not :containment and in_whole > 0 and in_parts == 0
+}
+
 // This holds even if both sides repeat the record, and so agree.
 fn is_repeated(loaded: Int, in_whole: Int, in_parts: i128) -> Bool {
   in_whole > loaded or in_parts > loaded
 }
 
 // `whole` and each of `parts` are the ids that a query returned, in any order.
-pub fn judge(sample: Sample, relation: Relation, whole: [Text], parts: [List<Text>]) -> Faults {
-  claim result.are_those_of(sample, relation, whole, parts)
-  claim result.is_empty() == add_up(sample, relation, whole, parts)
+pub fn judge(sample: Sample, group: Group, whole: [Text], parts: [List<Text>]) -> Faults {
+  claim result.are_those_of(sample, group, whole, parts)
+  claim result.is_empty() == add_up(sample, group.relation, whole, parts)
 
   var foreign = Set<Text>()
   whole_times = count_rows(sample, whole, edit foreign)
@@ -59,12 +67,17 @@ pub fn judge(sample: Sample, relation: Relation, whole: [Text], parts: [List<Tex
     part_times.push(count_rows(sample, ids, edit foreign))
   }
 
-  var missing = List<Count>(), repeated = List<Count>()
+  var missing = List<Count>(), extra = List<Count>(), repeated = List<Count>()
   for position, row in sample.rows {
     invariant are_counted(sample, missing, whole, parts)
+      and are_counted(sample, extra, whole, parts)
       and are_counted(sample, repeated, whole, parts)
     invariant every at, other in sample.rows {
-      names(missing, other) == (at < position and went_missing(relation, other, whole, parts))
+      names(missing, other) == (at < position and went_missing(group, other, whole, parts))
+    }
+
+    invariant every at, other in sample.rows {
+      names(extra, other) == (at < position and came_unasked(group, other, whole, parts))
     }
 
     invariant every at, other in sample.rows {
@@ -74,11 +87,14 @@ pub fn judge(sample: Sample, relation: Relation, whole: [Text], parts: [List<Tex
     in_whole = whole_times[position]
     in_parts = part_times.sum(times => i128(times[position]))
     is_split = part_times.any(times => is_partial(row.copies, times[position]))
-    prove (is_split or is_missing(relation, row.copies, in_whole, in_parts))
-      == went_missing(relation, row, whole, parts)
+    prove is_extra(group, in_whole, in_parts) == came_unasked(group, row, whole, parts)
+    prove (is_split or is_missing(group.relation, row.copies, in_whole, in_parts))
+      == is_unmatched(group.relation, row, whole, parts)
     prove is_repeated(row.copies, in_whole, in_parts) == came_too_often(row, whole, parts)
     prove every at, other in sample.rows { (other.record.id == row.record.id) == (at == position) }
-    if is_split or is_missing(relation, row.copies, in_whole, in_parts) {
+    if is_extra(group, in_whole, in_parts) {
+      extra.push(count_of(row, in_whole, part_times.map(times => times[position])))
+    } else if is_split or is_missing(group.relation, row.copies, in_whole, in_parts) {
       missing.push(count_of(row, in_whole, part_times.map(times => times[position])))
     }
 
@@ -87,7 +103,7 @@ pub fn judge(sample: Sample, relation: Relation, whole: [Text], parts: [List<Tex
     }
   }
 
-  Faults { missing, repeated, foreign: foreign.keys() }
+  Faults { missing, extra, repeated, foreign: foreign.keys() }
 }
 
 fn count_of(row: Row, in_whole: Int, take in_parts: List<Int>) -> Count {
@@ -110,12 +126,12 @@ fn count_rows(sample: Sample, ids: [Text], edit foreign: Set<Text>) -> List<Int>
   times
 }
 
-// No record is missing or repeated, and no id is foreign.
+// No record is missing, extra or repeated, and no id is foreign.
 pub spec fn add_up(sample: Sample, relation: Relation, whole: [Text], parts: [List<Text>]) -> Bool {
   opaque
 
   (every id: Text { not is_foreign(sample, id, whole, parts) }) and every row in sample.rows {
-    not went_missing(relation, row, whole, parts) and not came_too_often(row, whole, parts)
+    not is_unmatched(relation, row, whole, parts) and not came_too_often(row, whole, parts)
   }
 }
 
@@ -123,17 +139,19 @@ pub spec fn add_up(sample: Sample, relation: Relation, whole: [Text], parts: [Li
 pub spec fn Faults.are_those_of(
   self,
   sample: Sample,
-  relation: Relation,
+  group: Group,
   whole: [Text],
   parts: [List<Text>],
 ) -> Bool {
   opaque
 
   (every row in sample.rows {
-    names(@missing, row) == went_missing(relation, row, whole, parts)
+    names(@missing, row) == went_missing(group, row, whole, parts)
   })
+    and (every row in sample.rows { names(@extra, row) == came_unasked(group, row, whole, parts) })
     and (every row in sample.rows { names(@repeated, row) == came_too_often(row, whole, parts) })
     and are_counted(sample, @missing, whole, parts)
+    and are_counted(sample, @extra, whole, parts)
     and are_counted(sample, @repeated, whole, parts)
     and (every id: Text { @foreign.has(id) == is_foreign(sample, id, whole, parts) })
     and every at, id in @foreign { not @foreign[..at].has(id) }
@@ -173,7 +191,7 @@ pub spec fn times_in(parts: [List<Text>], id: Text) -> Int {
 }
 
 // One side lacks the record where the other has it, or a query has only some of its copies.
-pub spec fn went_missing(relation: Relation, row: Row, whole: [Text], parts: [List<Text>]) -> Bool {
+pub spec fn is_unmatched(relation: Relation, row: Row, whole: [Text], parts: [List<Text>]) -> Bool {
   in_whole = whole.count_of(row.record.id)
   in_parts = times_in(parts, row.record.id)
   (in_whole == 0 and in_parts > 0)
@@ -181,6 +199,18 @@ pub spec fn went_missing(relation: Relation, row: Row, whole: [Text], parts: [Li
     or 0 < in_whole < row.copies
     or 0 < in_parts < row.copies
     or any ids in parts { 0 < ids.count_of(row.record.id) < row.copies }
+}
+
+// The whole had to equal what was read from the sample, and has a record which that lacks.
+pub spec fn came_unasked(group: Group, row: Row, whole: [Text], parts: [List<Text>]) -> Bool {
+  group.are_parts_known
+    and group.relation != :containment
+    and whole.count_of(row.record.id) > 0
+    and times_in(parts, row.record.id) == 0
+}
+
+pub spec fn went_missing(group: Group, row: Row, whole: [Text], parts: [List<Text>]) -> Bool {
+  is_unmatched(group.relation, row, whole, parts) and not came_unasked(group, row, whole, parts)
 }
 
 pub spec fn came_too_often(row: Row, whole: [Text], parts: [List<Text>]) -> Bool {

@@ -6,9 +6,15 @@ fn loaded() -> Sample {
   Sample.new(schema, ["a", "b", "d", "d"].map(id => Record { id, fields: Map() }))
 }
 
+// The judge doesn't look at a group's filters.
+fn group_of(relation: Relation, are_parts_known: Bool = false) -> Group {
+  Group { relation, whole: :everything, parts: [:everything], are_parts_known }
+}
+
 // The ids that are missing, repeated and foreign. Each letter of a result is an id.
 fn faults(relation: Relation, whole: Str, parts: [Str]) -> (Text, Text, Text) {
-  found = judge(loaded(), relation, letters(whole), parts.map(letters))
+  found = judge(loaded(), group_of(relation), letters(whole), parts.map(letters))
+  expect found.extra.is_empty()
   (ids_of(found.missing), ids_of(found.repeated), found.foreign.join(""))
 }
 
@@ -53,7 +59,26 @@ test "a record's copies can't be split between parts" {
 expect faults(:equality, "azy", ["za"]) == ("", "", "zy")
 
 test "a fault says which queries returned the record" {
-  found = judge(loaded(), :partition, ["b"], [["b"], [], ["b"]])
+  found = judge(loaded(), group_of(:partition), ["b"], [["b"], [], ["b"]])
   record = Record { id: "b", fields: Map() }
   expect found.repeated == [Count { record, loaded: 1, in_whole: 1, in_parts: [1, 0, 1] }]
+}
+
+// The ids that are missing, extra and repeated, when the sample says that `due` is the answer.
+fn differences(relation: Relation, returned: Str, due: Str) -> (Text, Text, Text) {
+  group = group_of(relation, are_parts_known: true)
+  found = judge(loaded(), group, letters(returned), [letters(due)])
+  (ids_of(found.missing), ids_of(found.extra), ids_of(found.repeated))
+}
+
+test "a record that the sample rules out is extra and not missing, however many copies came" {
+  expect differences(:equality, "b", "a") == ("a", "b", "")
+  expect differences(:equality, each("d", "dd"), "") == ("", "d", "")
+  expect differences(:equality, "ddd", "") == ("", "d", "d")
+  expect differences(:equality, "d", "dd") == ("d", "", "")
+}
+
+test "nothing is extra in an answer that only has to contain the sample's" {
+  expect differences(:containment, "abdd", "a") == ("", "", "")
+  expect differences(:containment, "bbd", "a") == ("ad", "", "b")
 }

@@ -40,6 +40,7 @@ pub data Group {
 pub fn Law.group(self, missing: Missing) -> Group {
   claim every record: Record { result.adds_up(record, missing) }
   claim result.are_parts_known == (self is :lookup(_, _) | :absence(_))
+  claim if result.are_parts_known { identical(result.parts, [result.whole]) }
   claim if self is :true_false_unknown(scope, filter) {
     result.relation is :partition
       and identical(result.whole, scope)

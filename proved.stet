@@ -4,7 +4,7 @@ import ./addup { Options, Query, Report, verify }
 import ./check { fetch }
 import ./filter { Condition, Filter, Missing, Operator, Record, Value }
 import ./judge { judge, times_in }
-import ./law { Law, Relation }
+import ./law { Group, Law }
 import ./proofs/counting { right_results_add_up }
 import ./sample { Sample }
 import ./schema { Field }
@@ -15,7 +15,7 @@ pub proof fn right_results_pass(sample: Sample, law: Law, whole: [Text], parts: 
   require sample.is_right(group.whole, whole), parts.size == group.parts.size
   require every at, ids in parts { sample.is_right(group.parts[at], ids) }
 
-  claim judge(sample, group.relation, whole, parts).is_empty()
+  claim judge(sample, group, whole, parts).is_empty()
 
   right_results_add_up(sample, group, whole, parts)
 }
@@ -24,15 +24,15 @@ pub proof fn right_results_pass(sample: Sample, law: Law, whole: [Text], parts: 
 // containment, no more often in the part. Each query has all of a record's copies or none.
 pub proof fn passing_results_add_up(
   sample: Sample,
-  relation: Relation,
+  group: Group,
   whole: [Text],
   parts: [List<Text>],
   id: Text,
 ) {
-  require judge(sample, relation, whole, parts).is_empty()
+  require judge(sample, group, whole, parts).is_empty()
 
   claim times_in(parts, id) <= whole.count_of(id)
-  claim relation == :containment or times_in(parts, id) == whole.count_of(id)
+  claim group.relation == :containment or times_in(parts, id) == whole.count_of(id)
   claim every ids in [whole] + parts {
     not ids.has(id)
       or (sample.position(id) is some(at) and ids.count_of(id) == sample.rows[at].copies)

@@ -4,7 +4,8 @@
 // and assume nothing of what those return. The engine may answer differently each time.
 
 import ./check { Answer, Check, Evidence, Finding, Misordered, Query, Source }
-import ./judge { names }
+import ./filter { Filter }
+import ./judge { Faults, names }
 import ./law { Group, Relation }
 import ./reduce
 import ./report { Tally }
@@ -71,21 +72,26 @@ pub spec fn is_deserved(sample: Sample, finding: Finding) -> Bool {
     and (finding.check.order is not none or finding.misordered.is_empty())
 }
 
-// The finding's missing records are just those that its whole should have returned more often.
-pub spec fn lists_the_missing(sample: Sample, finding: Finding, ids: [Text]) -> Bool {
+// The missing records are just those that the filter selects and the ids have too seldom. The extra
+// ones are just those that the ids have and the filter doesn't select.
+pub spec fn lists_differences(sample: Sample, faults: Faults, filter: Filter, ids: [Text]) -> Bool {
+  opaque
+
   every row in sample.rows {
-    names(finding.faults.missing, row)
-      == (ids.count_of(row.record.id) < sample.times_due(finding.whole.query.filter, row))
+    names(faults.missing, row) == (ids.count_of(row.record.id) < sample.times_due(filter, row))
+      and names(faults.extra, row)
+        == (ids.has(row.record.id) and not filter.selects(row.record, sample.schema.missing))
   }
 }
 
-// The finding lists this record as missing or repeated.
+// The finding lists this record as missing, extra or repeated.
 pub spec fn blames(finding: Finding, id: Text) -> Bool {
   (any count in finding.faults.missing { count.record.id == id })
+    or (any count in finding.faults.extra { count.record.id == id })
     or any count in finding.faults.repeated { count.record.id == id }
 }
 
-// If any records went missing or were repeated in `first`, the finding lists one of them.
+// If any records were at fault in `first`, the finding lists one of them.
 pub spec fn keeps_a_record(finding: Finding, first: Finding) -> Bool {
   (every id: Text { not blames(first, id) })
     or any id: Text { blames(first, id) and blames(finding, id) }

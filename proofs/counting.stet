@@ -1,7 +1,7 @@
 // Lemmas that count a result's ids by the sample's rows.
 
 import ../filter { Filter, Record }
-import ../judge { add_up, came_too_often, is_foreign, times_in, went_missing }
+import ../judge { add_up, came_too_often, is_foreign, times_in, is_unmatched }
 import ../law { Group, Relation }
 import ../rules { covers, divides, has_all }
 import ../sample { Row, Sample }
@@ -19,7 +19,7 @@ pub proof fn right_results_add_up(
   claim add_up(sample, group.relation, whole, parts)
 
   prove every row in sample.rows {
-    not went_missing(group.relation, row, whole, parts) and not came_too_often(row, whole, parts)
+    not is_unmatched(group.relation, row, whole, parts) and not came_too_often(row, whole, parts)
   } by {
     copies_add_up(sample, row, group.parts, parts)
   }

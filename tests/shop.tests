@@ -60,12 +60,24 @@ fn finding(sample: Sample, engine: Engine, law: Law) -> Finding {
 }
 
 // Each letter is an id.
+fn missing_and_extra(found: Finding) -> (Text, Text) {
+  (ids_of(found.faults.missing), ids_of(found.faults.extra))
+}
+
 fn ids_of(counts: [Count]) -> Text { counts.map(count => count.record.id).join("") }
 
 test "a record whose price was lost is extra in `is missing`, and missing from its lookup" {
   sample = shop()
   engine = Engine { sample: shop_with("d", "price", none) }
   expect verdict(sample, engine, each(0..10)) == :failed
-  expect ids_of(finding(sample, engine, :absence("price")).faults.missing) == ""
-  expect ids_of(finding(sample, engine, lookup("price", :float(9.0))).faults.missing) == "d"
+  expect missing_and_extra(finding(sample, engine, lookup("price", :float(9.0)))) == ("d", "")
+
+  absence = finding(sample, engine, :absence("price"))
+  expect missing_and_extra(absence) == ("", "d")
+  expect "{absence}" == """
+    The part should equal the whole.
+      whole: price is missing  (2 returned)
+      part 1: price is missing  (1 loaded)
+      extra: d \{title: "desk", price: 9, sale: true}: loaded 1, whole 1, parts 0
+    """
 }
