@@ -36,6 +36,7 @@ pub type Bug =
   | scan_drops_a_record
   | index_drops_a_record
   | index_misfiles_a_record
+  | index_keeps_a_stale_flag
   | at_most_is_less
   | between_omits_its_end
   | not_admits_missing
@@ -43,6 +44,8 @@ pub type Bug =
   | list_repeats_matches
   | and_ignores_second_range
   | prefix_misses_exact_match
+  | prefix_is_substring
+  | substring_matches_all
   | zero_counts_as_missing
   | numbers_compare_as_text
   | returns_a_deleted_id
@@ -52,12 +55,13 @@ pub type Bug =
   | sort_drops_missing
   | unfiltered_sort_drops_missing
 
-// The last two options aren't bugs, and a check must put up with them.
+// The options after `bug` are things that an engine may do on purpose.
 pub data Engine {
   sample: Sample,
   bug: Bug? = none,
   is_reversed: Bool = false,
   ignores_case: Bool = false,
+  ignores_fractions: Bool = false,
 }
 
 pub fn Engine.run(self, query: Query) -> List<Text> {
@@ -126,6 +130,10 @@ fn Engine.halves(self, filter: Filter, record: Record) -> Int {
     :field("tame", condition) if @bug == :index_misfiles_a_record and record.id == "r7" => {
       2 * Int(@meets(:bool(true), condition))
     }
+    // The record is listed under both true and false.
+    :field(name, condition) if @is_stale(record, name) => {
+      2 * Int(condition is not :compare(:not_equal, _))
+    }
     :field(name, condition) => {
       if record.fields.get(name) is some(value) { return 2 * Int(@meets(value, condition)) }
       match @sample.schema.missing {
@@ -142,6 +150,12 @@ fn Engine.halves(self, filter: Filter, record: Record) -> Int {
     :both(a, b) => min(@halves(a, record), @halves(b, record))
     :either(a, b) => max(@halves(a, record), @halves(b, record))
   }
+}
+
+fn Engine.is_stale(self, record: Record, name: Str) -> Bool {
+  @bug == :index_keeps_a_stale_flag
+    and record.id is "r7" | "b"
+    and record.fields.get(name) is some(:bool(_))
 }
 
 fn Engine.is_second_range(self, first: Filter, name: Str) -> Bool {
@@ -162,12 +176,13 @@ fn Engine.meets(self, value: Value, condition: Condition) -> Bool {
     :one_of(choices) => choices.any(choice => @sign(value, choice) == 0)
     :starts_with(prefix) => {
       :text(text) = value else panic("a prefix was asked of {value}")
+      if @bug == :prefix_is_substring { return text.contains(prefix) }
       @folded(text).starts_with(@folded(prefix))
         and not (@bug == :prefix_misses_exact_match and text == prefix)
     }
     :contains(piece) => {
       :text(text) = value else panic("a substring was asked of {value}")
-      @folded(text).contains(@folded(piece))
+      @bug == :substring_matches_all or @folded(text).contains(@folded(piece))
     }
   }
 }
@@ -180,6 +195,7 @@ fn Engine.sign(self, a: Value, b: Value) -> Int {
   match (a, b) {
     (:int(x), :int(y)) if @bug == :numbers_compare_as_text => sign_of("{x}", "{y}")
     (:int(x), :int(y)) => sign_of(x, y)
+    (:float(x), :float(y)) if @ignores_fractions and x.floor() == y.floor() => 0
     (:float(x), :float(y)) => Int(x > y) - Int(x < y)
     (:text(x), :text(y)) => sign_of(@folded(x), @folded(y))
     (:bool(x), :bool(y)) => Int(x) - Int(y)

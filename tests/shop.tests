@@ -66,6 +66,31 @@ fn missing_and_extra(found: Finding) -> (Text, Text) {
 
 fn ids_of(counts: [Count]) -> Text { counts.map(count => count.record.id).join("") }
 
+test "a stale index that lists a record as both true and false fails" {
+  engine = Engine { sample: shop(), bug: :index_keeps_a_stale_flag }
+  expect verdict(shop(), engine, each(0..10)) == :failed
+}
+
+test "an engine that runs prefixes as substrings fails" {
+  engine = Engine { sample: shop(), bug: :prefix_is_substring }
+  expect verdict(shop(), engine, each(0..10)) == :failed
+}
+
+test "an engine whose substrings match every title fails" {
+  engine = Engine { sample: shop(), bug: :substring_matches_all }
+  expect verdict(shop(), engine, each(0..10)) == :failed
+}
+
+test "an engine that compares prices in whole units fails" {
+  engine = Engine { sample: shop(), ignores_fractions: true }
+  expect verdict(shop(), engine, each(0..10)) == :failed
+}
+
+test "an engine that ignores case fails" {
+  engine = Engine { sample: shop(), ignores_case: true }
+  expect verdict(shop(), engine, each(0..10)) == :failed
+}
+
 test "a record whose price was lost is extra in `is missing`, and missing from its lookup" {
   sample = shop()
   engine = Engine { sample: shop_with("d", "price", none) }
