@@ -105,6 +105,11 @@ pub fn Check.run<E>(self, sample: Sample, engine: fn(Query) -> List<Text> fails 
 
   claim if succeeds and result is :passed(:selective) { divides(sample, fetched()[1]) }
 
+  // A check that reads its answer from the sample passes that answer, and no other.
+  claim if succeeds and @law is :lookup(_, _) | :absence(_) {
+    (result is :passed(_)) == (sample.is_right(due.whole, fetched()[0]) and were_in_order(sample))
+  }
+
   // Where the right answer is known, a record is called missing just if the engine left it out, and
   // extra just if the engine shouldn't have returned it. Nowhere else is one called extra.
   claim if succeeds and result is :failed(finding) {
