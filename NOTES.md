@@ -1,12 +1,10 @@
 # Notes
 
 ## Open questions about the spec
-- **Should a lookup have to find just the loaded records, and not at least them?** We ask for at least them, so that an engine may have its own collation. But then one that matches too much passes, if it does so consistently: a prefix that's run as a substring, say, or a stale index that lists a record as both true and false. Its `not` drops those records unseen. The alternative is exact lookups, with a way to declare a field that isn't exact.
-- **Is the sample all that the engine holds?** We take it that it is. An id that isn't in the sample is reported as a fault, so an engine that holds more can never pass. The alternative is an option to ignore such ids, which would also ignore deleted ones.
-- **What is tallied, a query or a group of related queries?** We tally each group, called a check, by its leading query. Counting queries one by one would let a check that shows nothing add to the evidence by its other queries.
+None.
 
 ## Rules that must always hold
-1. An engine that answers correctly is never accused.
+1. An engine that answers correctly, by what I declared, is never accused.
 2. Every rewrite keeps a filter's meaning, under the treatment of missing values that I declared.
 3. The true, false and unknown results of a filter together hold each record exactly once.
 4. A record that goes missing or appears twice is reported, with duplicates counted.
@@ -14,8 +12,11 @@
 6. Queries that match everything or nothing never count as evidence.
 7. A reduced query is one that my engine really got wrong.
 8. A record that's called extra was really returned by that query, and doesn't meet it.
+9. Unless I declared the field loose, a lookup passes only if it returns just the loaded records that meet it, each as often as it was loaded.
 
 ## Other rules
+- The sample is all that the engine holds, and any other id is a fault.
+- The tally counts checks, and not their separate queries.
 - A record may be listed in the sample more than once, and a query must then return all of its copies or none. If one returns only some, the record is reported as missing, even when another part has the rest, unless it's extra. Two different records can't share an id.
 - A sample is refused if its schema has no fields or names one twice, or if a record has an undeclared field, a value of the wrong kind, a NaN or an infinity. An empty sample is accepted, and a correct engine's run on it is inconclusive.
 - A field holds one value. Lists and nested objects aren't supported.

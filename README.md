@@ -53,7 +53,9 @@ The engine must hold just the sample's records. A record is an id and its fields
 
 Queries ask for an order only if you set `Schema.sorting`, to `:missing_lowest`, `:missing_highest`, `:missing_first` or `:missing_last`. A field's `lacks` lists what the engine can't do with it: `:ranges`, `:prefixes`, `:substrings` or `:sorting`.
 
-Texts are expected to sort by their bytes, so give `lacks: [:sorting]` to a field that has another collation. Its filters can still be checked, as long as they all use that one collation and find at least the exact matches.
+Fields are expected to match exactly. Declare one loose if your engine is meant to match more than that, as when it ignores case or rounds: `Field { name: "title", kind: :text, is_loose: true }`. A field of any kind can be loose. A search on it then has to find at least the exact matches, and its other checks are as strict as before, so all of its conditions have to ignore case or round in the same way. Don't declare it just to quiet a finding, since a stale index on that field can then pass.
+
+Texts are expected to sort by their bytes, so give `lacks: [:sorting]` to a field that has another collation. Ranges on texts are only compared with other queries, so a field that matches exactly and has its own order needn't be loose.
 
 ## The queries
 A `Query` has a `filter`, and may have an `order`, which is a field and a direction. Ties may come in any order.
@@ -71,8 +73,10 @@ A `Query` has a `filter`, and may have an `order`, which is a field and a direct
 A *check* is a group of queries, made of a whole and its parts:
 
 - **Partition.** The records where a filter is true, false and unknown make up the whole. So do those where a field is at, below or above a value, or missing.
-- **Containment.** `a or b` contains `a`, which contains `a and b`. A relaxed condition contains the original. A search for a value, a prefix or a substring contains the records that were loaded with it.
+- **Containment.** `a or b` contains `a`, which contains `a and b`. A relaxed condition contains the original.
 - **Equality.** The unfiltered query returns what was loaded, both unsorted and in each order. `:is_missing` returns the records that were loaded without the field. A filter agrees with its rewrites, which rewrite.stet lists.
+
+A *lookup* is a check that searches for a value, a prefix or a substring. Its result has to equal the loaded records that meet it, or to contain them if the field is loose.
 
 ## The report
 `report.verdict()` is `:passed`, `:failed` or `:inconclusive`, which means that nothing failed but no check was evidence. In `report.tally`, only `selective` checks are evidence. Those that `matched_everything` or `matched_nothing`, and `repeats` of earlier ones, are counted separately.
@@ -118,7 +122,7 @@ These are only tested too:
 - That an engine with its own collation passes, and that an engine's failure is passed on.
 - Printing.
 
-The tests use a separately written engine, both as it is and with each of 18 planted bugs, and SQLite. A pass is evidence about your engine and not a proof, since the checks are a random selection. And since a lookup may find more than was loaded, an engine that consistently matches too much can pass, such as one that runs every prefix as a substring.
+The tests use a separately written engine, both as it is and with each of 21 planted bugs, and SQLite. A pass is evidence about your engine and not a proof, since the checks are a random selection. An engine that's consistently wrong can still pass in two ways: with too many matches on a loose field, or with a wrong answer about a value, a prefix or a substring that was never looked up.
 
 ### What's checked at run time
 No index can be out of range. `stet add` still reports these:

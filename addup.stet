@@ -127,7 +127,7 @@ pub fn verify<E>(
     invariant if findings.is_empty() { counts_every_pass(tally) and tally.failed == 0 }
 
     drawn = drawer.check()
-    key = drawn.key(sample.schema.missing)
+    key = drawn.key(sample.schema)
     if asked.has(key) {
       tally.repeats += 1
       continue

@@ -12,8 +12,9 @@ test "a correct engine passes, whatever order it returns ties and unordered resu
   expect found.tally.total() == 300 and found.tally.selective > 150
 }
 
-test "an engine that compares texts in its own way passes, if it isn't asked to sort them" {
+test "an engine that ignores case passes, if the field is loose and isn't sorted by" {
   var fields = schema(:unknown).fields
+  fields[1].is_loose = true
   fields[1].lacks = [:sorting]
   sample = Sample.new(Schema { ..schema(:unknown), fields }, animals().rows.map(row => row.record))
   expect report_on(Engine { sample, ignores_case: true }).verdict() == :passed
@@ -54,6 +55,18 @@ test "a correct engine is never accused, whatever it holds" (
   )
 
   expect found.findings.is_empty() and found.tally.total() == 20
+}
+
+test "an engine that's loose where it's declared to be is never accused, whatever it holds" (
+  held: List<Animal>,
+  missing: Missing,
+  seed: Int,
+) {
+  var declared = schema(missing, :unsupported)
+  for edit field in declared.fields { field.is_loose = field.kind is :text | :float }
+  sample = Sample.new(declared, records_of(held) + animals().rows.map(row => row.record))
+  engine = Engine { sample, ignores_case: true, ignores_fractions: true }
+  expect report_on(engine, Options { seed, checks: 20 }).findings.is_empty()
 }
 
 test "every planted bug is found, and each finding is small and can be run again" {
@@ -301,7 +314,7 @@ test "the tally agrees with a plain count of the checks that were drawn" {
   var seen = List<(Group, Order?)>(), expected = Tally {}
   for _ in 0..options.checks {
     drawn = drawer.check()
-    group = drawn.law.group(sample.schema.missing)
+    group = drawn.law.group(sample.schema)
     whole = Set.of(engine.run(Query { filter: group.whole }))
     first = Set.of(engine.run(Query { filter: group.parts[0] }))
     if seen.has((group, drawn.order)) {

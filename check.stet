@@ -1,14 +1,15 @@
 // Runs one group of queries on the user's engine, and says what that showed.
 
-import ./filter { Filter, Missing, spelled_name }
+import ./filter { Filter, spelled_name }
 import ./judge { Count, Faults, add_up, judge }
 import ./law { Group, Law, Relation }
 import ./order { Inversion, Order }
-import ./proofs/comparing { faults_are_differences }
+import ./proofs/comparing { adds_up_if_right, faults_are_differences }
 import ./proofs/counting { right_results_add_up, sizes_tell }
 import ./rules {
-  blames, divides, evidence_in, fetched, is_deserved, is_query_at, keeps_a_record,
-  lists_differences, was_one_wrong, were_fetched, were_in_order, were_misordered,
+  blames, divides, evidence_in, fetched, finds_at_least, is_declared_loose, is_deserved, is_exact,
+  is_query_at, keeps_a_record, lists_differences, was_one_wrong, were_fetched, were_in_order,
+  were_misordered,
 }
 import ./sample { Sample }
 import ./schema { Schema }
@@ -63,7 +64,7 @@ pub type Outcome = passed(Evidence) | failed(Finding)
 
 // Whether the schema allows every query that the check would make.
 pub fn Check.is_supported(self, schema: Schema) -> Bool {
-  group = @law.group(schema.missing)
+  group = @law.group(schema)
   schema.supports(group.whole)
     and group.parts.all(part => schema.supports(part))
     and (@order.map(order => schema.can_sort_by(order.field)) else true)
@@ -71,8 +72,8 @@ pub fn Check.is_supported(self, schema: Schema) -> Bool {
 
 // Checks have the same key if they make the same queries and ask the same of their results. A Check
 // can't be a key, as it may hold floats.
-pub fn Check.key(self, missing: Missing) -> Text {
-  group = @law.group(missing)
+pub fn Check.key(self, schema: Schema) -> Text {
+  group = @law.group(schema)
   var queries = ([group.whole] + group.parts).map(filter => "{Query { filter, order: @order }}")
   if group.relation is :equality { queries.sort() }
   "{group.relation} {queries.join(", ")}"
@@ -81,7 +82,7 @@ pub fn Check.key(self, missing: Missing) -> Text {
 // It panics if the check is one that the schema doesn't support, which `verify` never draws.
 pub fn Check.run<E>(self, sample: Sample, engine: fn(Query) -> List<Text> fails E) -> Outcome
     fails E {
-  spec due = @law.group(sample.schema.missing)
+  spec due = @law.group(sample.schema)
 
   claim before fetch(_, query, source) { is_query_at(fetch.calls.size, self, due, query, source) }
   claim if succeeds { fetch.calls.size == 1 + due.parts.size }
@@ -105,15 +106,21 @@ pub fn Check.run<E>(self, sample: Sample, engine: fn(Query) -> List<Text> fails 
 
   claim if succeeds and result is :passed(:selective) { divides(sample, fetched()[1]) }
 
-  // A check that reads its answer from the sample passes that answer, and no other.
-  claim if succeeds and @law is :lookup(_, _) | :absence(_) {
+  // A check that reads its answer from the sample passes that answer, and no other. A loose field
+  // only lets a lookup have more of the sample's records.
+  claim if succeeds and is_exact(sample, @law) {
     (result is :passed(_)) == (sample.is_right(due.whole, fetched()[0]) and were_in_order(sample))
+  }
+
+  claim if succeeds and @law is :lookup(name, _) and is_declared_loose(sample, name) {
+    (result is :passed(_))
+      == (finds_at_least(sample, due.whole, fetched()[0]) and were_in_order(sample))
   }
 
   // Where the right answer is known, a record is called missing just if the engine left it out, and
   // extra just if the engine shouldn't have returned it. Nowhere else is one called extra.
   claim if succeeds and result is :failed(finding) {
-    if @law is :absence(_) {
+    if is_exact(sample, @law) {
       lists_differences(sample, finding.faults, due.whole, fetched()[0])
     } else {
       finding.faults.extra.is_empty()
@@ -122,8 +129,9 @@ pub fn Check.run<E>(self, sample: Sample, engine: fn(Query) -> List<Text> fails 
 
   if not @is_supported(sample.schema) { panic("the schema doesn't support this check") }
 
-  group = @law.group(sample.schema.missing)
+  group = @law.group(sample.schema)
   prove identical(group, due)
+  prove is_exact(sample, @law) == (group.are_parts_known and group.relation is not :containment)
   var results = Results {}
 
   // What was loaded is known, so there's no need to take the engine's word for it.
@@ -149,6 +157,10 @@ pub fn Check.run<E>(self, sample: Sample, engine: fn(Query) -> List<Text> fails 
   }
 
   spec ids = results.ids
+  if group.are_parts_known {
+    proof adds_up_if_right(sample, group, ids[0], ids[1..])
+  }
+
   outcome = results.outcome(self, sample, group)
   if outcome is :failed(finding) {
     proof faults_are_differences(sample, group, finding.faults, ids[0], ids[1..])

@@ -55,7 +55,7 @@ test "a record that no query returns is missed by comparing with what was loaded
 test "a lookup has to find the records that were loaded with the value" {
   found = finding(Check { law: :lookup("age", :compare(:equal, :int(9))) }, :index_drops_a_record)
   expect found.faults.missing.map(count => count.record.id) == ["r7"]
-  expect "{found}".starts_with("The whole should contain the part.\n")
+  expect "{found}".starts_with("The part should equal the whole.\n")
   expect worth(:lookup("age", :compare(:equal, :int(9)))) == :selective
 }
 
@@ -88,7 +88,7 @@ test "order matters only when the query asks for it" {
 test "the order of each of a check's queries is looked at" {
   order = Order { field: "kg", direction: :ascending }
   check = Check { law: :around_value(:negated(:is_missing("name")), "age", :int(9)), order }
-  group = check.law.group(:unknown)
+  group = check.law.group(animals().schema)
   backward = each([group.whole] + group.parts)
   engine = Engine { sample: animals() }
   found = check.run(engine.sample, query => {
@@ -116,7 +116,7 @@ test "checks that differ in their order, or in any one query, have different key
     :around_value(:everything, "age", :int(5)),
   ]
 
-  keys = laws.flat_map(law => orders.map(order => Check { law, order }.key(:unknown)))
+  keys = laws.flat_map(law => orders.map(order => Check { law, order }.key(animals().schema)))
   expect Set.of(keys).size == laws.size * orders.size
 }
 
@@ -125,7 +125,7 @@ test "an equality isn't a repeat of a containment that makes the same queries" {
   b = age(:greater, 2)
   contained = Check { law: :narrowing(:both(a, b), :either(a, b)) }
   equal = Check { law: :rewriting(:both(a, b), :absorption) }
-  expect contained.law.group(:unknown).parts == equal.law.group(:unknown).parts
+  expect contained.law.group(animals().schema).parts == equal.law.group(animals().schema).parts
 
   // Only the equality notices if the part comes back empty.
   engine = Engine { sample: animals() }
@@ -136,13 +136,13 @@ test "an equality isn't a repeat of a containment that makes the same queries" {
   })
 
   expect passes == [true, false]
-  expect contained.key(:unknown) != equal.key(:unknown)
+  expect contained.key(animals().schema) != equal.key(animals().schema)
 }
 
 test "an equality is a repeat of itself the other way round" {
   as_list = Check { law: :rewriting(age(:equal, 1), :equal_as_list) }
   from_list = Check { law: :rewriting(:field("age", :one_of([:int(1)])), :split_list) }
-  expect as_list.key(:unknown) == from_list.key(:unknown)
+  expect as_list.key(animals().schema) == from_list.key(animals().schema)
 }
 
 test "a field whose name reads like a filter isn't taken for that filter" {
@@ -151,7 +151,8 @@ test "a field whose name reads like a filter isn't taken for that filter" {
     :either(:is_missing("a"), :is_missing("b")),
   ]
 
-  keys = filters.map(filter => Check { law: :rewriting(filter, :double_negation) }.key(:unknown))
+  keys =
+    filters.map(filter => Check { law: :rewriting(filter, :double_negation) }.key(animals().schema))
   expect keys[0] != keys[1]
 }
 

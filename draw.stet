@@ -146,7 +146,7 @@ fn Drawer.random_check(edit self) -> Check {
 }
 
 fn Drawer.is_usable(self, check: Check) -> Bool {
-  group = check.law.group(@sample.schema.missing)
+  group = check.law.group(@sample.schema)
   (group.are_parts_known or group.parts != [group.whole]) and check.is_supported(@sample.schema)
 }
 

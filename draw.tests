@@ -9,6 +9,9 @@ fn drawn(sample: Sample, seed: Int = 0, max_conditions: Positive = 4) -> List<Ch
   List.filled_by(1000, _ => drawer.check())
 }
 
+// A law's filters depend on nothing else in a schema.
+const with_unknowns = Schema { fields: [], missing: :unknown }
+
 fn conditions_in(filter: Filter) -> List<Condition> {
   match filter {
     :everything | :is_missing(_) => []
@@ -19,7 +22,7 @@ fn conditions_in(filter: Filter) -> List<Condition> {
 }
 
 fn conditions_asked(checks: [Check]) -> List<Condition> {
-  groups = checks.map(check => check.law.group(:unknown))
+  groups = checks.map(check => check.law.group(with_unknowns))
   groups.flat_map(group => [group.whole] + group.parts).flat_map(conditions_in)
 }
 
@@ -100,7 +103,7 @@ test "every fourth check is a fixed one, until each field's absence and orders h
   for at, check in checks {
     if check.law is not :unfiltered | :absence(_) { continue }
     expect at == 4 * queries.size
-    queries.push("{Query { filter: check.law.group(:unknown).whole, order: check.order }}")
+    queries.push("{Query { filter: check.law.group(with_unknowns).whole, order: check.order }}")
   }
 
   expect queries.join("\n") == """
@@ -118,7 +121,7 @@ test "every fourth check is a fixed one, until each field's absence and orders h
 test "no check compares one of the engine's results with itself" {
   flags = sample_of(Field { name: "tame", kind: :bool }, [:bool(true), :bool(false)])
   for check in drawn(each(animals(), flags)) {
-    group = check.law.group(:unknown)
+    group = check.law.group(with_unknowns)
     expect check.law is :unfiltered | :lookup(_, _) | :absence(_) or group.parts != [group.whole]
   }
 }
@@ -217,9 +220,10 @@ fn asks_the_same(a: Group, b: Group) -> Bool {
 test "drawn checks have the same key just when they ask the same, whatever the fields are called" {
   names: List<Text> = ["a", each("b", "a = false and a", "a = false or a", `a" = false or "a`, "")]
   fields = names.map(name => Field { name, kind: :bool })
-  checks = drawn(Sample.new(Schema { fields, missing: :no_match }, []), 0, 2)
-  groups = checks.map(check => check.law.group(:no_match))
-  keys = checks.map(check => check.key(:no_match))
+  sample = Sample.new(Schema { fields, missing: :no_match }, [])
+  checks = drawn(sample, 0, 2)
+  groups = checks.map(check => check.law.group(sample.schema))
+  keys = checks.map(check => check.key(sample.schema))
   for at, group in groups {
     expect keys.find(keys[at]) == groups.find_where(other => asks_the_same(other, group))
   }

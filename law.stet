@@ -2,14 +2,16 @@
 
 import ./filter { Condition, Filter, Missing, Record, Value }
 import ./rewrite { Rewrite, comparison }
+import ./schema { Schema }
 
 // The recipe for a group of filters. Every recipe gives a group that has to add up, so one can be
 // drawn at random or cut down freely.
 pub type Law =
   // With no filter, the engine returns what was loaded.
   | unfiltered
-  // The engine finds at least the loaded records that meet the condition. The other laws can't see
-  // a record that an index has lost, if the engine works out `not` and != from that same index.
+  // The engine finds just the loaded records that meet the condition, or at least them if the field
+  // is loose. The other laws can't see a record that an index has lost or wrongly lists, if the
+  // engine works out `not` and != from that same index.
   | lookup(field: Text, condition: Condition)
   // The engine says that a field is missing from just the records that were loaded without it. The
   // other laws all hold of an engine that has stored a default in its place.
@@ -37,15 +39,15 @@ pub data Group {
   are_parts_known: Bool = false,
 } where parts.size >= 1
 
-pub fn Law.group(self, missing: Missing) -> Group {
-  claim every record: Record { result.adds_up(record, missing) }
+pub fn Law.group(self, schema: Schema) -> Group {
+  claim every record: Record { result.adds_up(record, schema.missing) }
   claim result.are_parts_known == (self is :lookup(_, _) | :absence(_))
   claim if result.are_parts_known { identical(result.parts, [result.whole]) }
   claim if self is :true_false_unknown(scope, filter) {
     result.relation is :partition
       and identical(result.whole, scope)
-      and result.parts.size == (if missing is :unknown { 3 } else { 2 })
-      and every record: Record { result.sorts_by_truth(filter, record, missing) }
+      and result.parts.size == (if schema.missing is :unknown { 3 } else { 2 })
+      and every record: Record { result.sorts_by_truth(filter, record, schema.missing) }
   }
 
   claim if self is :around_value(scope, _, _) {
@@ -60,13 +62,14 @@ pub fn Law.group(self, missing: Missing) -> Group {
     :unfiltered => Group { relation: :equality, whole: :everything, parts: [:everything] }
     :lookup(name, condition) => {
       filter = Filter.field(name, condition)
-      Group { relation: :containment, whole: filter, parts: [filter], are_parts_known: true }
+      relation: Relation = if schema.matches_loosely(name) { :containment } else { :equality }
+      Group { relation, whole: filter, parts: [filter], are_parts_known: true }
     }
     :absence(name) => {
       filter = Filter.is_missing(name)
       Group { relation: :equality, whole: filter, parts: [filter], are_parts_known: true }
     }
-    :true_false_unknown(scope, filter) => true_false_unknown(scope, filter, missing)
+    :true_false_unknown(scope, filter) => true_false_unknown(scope, filter, schema.missing)
     :around_value(scope, name, value) => {
       parts: List<Filter> = [
         within(scope, comparison(name, :equal, value)),
@@ -85,7 +88,7 @@ pub fn Law.group(self, missing: Missing) -> Group {
       parts: [:field(name, condition)],
     }
     :rewriting(filter, rule) => {
-      Group { relation: :equality, whole: filter, parts: [rule.apply(filter, missing)] }
+      Group { relation: :equality, whole: filter, parts: [rule.apply(filter, schema.missing)] }
     }
   }
 }

@@ -1,8 +1,11 @@
+import ./draw { Drawer }
+import ./tests/engines { animals }
+
 fn is_one(name: Str) -> Filter { comparison(name, :equal, :int(1)) }
 
 // The whole, and then the parts.
 fn spelled(law: Law, missing: Missing = :unknown) -> List<Text> {
-  group = law.group(missing)
+  group = law.group(Schema { fields: [], missing })
   ["{group.whole}"] + group.parts.map(part => "{part}")
 }
 
@@ -45,4 +48,22 @@ test "a bound on a text stays where it is" {
 test "a pattern loses a whole character, but never its only one" {
   expect relaxed(:starts_with("café"), :text("")) == :starts_with("caf")
   expect relaxed(:contains("é"), :text("")) == :contains("é")
+}
+
+test "declaring a field of any kind loose changes its own lookups, and nothing else" {
+  strict = animals(each(Missing.all))
+  at = each(0..strict.schema.fields.size)
+  var loose = copy strict.schema
+  loose.fields[at].is_loose = true
+
+  var drawer = Drawer.new(strict, 0, 2)
+  for _ in 0..200 {
+    law = drawer.check().law
+    var expected = law.group(strict.schema)
+    if law is :lookup(name, _) and name == loose.fields[at].name {
+      expected.relation = :containment
+    }
+
+    expect law.group(loose) == expected
+  }
 }

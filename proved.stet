@@ -10,7 +10,7 @@ import ./sample { Sample }
 import ./schema { Field }
 
 pub proof fn right_results_pass(sample: Sample, law: Law, whole: [Text], parts: [List<Text>]) {
-  spec group = law.group(sample.schema.missing)
+  spec group = law.group(sample.schema)
 
   require sample.is_right(group.whole, whole), parts.size == group.parts.size
   require every at, ids in parts { sample.is_right(group.parts[at], ids) }

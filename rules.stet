@@ -6,7 +6,7 @@
 import ./check { Answer, Check, Evidence, Finding, Misordered, Query, Source }
 import ./filter { Filter }
 import ./judge { Faults, names }
-import ./law { Group, Relation }
+import ./law { Group, Law, Relation }
 import ./reduce
 import ./report { Tally }
 import ./sample { Sample }
@@ -70,6 +70,26 @@ pub spec fn was_one_wrong(sample: Sample, answers: [Answer]) -> Bool {
 pub spec fn is_deserved(sample: Sample, finding: Finding) -> Bool {
   was_one_wrong(sample, [finding.whole] + finding.parts)
     and (finding.check.order is not none or finding.misordered.is_empty())
+}
+
+pub spec fn is_declared_loose(sample: Sample, name: Text) -> Bool {
+  any field in sample.schema.fields { field.name == name and field.is_loose }
+}
+
+// The sample says just which records the law's whole has to return.
+pub spec fn is_exact(sample: Sample, law: Law) -> Bool {
+  law is :absence(_) or (law is :lookup(name, _) and not is_declared_loose(sample, name))
+}
+
+// The ids are those of the records that the filter selects, and perhaps of others in the sample,
+// each as often as it was loaded.
+pub spec fn finds_at_least(sample: Sample, filter: Filter, ids: [Text]) -> Bool {
+  opaque
+
+  (every id in ids { sample.position(id) is not none }) and every row in sample.rows {
+    times = ids.count_of(row.record.id)
+    times == row.copies or times == sample.times_due(filter, row)
+  }
 }
 
 // The missing records are just those that the filter selects and the ids have too seldom. The extra

@@ -163,7 +163,7 @@ pub fn Sample.size(self) -> Int { @loaded }
 
 // What a correct engine returns, found by a plain scan. An engine may compare texts in its own way,
 // so the checks only rely on this for the whole sample, for the records that lack a field, and for
-// the least that a lookup must find.
+// what a lookup must find.
 pub fn Sample.scan(self, filter: Filter) -> List<Text> {
   claim @is_right(filter, result)
 

@@ -5,8 +5,15 @@ import ./filter { Condition, Filter, Kind, Missing, Value }
 // Something that not every engine offers on every field. `ranges` is <, <=, >, >= and between.
 pub type Feature = ranges | prefixes | substrings | sorting
 
-// The engine is never asked to use a feature that the field `lacks`.
-pub data Field { name: Text, kind: Kind, lacks: List<Feature> = [] }
+pub data Field {
+  name: Text,
+  kind: Kind,
+  // The engine is never asked to use these features on the field.
+  lacks: List<Feature> = [],
+  // Whether a lookup may find more than the records that meet it, as when the engine ignores case
+  // or rounds.
+  is_loose: Bool = false,
+}
 
 // Whether the engine sorts, and if so where it puts the records that lack the field. Those that are
 // `lowest` or `highest` change ends with the direction, and those that are `first` or `last` don't.
@@ -47,6 +54,10 @@ pub fn Field.supports(self, condition: Condition) -> Bool {
 
 pub fn Schema.field(self, name: Str) -> read Field? {
   @fields.first_where(field => field.name == name)
+}
+
+pub fn Schema.matches_loosely(self, name: Str) -> Bool {
+  @field(name) is some(field) and field.is_loose
 }
 
 // Whether the engine can be expected to run this filter.

@@ -1,9 +1,28 @@
 // Lemmas about the checks that compare an answer with the sample itself.
 
-import ../judge { Faults, names, times_in }
+import ../judge { Faults, add_up, came_too_often, is_foreign, is_unmatched, names, times_in }
 import ../law { Group }
-import ../rules { lists_differences }
+import ../rules { finds_at_least, lists_differences }
 import ../sample { Sample }
+
+pub proof fn adds_up_if_right(sample: Sample, group: Group, whole: [Text], parts: [List<Text>]) {
+  require parts.size == 1, sample.is_right(group.whole, parts[0])
+
+  claim add_up(sample, group.relation, whole, parts)
+    == if group.relation is :containment {
+      finds_at_least(sample, group.whole, whole)
+    } else {
+      sample.is_right(group.whole, whole)
+    }
+
+  prove every row in sample.rows {
+    times_in(parts, row.record.id) == parts[0].count_of(row.record.id)
+  }
+
+  prove every id in whole {
+    is_foreign(sample, id, whole, parts) == (sample.position(id) is none)
+  }
+}
 
 pub proof fn faults_are_differences(
   sample: Sample,

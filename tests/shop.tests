@@ -18,11 +18,11 @@ fn item(id: Str, title: Str, price: F64, sale: Bool) -> Record {
   Record { id, fields: Map.of_pairs(pairs) }
 }
 
-fn shop(missing: Missing = :unknown) -> Sample {
+fn shop(missing: Missing = :unknown, loose: Str? = none) -> Sample {
   fields: List<Field> = [
-    Field { name: "title", kind: :text },
-    Field { name: "price", kind: :float },
-    Field { name: "sale", kind: :bool },
+    Field { name: "title", kind: :text, is_loose: loose == "title" },
+    Field { name: "price", kind: :float, is_loose: loose == "price" },
+    Field { name: "sale", kind: :bool, is_loose: loose == "sale" },
   ]
 
   records = [
@@ -69,30 +69,57 @@ fn ids_of(counts: [Count]) -> Text { counts.map(count => count.record.id).join("
 test "a stale index that lists a record as both true and false fails" {
   engine = Engine { sample: shop(), bug: :index_keeps_a_stale_flag }
   expect verdict(shop(), engine, each(0..10)) == :failed
+  expect missing_and_extra(finding(shop(), engine, lookup("sale", :bool(true)))) == ("", "b")
 }
 
 test "an engine that runs prefixes as substrings fails" {
   engine = Engine { sample: shop(), bug: :prefix_is_substring }
   expect verdict(shop(), engine, each(0..10)) == :failed
+
+  found = finding(shop(), engine, :lookup("title", :starts_with("oak")))
+  expect missing_and_extra(found) == ("", "b")
 }
 
 test "an engine whose substrings match every title fails" {
   engine = Engine { sample: shop(), bug: :substring_matches_all }
   expect verdict(shop(), engine, each(0..10)) == :failed
+
+  found = finding(shop(), engine, :lookup("title", :contains("desk")))
+  expect missing_and_extra(found) == ("", "abc")
 }
 
-test "an engine that compares prices in whole units fails" {
+test "an engine that compares prices in whole units fails, unless that field is loose" {
   engine = Engine { sample: shop(), ignores_fractions: true }
-  expect verdict(shop(), engine, each(0..10)) == :failed
+  seed = each(0..10)
+  expect verdict(shop(), engine, seed) == :failed
+  expect verdict(shop(loose: "price"), engine, seed) == :passed
+  expect verdict(shop(loose: "title"), engine, seed) == :failed
+  expect missing_and_extra(finding(shop(), engine, lookup("price", :float(1.25)))) == ("", "b")
 }
 
-test "an engine that ignores case fails" {
-  engine = Engine { sample: shop(), ignores_case: true }
-  expect verdict(shop(), engine, each(0..10)) == :failed
+test "an engine that ignores case fails, unless that field is loose" {
+  missing = each(Missing.all)
+  engine = Engine { sample: shop(missing), ignores_case: true }
+  seed = each(0..10)
+  expect verdict(shop(missing), engine, seed) == :failed
+  expect verdict(shop(missing, loose: "title"), engine, seed) == :passed
+
+  found = finding(shop(missing), engine, lookup("title", :text("oak lamp")))
+  expect missing_and_extra(found) == ("", "c")
+}
+
+test "a lookup on a loose field still has to find the loaded records" {
+  sample = shop(loose: "title")
+  engine = Engine { sample: shop_with("c", "title", :text("chair")), ignores_case: true }
+  expect verdict(sample, engine, each(0..10)) == :failed
+
+  found = finding(sample, engine, lookup("title", :text("Oak Lamp")))
+  expect engine.run(found.whole.query) == ["a"] and missing_and_extra(found) == ("c", "")
+  expect "{found}".starts_with("The whole should contain the part.\n")
 }
 
 test "a record whose price was lost is extra in `is missing`, and missing from its lookup" {
-  sample = shop()
+  sample = each(shop(), shop(loose: "price"))
   engine = Engine { sample: shop_with("d", "price", none) }
   expect verdict(sample, engine, each(0..10)) == :failed
   expect missing_and_extra(finding(sample, engine, lookup("price", :float(9.0)))) == ("d", "")
