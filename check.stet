@@ -296,6 +296,11 @@ pub Finding is Shown {
       "{each.inversion.earlier} came before {each.inversion.later} in {each.query}"
     }))
 
+    if @check.law is :lookup(name, _) and not @faults.extra.is_empty() {
+      field = spelled_name(name)
+      lines.push("  If {field} is meant to match loosely, give its Field `is_loose: true`.")
+    }
+
     lines.join("\n")
   }
 }

@@ -72,6 +72,19 @@ test "a stale index that lists a record as both true and false fails" {
   expect missing_and_extra(finding(shop(), engine, lookup("sale", :bool(true)))) == ("", "b")
 }
 
+test "a lookup with extra records says how to declare the field loose, which then works" {
+  engine = Engine { sample: shop(), bug: :index_keeps_a_stale_flag }
+  expect "{finding(shop(), engine, lookup("sale", :bool(true)))}" == """
+    The part should equal the whole.
+      whole: sale = true  (3 returned)
+      part 1: sale = true  (2 loaded)
+      extra: b \{title: "lamp oak", price: 1.75, sale: false}: loaded 1, whole 1, parts 0
+      If sale is meant to match loosely, give its Field `is_loose: true`.
+    """
+
+  expect verdict(shop(loose: "sale"), engine, 0) == :passed
+}
+
 test "an engine that runs prefixes as substrings fails" {
   engine = Engine { sample: shop(), bug: :prefix_is_substring }
   expect verdict(shop(), engine, each(0..10)) == :failed
@@ -122,7 +135,9 @@ test "a record whose price was lost is extra in `is missing`, and missing from i
   sample = each(shop(), shop(loose: "price"))
   engine = Engine { sample: shop_with("d", "price", none) }
   expect verdict(sample, engine, each(0..10)) == :failed
-  expect missing_and_extra(finding(sample, engine, lookup("price", :float(9.0)))) == ("d", "")
+
+  by_price = finding(sample, engine, lookup("price", :float(9.0)))
+  expect missing_and_extra(by_price) == ("d", "") and not "{by_price}".contains("loose")
 
   absence = finding(sample, engine, :absence("price"))
   expect missing_and_extra(absence) == ("", "d")
