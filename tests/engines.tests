@@ -62,6 +62,8 @@ pub data Engine {
   is_reversed: Bool = false,
   ignores_case: Bool = false,
   ignores_fractions: Bool = false,
+  // It matches texts exactly, but their case only settles ties in their order.
+  orders_like_a_dictionary: Bool = false,
 }
 
 pub fn Engine.run(self, query: Query) -> List<Text> {
@@ -197,6 +199,9 @@ fn Engine.sign(self, a: Value, b: Value) -> Int {
     (:int(x), :int(y)) => sign_of(x, y)
     (:float(x), :float(y)) if @ignores_fractions and x.floor() == y.floor() => 0
     (:float(x), :float(y)) => Int(x > y) - Int(x < y)
+    (:text(x), :text(y)) if @orders_like_a_dictionary and not x.equals_no_case_ascii(y) => {
+      sign_of(x.lower_ascii(), y.lower_ascii())
+    }
     (:text(x), :text(y)) => sign_of(@folded(x), @folded(y))
     (:bool(x), :bool(y)) => Int(x) - Int(y)
     else => panic("{a} was compared with {b}")

@@ -131,6 +131,27 @@ test "a lookup on a loose field still has to find the loaded records" {
   expect "{found}".starts_with("The whole should contain the part.\n")
 }
 
+test "an engine that matches texts exactly may order them in its own way" {
+  engine = Engine { sample: shop(), orders_like_a_dictionary: true }
+  expect verdict(shop(), engine, each(0..10)) == :passed
+}
+
+fn is_accused(sample: Sample, engine: Engine, law: Law) -> Bool {
+  check = Check { law }
+  check.is_supported(sample.schema) and check.run(sample, query => engine.run(query)) is :failed(_)
+}
+
+test "a hand-made lookup of a range doesn't hold an engine to the order of bytes" {
+  engine = Engine { sample: shop(), orders_like_a_dictionary: true }
+  expect not is_accused(shop(), engine, :lookup("title", :compare(:less, :text("desk"))))
+}
+
+test "a hand-made lookup of != doesn't ask a loose field for the records that it takes as equal" {
+  engine = Engine { sample: shop(loose: "title"), ignores_case: true }
+  law = Law.lookup("title", :compare(:not_equal, :text("oak lamp")))
+  expect not is_accused(engine.sample, engine, law)
+}
+
 test "a record whose price was lost is extra in `is missing`, and missing from its lookup" {
   sample = each(shop(), shop(loose: "price"))
   engine = Engine { sample: shop_with("d", "price", none) }
