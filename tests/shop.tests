@@ -2,7 +2,7 @@
 
 import ../addup { Options, Verdict, verify }
 import ../check { Check, Finding }
-import ../filter { Missing, Record, Value }
+import ../filter { Condition, Missing, Operator, Record, Value }
 import ../judge { Count }
 import ../law { Law }
 import ../sample { Sample }
@@ -150,6 +150,29 @@ test "a hand-made lookup of != doesn't ask a loose field for the records that it
   engine = Engine { sample: shop(loose: "title"), ignores_case: true }
   law = Law.lookup("title", :compare(:not_equal, :text("oak lamp")))
   expect not is_accused(engine.sample, engine, law)
+}
+
+fn conditions_on(value: Value, other: Value) -> List<Condition> {
+  var conditions = Operator.all.map(operator => Condition.compare(operator, value))
+  conditions += [:between(value, other), :one_of([value, other])]
+  if value is :text(text) { conditions += [:starts_with(text), :contains(text)] }
+  conditions
+}
+
+test "no lookup of any condition accuses an engine that's right by what was declared" {
+  missing = each(Missing.all)
+  engine = each(
+    Engine { sample: shop(missing), orders_like_a_dictionary: true },
+    Engine { sample: shop(missing, loose: "title"), ignores_case: true },
+    Engine { sample: shop(missing, loose: "price"), ignores_fractions: true },
+    Engine { sample: shop(missing, loose: "sale"), bug: :index_keeps_a_stale_flag },
+  )
+
+  name = each(engine.sample.schema.fields).name
+  values = engine.sample.rows.filter_map(row => row.record.fields.get(name))
+  for condition in conditions_on(each(values), each(values)) {
+    expect not is_accused(engine.sample, engine, :lookup(name, condition))
+  }
 }
 
 test "a record whose price was lost is extra in `is missing`, and missing from its lookup" {
