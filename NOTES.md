@@ -1,7 +1,7 @@
 # Notes
 
 ## Open questions about the spec
-None.
+- **What should a hand-made lookup do if the sample can't give its answer?** That's a range on a text, or `!=`, `<` or `>` on a loose field. Comparing it with the sample would accuse a correct engine, against rule 1, so it's unsupported, and running it panics. `verify` never draws one. The alternative is to run a weaker check in its place.
 
 ## Rules that must always hold
 1. An engine that answers correctly, by what I declared, is never accused.

@@ -62,12 +62,13 @@ pub type Evidence = selective | matched_everything | matched_nothing
 
 pub type Outcome = passed(Evidence) | failed(Finding)
 
-// Whether the schema allows every query that the check would make.
+// Whether the schema allows every query that the check would make, and its results can be judged.
 pub fn Check.is_supported(self, schema: Schema) -> Bool {
   group = @law.group(schema)
   schema.supports(group.whole)
     and group.parts.all(part => schema.supports(part))
     and (@order.map(order => schema.can_sort_by(order.field)) else true)
+    and not (@law is :lookup(name, condition) and not schema.can_look_up(name, condition))
 }
 
 // Checks have the same key if they make the same queries and ask the same of their results. A Check

@@ -52,6 +52,17 @@ pub fn Field.supports(self, condition: Condition) -> Bool {
   }
 }
 
+// Whether the sample shows which records the engine has to find. An engine may order texts in its
+// own way, and the more that a loose field takes as equal, the less it finds by !=, < and >.
+fn Field.can_look_up(self, condition: Condition) -> Bool {
+  match condition {
+    :compare(:equal, _) | :one_of(_) | :starts_with(_) | :contains(_) => true
+    :compare(:not_equal, _) => not @is_loose
+    :compare(:less | :greater, _) => @kind is not :text and not @is_loose
+    :compare(:at_most | :at_least, _) | :between(_, _) => @kind is not :text
+  }
+}
+
 pub fn Schema.field(self, name: Str) -> read Field? {
   @fields.first_where(field => field.name == name)
 }
@@ -69,6 +80,10 @@ pub fn Schema.supports(self, filter: Filter) -> Bool {
     :negated(inner) => @supports(inner)
     :both(a, b) | :either(a, b) => @supports(a) and @supports(b)
   }
+}
+
+pub fn Schema.can_look_up(self, name: Str, condition: Condition) -> Bool {
+  @field(name) is some(field) and field.can_look_up(condition)
 }
 
 pub fn Schema.can_sort_by(self, name: Str) -> Bool {

@@ -175,6 +175,23 @@ test "no lookup of any condition accuses an engine that's right by what was decl
   }
 }
 
+test "only the lookups whose answer depends on the engine are unsupported" {
+  (loose, name, expected) = each(
+    ("", "title", "< <= > >= between"),
+    ("title", "title", "!= < <= > >= between"),
+    ("title", "price", ""),
+    ("price", "price", "!= < >"),
+  )
+
+  sample = shop(loose: loose)
+  value = sample.rows[0].record.fields[name]
+  refused = conditions_on(value, value).filter(condition => {
+    not Check { law: :lookup(name, condition) }.is_supported(sample.schema)
+  })
+
+  expect refused.map(condition => copy "{condition}".cut(' ').0).join(" ") == expected
+}
+
 test "a record whose price was lost is extra in `is missing`, and missing from its lookup" {
   sample = each(shop(), shop(loose: "price"))
   engine = Engine { sample: shop_with("d", "price", none) }
