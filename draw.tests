@@ -156,6 +156,56 @@ test "the whole sample is checked first, and each value is looked up once" {
   expect looked_up.sorted() == List.filled_by(250, n => n)
 }
 
+type ValueCount = Int where 0 <= it <= 12
+type ValueCounts = List<ValueCount> where 1 <= it.size <= 6
+
+// Each field is named by its place, and has that many different values.
+fn sample_with(counts: [ValueCount]) -> Sample {
+  fields = List.filled_by(counts.size, at => Field { name: "{at}", kind: :int })
+  records = List.filled_by(12, n => {
+    var values = Map<Text, Value>()
+    for at, count in counts {
+      if count > 0 { values["{at}"] = :int(n % count) }
+    }
+
+    Record { id: "r{n}", fields: values }
+  })
+
+  Sample.new(Schema { fields, missing: :unknown }, records)
+}
+
+test "each lookup is of a new value, in a field that has had the fewest of those with any left" (
+  counts: ValueCounts,
+  seed: Int,
+) {
+  sample = sample_with(counts)
+  due = counts.map(count => max(count, 1))
+  var drawer = Drawer.new(sample, seed, 1), asked = List.filled(due.size, Set<Int>())
+  for _ in 0..4 * due.sum() {
+    :lookup(name, :compare(:equal, :int(value))) = drawer.check().law else continue
+    at = name.to_int() else panic("a field is named by its place")
+    for other, values in asked { expect values.size >= min(asked[at].size, due[other]) }
+    expect not asked[at].has(value)
+    asked[at].add(value)
+  }
+
+  expect asked.map(values => values.size) == due
+  for _ in 0..8 { expect drawer.check().law is not :lookup(_, _) }
+}
+
+test "any field may have the first lookup, whatever its place and size" {
+  sample = sample_with([12, 1, 12, 1])
+  var firsts = Map<Text, Int>()
+  for seed in 0..200 {
+    var drawer = Drawer.new(sample, seed, 1)
+    for _ in 0..4 {
+      if drawer.check().law is :lookup(name, _) { firsts.increment(name) }
+    }
+  }
+
+  expect firsts.size == 4 and firsts.all((_, times) => times >= 30)
+}
+
 test "a field that lacks features is only asked about equality" {
   field = Field { name: "tag", kind: :text, lacks: [:ranges, :prefixes, :substrings] }
   checks = drawn(sample_of(field, [:text("red"), :text("green")]))
