@@ -22,6 +22,7 @@
 - A field holds one value. Lists and nested objects aren't supported.
 - -0.0 and 0.0 are the same value.
 - A record that both sides of a check repeat is still reported. An extra record that comes more often than it was loaded is also reported as repeated.
+- The seed sets the order in which the fields take their turns at lookups, so a run with fewer lookups than fields doesn't always leave out the same ones.
 - A check is a repeat, and isn't run, if an earlier one made the same queries with the same sorting, and expected the same relation of them.
 - A check matched nothing if its first part is empty. It matched everything if it's a partition whose first part is the whole, or another check whose whole is the entire sample.
 - The engine is never given an empty list of values, an empty prefix or substring, a range on a Bool, or a number outside the range that the field has in the data. A field that's missing everywhere is asked about 0, "a" or false.

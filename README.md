@@ -83,7 +83,7 @@ A *lookup* is a check that searches for a value, a prefix or a substring. Its re
 
 Each of `report.findings` has its reduced queries in `whole` and `parts`. Its `faults` list the records that are `missing`, `extra` or `repeated` and the ids that are `foreign`, and `misordered` has the results that were out of order. Where an answer is compared with the sample itself, a record that the engine shouldn't have returned is extra. Where the engine's answers are compared with one another, a record is missing if one side lacks it, which may also mean that the other side shouldn't have it. `sample.scan(filter)` shows the right answer, and `finding.check.run(sample, engine)` runs the check again after a fix.
 
-`verify` takes `Options` as a third argument: `seed` (0), `checks` (1,000), `max_conditions` in a drawn filter (4), and `max_findings` (5), at which it stops early. Every fourth check looks up another of the data's values, so to try them all, ask for four times as many checks as the fields have different values. A field that's missing everywhere counts as having one. Another fourth try each field's `:is_missing` and then its two orders, which takes about 12 checks a field. A check makes up to five queries. With a plain scan as the engine, one took about 20 ms on 100,000 records, and 200 ms on a million.
+`verify` takes `Options` as a third argument: `seed` (0), `checks` (1,000), `max_conditions` in a drawn filter (4), and `max_findings` (5), at which it stops early. Every fourth check looks up another of the data's values. The fields take turns at that, and one that has run out leaves its turns to the rest. To try every value, ask for four times as many checks as the fields have different values. A field that's missing everywhere counts as having one. Another fourth try each field's `:is_missing` and then its two orders, which takes about 12 checks a field. A check makes up to five queries. With a plain scan as the engine, one took about 20 ms on 100,000 records, and 200 ms on a million.
 
 ## What's proved
 These hold for every sample, treatment of missing values and engine, even one that answers differently each time. An answer is *right* if it has the records that `Filter.truth` in filter.stet selects, each as often as it was loaded, and in order if the query asks for one. rules.stet defines the terms that the claims use.

@@ -20,6 +20,12 @@ spec fn Column.is_of(self, sample: Sample) -> Bool {
     and every value in @values { @field.compares_with(value) }
 }
 
+spec fn are_places_in(columns: [Column], lookups: [(Size, Size)]) -> Bool {
+  every lookup in lookups {
+    lookup.0 < columns.size and lookup.1 < columns[lookup.0].values.size
+  }
+}
+
 spec fn is_fixed_for(schema: Schema, check: Check) -> Bool {
   (check.law is :unfiltered or (check.law is :absence(name) and schema.field(name) is not none))
     and if check.order is some(order) { schema.can_sort_by(order.field) }
@@ -40,9 +46,7 @@ pub type Drawer {
   row: Int = 0,
   column: Size = 0,
 } where column < columns.size
-  claim every lookup in @lookups {
-    lookup.0 < @columns.size and lookup.1 < @columns[lookup.0].values.size
-  }
+  claim are_places_in(@columns, @lookups)
   claim every each in @columns { each.is_of(@sample) }
   claim every each in @fixed { is_fixed_for(@sample.schema, each) }
 
@@ -50,14 +54,42 @@ pub fn Drawer.new(sample: Sample, seed: Int, max_conditions: Positive) -> Drawer
   claim identical(result.sample, sample)
 
   columns = sample.schema.fields.map(field => column_of(sample, field))
-  var rng = random.new(seed), lookups = List<(Size, Size)>()
-  for column_at, column in columns {
-    for value_at in 0..column.values.size { lookups.push((column_at, value_at)) }
-  }
-
-  rng.shuffle(edit lookups)
+  var rng = random.new(seed)
+  lookups = lookups_in_turn(columns, edit rng).reversed()
   fixed = fixed_checks(sample.schema).reversed()
   Drawer { sample, columns, max_conditions, rng, fixed, lookups }
+}
+
+// Each round has one value from every column that has any left, so that a column of serial numbers
+// can't crowd out a flag. The columns are shuffled too, as a run may end within the first round.
+fn lookups_in_turn(columns: [Column], edit rng: random.Rng) -> List<(Size, Size)> {
+  claim are_places_in(columns, result)
+
+  var queues = List<List<(Size, Size)>>(), rounds = 0
+  for column_at, column in columns {
+    invariant every queue in queues { are_places_in(columns, queue) }
+
+    var queue = List<(Size, Size)>()
+    for value_at in 0..column.values.size { queue.push((column_at, value_at)) }
+    rng.shuffle(edit queue)
+    rounds = max(rounds, queue.size)
+    queues.push(queue)
+  }
+
+  rng.shuffle(edit queues)
+  prove every queue in queues { are_places_in(columns, queue) }
+  var lookups = List<(Size, Size)>()
+  for round in 0..rounds {
+    invariant are_places_in(columns, lookups)
+
+    for queue in queues {
+      invariant are_places_in(columns, lookups)
+
+      if queue.get(round) is some(lookup) { lookups.push(lookup) }
+    }
+  }
+
+  lookups
 }
 
 // These compare the engine with the sample, and don't depend on its values or on the seed.

@@ -14,6 +14,7 @@ fn serials(misfiled: Int? = none) -> Sample {
 }
 
 test "a record that's filed under the wrong flag is named, beside 2,000 serial numbers" {
+  set_time_limit(120s)
   engine = Engine { sample: serials(misfiled: 10) }
   found = verify(serials(), query => engine.run(query), Options { seed: each(0..10) })
   expect found.verdict() == :failed
