@@ -4,7 +4,7 @@ import ./filter { Filter, spelled_name }
 import ./judge { Count, Faults, add_up, judge }
 import ./law { Group, Law, Relation }
 import ./order { Inversion, Order }
-import ./proofs/comparing { adds_up_if_right, faults_are_differences }
+import ./proofs/comparing { adds_up_if_right, faults_are_differences, has_known_part }
 import ./proofs/counting { right_results_add_up, sizes_tell }
 import ./rules {
   blames, divides, evidence_in, fetched, finds_at_least, is_declared_loose, is_deserved, is_exact,
@@ -157,17 +157,8 @@ pub fn Check.run<E>(self, sample: Sample, engine: fn(Query) -> List<Text> fails 
     right_results_add_up(sample, due, results.ids[0], results.ids[1..])
   }
 
-  spec ids = results.ids
-  if group.are_parts_known {
-    proof adds_up_if_right(sample, group, ids[0], ids[1..])
-  }
-
-  outcome = results.outcome(self, sample, group)
-  if outcome is :failed(finding) {
-    proof faults_are_differences(sample, group, finding.faults, ids[0], ids[1..])
-  }
-
-  outcome
+  proof adds_up_if_right(sample, due, results.ids[0], results.ids[1..])
+  results.outcome(self, sample, group)
 }
 
 // What a check's queries have returned so far, starting with the whole.
@@ -179,6 +170,7 @@ type Results {
 
 fn Results.outcome(take self, check: Check, sample: Sample, group: Group) -> Outcome {
   require @ids.size >= 2, @answers.size == @ids.size
+  proved require has_known_part(sample, group, @ids[1..])
 
   spec given = old self
 
@@ -198,6 +190,14 @@ fn Results.outcome(take self, check: Check, sample: Sample, group: Group) -> Out
       and identical(finding.misordered, given.misordered)
   }
 
+  claim if result is :failed(finding) {
+    if group.are_parts_known and group.relation is not :containment {
+      lists_differences(sample, finding.faults, group.whole, given.ids[0])
+    } else {
+      finding.faults.extra.is_empty()
+    }
+  }
+
   Results { answers, ids, misordered } = take self
   relation = group.relation
   faults = judge(sample, group, ids[0], ids[1..])
@@ -206,6 +206,7 @@ fn Results.outcome(take self, check: Check, sample: Sample, group: Group) -> Out
     return :passed(evidence(relation, sample.size(), ids[0].size, ids[1].size))
   }
 
+  proof faults_are_differences(sample, group, faults, ids[0], ids[1..])
   :failed(Finding { check, relation, whole: answers[0], parts: answers[1..], faults, misordered })
 }
 

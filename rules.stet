@@ -24,8 +24,14 @@ pub spec fn is_query_at(at: Int, asked: Check, group: Group, query: Query, sourc
 
 // Each answer gives one query, where its result came from and how many ids that had.
 pub spec fn were_fetched(asked: Check, group: Group, answers: [Answer]) -> Bool {
-  answers.size == fetched().size and every at, answer in answers {
-    is_query_at(at, asked, group, answer.query, answer.source) and answer.size == fetched()[at].size
+  are_answers_of(asked, group, answers, fetched())
+}
+
+spec fn are_answers_of(asked: Check, group: Group, answers: [Answer], ids: [List<Text>]) -> Bool {
+  opaque
+
+  answers.size == ids.size and every at, answer in answers {
+    is_query_at(at, asked, group, answer.query, answer.source) and answer.size == ids[at].size
   }
 }
 

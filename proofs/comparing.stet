@@ -1,22 +1,31 @@
 // Lemmas about the checks that compare an answer with the sample itself.
 
-import ../judge { Faults, add_up, came_too_often, is_foreign, is_unmatched, names, times_in }
+import ../judge { Faults, add_up, is_foreign, names, times_in }
 import ../law { Group }
 import ../rules { finds_at_least, lists_differences }
 import ../sample { Sample }
 
+// If the group's part is read from the sample, it's the right answer to the whole.
+pub spec fn has_known_part(sample: Sample, group: Group, parts: [List<Text>]) -> Bool {
+  if group.are_parts_known { parts.size == 1 and sample.is_right(group.whole, parts[0]) }
+}
+
 pub proof fn adds_up_if_right(sample: Sample, group: Group, whole: [Text], parts: [List<Text>]) {
-  require parts.size == 1, sample.is_right(group.whole, parts[0])
+  require has_known_part(sample, group, parts)
 
-  claim add_up(sample, group.relation, whole, parts)
-    == if group.relation is :containment {
-      finds_at_least(sample, group.whole, whole)
-    } else {
-      sample.is_right(group.whole, whole)
+  claim if group.are_parts_known {
+    add_up(sample, group.relation, whole, parts)
+      == if group.relation is :containment {
+        finds_at_least(sample, group.whole, whole)
+      } else {
+        sample.is_right(group.whole, whole)
+      }
+  }
+
+  prove if parts.size == 1 {
+    every row in sample.rows {
+      times_in(parts, row.record.id) == parts[0].count_of(row.record.id)
     }
-
-  prove every row in sample.rows {
-    times_in(parts, row.record.id) == parts[0].count_of(row.record.id)
   }
 
   prove every id in whole {
@@ -32,7 +41,7 @@ pub proof fn faults_are_differences(
   parts: [List<Text>],
 ) {
   require faults.are_those_of(sample, group, whole, parts)
-  require if group.are_parts_known { parts.size == 1 and sample.is_right(group.whole, parts[0]) }
+  require has_known_part(sample, group, parts)
 
   claim if group.are_parts_known and group.relation is not :containment {
     lists_differences(sample, faults, group.whole, whole)
