@@ -80,11 +80,7 @@ fn lookups_in_turn(columns: [Column], edit rng: random.Rng) -> List<(Size, Size)
   prove every queue in queues { are_places_in(columns, queue) }
   var lookups = List<(Size, Size)>()
   for round in 0..rounds {
-    invariant are_places_in(columns, lookups)
-
     for queue in queues {
-      invariant are_places_in(columns, lookups)
-
       if queue.get(round) is some(lookup) { lookups.push(lookup) }
     }
   }

@@ -1,6 +1,6 @@
 // Lemmas about the checks that compare an answer with the sample itself.
 
-import ../judge { Faults, add_up, is_foreign, names, times_in }
+import ../judge { Faults, add_up }
 import ../law { Group }
 import ../rules { finds_at_least, lists_differences }
 import ../sample { Sample }
@@ -21,16 +21,6 @@ pub proof fn adds_up_if_right(sample: Sample, group: Group, whole: [Text], parts
         sample.is_right(group.whole, whole)
       }
   }
-
-  prove if parts.size == 1 {
-    every row in sample.rows {
-      times_in(parts, row.record.id) == parts[0].count_of(row.record.id)
-    }
-  }
-
-  prove every id in whole {
-    is_foreign(sample, id, whole, parts) == (sample.position(id) is none)
-  }
 }
 
 pub proof fn faults_are_differences(
@@ -47,15 +37,5 @@ pub proof fn faults_are_differences(
     lists_differences(sample, faults, group.whole, whole)
   } else {
     faults.extra.is_empty()
-  }
-
-  prove if parts.size == 1 {
-    every row in sample.rows {
-      times_in(parts, row.record.id) == parts[0].count_of(row.record.id)
-    }
-  }
-
-  prove if faults.extra.first() is some(count) {
-    sample.position(count.record.id) is some(at) and names(faults.extra, sample.rows[at])
   }
 }
