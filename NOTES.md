@@ -30,4 +30,5 @@
 - If the engine's function fails, `verify` fails in the same way, and returns no report.
 - Running a hand-made `Check` that the schema doesn't support, such as one with a NaN, is the caller's mistake, and panics.
 - A printed query quotes a field's name if it has anything but ASCII letters, digits, `_` and `.`.
+- On a loose field, a lookup that returns only some copies of a record that doesn't meet it reports that record as missing, since nothing is extra there.
 - A printed finding lists three records of each kind, and says how many more there are.

@@ -1,6 +1,6 @@
 # addup
 
-Finds the rows that a search or filtering engine drops or repeats. You describe your fields, give it the records that you've loaded, and supply a function that runs a filter tree on your engine. It builds related queries from the values in your data, and checks that their results partition, contain or equal one another, including when fields are missing.
+Finds the rows that a search or filtering engine drops, repeats or wrongly returns. You describe your fields, give it the records that you've loaded, and supply a function that runs a filter tree on your engine. It builds related queries from the values in your data, and checks that their results partition, contain or equal one another, including when fields are missing.
 
 Add it to your project with `stet add PATH/TO/THIS/FOLDER local/addup`, and then:
 
@@ -53,7 +53,7 @@ The engine must hold just the sample's records. A record is an id and its fields
 
 Queries ask for an order only if you set `Schema.sorting`, to `:missing_lowest`, `:missing_highest`, `:missing_first` or `:missing_last`. A field's `lacks` lists what the engine can't do with it: `:ranges`, `:prefixes`, `:substrings` or `:sorting`.
 
-Fields are expected to match exactly. Declare one loose if your engine is meant to match more than that, as when it ignores case or rounds: `Field { name: "title", kind: :text, is_loose: true }`. A field of any kind can be loose. A search on it then has to find at least the exact matches, and its other checks are as strict as before, so all of its conditions have to ignore case or round in the same way. Don't declare it just to quiet a finding, since a stale index on that field can then pass.
+Fields are expected to match exactly. Declare one loose if your engine is meant to match more than that, as when it ignores case or rounds: `Field { name: "title", kind: :text, is_loose: true }`. A field of any kind can be loose. A search on it then has to find at least the exact matches, and its other checks are as strict as before, so all of its conditions have to ignore case or round in the same way, and it still has to sort exactly unless it lacks `:sorting`. Don't declare it just to quiet a finding, since a stale index on that field can then pass.
 
 Texts are expected to sort by their bytes, so give `lacks: [:sorting]` to a field that has another collation. Ranges on texts are only compared with other queries, so a field that matches exactly and has its own order needn't be loose.
 
@@ -76,7 +76,7 @@ A *check* is a group of queries, made of a whole and its parts:
 - **Containment.** `a or b` contains `a`, which contains `a and b`. A relaxed condition contains the original.
 - **Equality.** The unfiltered query returns what was loaded, both unsorted and in each order. `:is_missing` returns the records that were loaded without the field. A filter agrees with its rewrites, which rewrite.stet lists.
 
-A *lookup* is a check that searches for a value, a prefix or a substring. Its result has to equal the loaded records that meet it, or to contain them if the field is loose.
+A *lookup* is a check that searches for a value, a prefix or a substring. Its result has to equal the loaded records that meet it, or to contain them if the field is loose. You can run one by hand, as in `Check { law: :lookup("title", :starts_with("oak")) }.run(sample, engine)`. A range on a text can't be looked up, and nor can `!=`, `<` or `>` on a loose field, since the sample doesn't say what those should find. `check.is_supported(schema)` is false for them.
 
 ## The report
 `report.verdict()` is `:passed`, `:failed` or `:inconclusive`, which means that nothing failed but no check was evidence. In `report.tally`, only `selective` checks are evidence. Those that `matched_everything` or `matched_nothing`, and `repeats` of earlier ones, are counted separately.
@@ -100,29 +100,32 @@ These hold for every sample, treatment of missing values and engine, even one th
 
 **One check, by `Check.run`**
 - It passes just when the results add up and are in any order that was asked for. Each id is then on both sides equally often, or for containment, no more often in the part, and each query has all of a record's copies or none.
-- Otherwise the finding lists exactly the records that are missing or repeated and the ids that are foreign, each once, and every number in it is right.
+- Otherwise the finding lists exactly the records that are missing, extra or repeated and the ids that are foreign, each once, and every number in it is right.
+- A check of `:is_missing` against the sample, or a lookup on a field that isn't declared loose, passes just when the engine's answer is right. Its finding calls a record extra just when the query returned it and it doesn't meet the query, and missing just when it meets the query and came less often than it was loaded. No other check calls a record extra.
+- A lookup on a loose field passes just when the answer has every record that meets it, and perhaps others of the sample's, each as often as it was loaded and in any order that was asked for.
 - It also lists each result that was out of order, with two records that really came the wrong way round. A check with no order is never reported as out of order.
 - A pass is tallied by the records that its queries returned. It's `selective` only if its first part had some of the sample's records and lacked others.
 
 **A whole run, by `verify`**
 - An engine whose answers are all right gets no findings.
 - Each finding, once reduced, is the outcome of a check that was really run, and the engine's answer to one of its queries wasn't right. If any check fails, there's at least one finding.
-- If a failure had missing or repeated records before it was reduced, some finding lists at least one of them. `tally.failed` is the number of failures that were reduced.
+- If a failure had missing, extra or repeated records before it was reduced, some finding lists at least one of them. `tally.failed` is the number of failures that were reduced.
 - Reducing never makes a check larger, and stops only when each of the next smaller checks that it knows has passed, has none of those records at fault or is unsupported.
 - `tally.selective` is never more than the number of selective passes. If there are no findings, it and the other two kinds of pass are counted exactly. The tally adds up to `checks`, unless the run reached `max_findings`.
 - The verdict is `:passed` just when there are no findings and some check was selective, and `:failed` just when there's a finding.
 - It ends, if the engine does. That's proved for an engine with no effects.
 
 ### Where the proofs stop
-The claims rest on a few definitions that the code shares, so it's only tested that these say what this page does: `Filter.truth` for filters other than a comparison, and the schema's account of `lacks`. The claims see the engine through `fetch` in check.stet. It's proved that this hands over queries and answers unchanged, for an engine with no effects, and only tested that nothing else calls the engine. They don't cover an engine that itself calls this package's checks.
+The claims rest on a few definitions that the code shares, so it's only tested that these say what this page does: `Filter.truth` for filters other than a comparison, and the schema's account of `lacks` and of what can be looked up. The claims see the engine through `fetch` in check.stet. It's proved that this hands over queries and answers unchanged, for an engine with no effects, and only tested that nothing else calls the engine. They don't cover an engine that itself calls this package's checks.
 
 These are only tested too:
-- Which checks are drawn, that their numbers stay in the data's range, and that their patterns aren't empty.
+- Which checks are drawn, how the fields share the lookups, that the checks' numbers stay in the data's range, and that their patterns aren't empty.
 - Which checks are skipped as repeats, that every failure goes to be reduced, which smaller checks reducing tries, and which failures are merged into one finding.
-- That an engine with its own collation passes, and that an engine's failure is passed on.
+- That a whole run passes an engine with its own order of texts, or one that ignores case or rounds on a loose field, and that declaring a field loose changes no other checks.
+- That an engine's failure is passed on.
 - Printing.
 
-The tests use a separately written engine, both as it is and with each of 21 planted bugs, and SQLite. A pass is evidence about your engine and not a proof, since the checks are a random selection. An engine that's consistently wrong can still pass in two ways: with too many matches on a loose field, or with a wrong answer about a value, a prefix or a substring that was never looked up.
+The tests use a separately written engine, both as it is and with each of 21 planted bugs, and SQLite. A pass is evidence about your engine and not a proof, since the checks are a random selection. An engine that's consistently wrong can still pass with too many matches on a loose field, or with a wrong answer about a value that was never looked up. Prefixes and substrings are looked up at random, so a run may miss the few that an engine gets wrong.
 
 ### What's checked at run time
 No index can be out of range. `stet add` still reports these:
