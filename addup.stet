@@ -32,6 +32,8 @@ pub type Missing = filter.Missing
 pub type Truth = filter.Truth
 
 pub type Feature = schema.Feature
+pub type EmptyList = schema.EmptyList
+pub type Shape = schema.Shape
 pub type Field = schema.Field
 pub type Sorting = schema.Sorting
 pub type Schema = schema.Schema

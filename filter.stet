@@ -4,8 +4,9 @@ import json
 
 pub type Value = int(Int) | float(F64) | text(Text) | bool(Bool)
 
-// A field that has no entry is missing.
-pub data Record { id: Text, fields: Map<Text, Value> }
+// A field that's declared a list goes in `lists`, and any other in `fields`. One that has no entry
+// is missing.
+pub data Record { id: Text, fields: Map<Text, Value>, lists: Map<Text, List<Value>> = Map() }
 
 pub table Operator | symbol: Str | opposite: Operator {
   equal            | "="         | :not_equal
@@ -159,16 +160,20 @@ pub Value is Shown {
 
 pub Record is Shown {
   fn text(self) -> Text {
-    "{@id} \{{@fields.map((name, value) => "{name}: {value}").join(", ")}}"
+    singles = @fields.map((name, value) => "{name}: {value}")
+    lists = @lists.map((name, values) => "{name}: [{spelled_values(values)}]")
+    "{@id} \{{(singles + lists).join(", ")}}"
   }
 }
+
+fn spelled_values(values: [Value]) -> Text { values.map(value => "{value}").join(", ") }
 
 pub Condition is Shown {
   fn text(self) -> Text {
     match self {
       :compare(operator, value) => "{operator.symbol} {value}"
       :between(low, high) => "between {low} and {high}"
-      :one_of(choices) => "in ({choices.map(choice => "{choice}").join(", ")})"
+      :one_of(choices) => "in ({spelled_values(choices)})"
       :starts_with(prefix) => "starts with {json.quote(prefix)}"
       :contains(piece) => "contains {json.quote(piece)}"
     }

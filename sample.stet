@@ -1,7 +1,7 @@
 // The records that the user has loaded into her engine, checked against her schema.
 
-import ./filter { Filter, Kind, Record }
-import ./schema { Schema }
+import ./filter { Filter, Kind, Record, Value }
+import ./schema { Field, Schema }
 
 // A record, and how many times it was loaded.
 pub data Row { record: Record, copies: Int }
@@ -30,10 +30,18 @@ spec fn has_unique_names(schema: Schema) -> Bool {
 }
 
 spec fn fits(schema: Schema, record: Record) -> Bool {
-  every name, value in record.fields {
-    (schema.field(name) is some(field) and field.kind == value.kind())
-      and (if value is :float(number) { number.is_finite() })
-  }
+  (every name, value in record.fields {
+    schema.field(name) is some(field) and field.shape is :single and can_hold(field, value)
+  })
+    and every name, values in record.lists {
+      schema.field(name) is some(field)
+        and field.shape is :list(_)
+        and every value in values { can_hold(field, value) }
+    }
+}
+
+spec fn can_hold(field: Field, value: Value) -> Bool {
+  field.kind == value.kind() and if value is :float(number) { number.is_finite() }
 }
 
 pub type SampleError =
@@ -41,6 +49,8 @@ pub type SampleError =
   | repeated_field(field: Text)
   | undeclared_field(id: Text, field: Text)
   | wrong_kind(id: Text, field: Text, expected: Kind)
+  | single_for_list(id: Text, field: Text)
+  | list_for_single(id: Text, field: Text)
   // Engines disagree about NaN and the infinities, and many store them as missing.
   | not_finite(id: Text, field: Text)
   // Results are lists of ids, so nobody could tell which of the records had been returned.
@@ -53,6 +63,8 @@ pub SampleError is Shown {
       :repeated_field(field) => "the field {field} is declared twice"
       :undeclared_field(id, field) => "record {id} has the field {field}, which isn't declared"
       :wrong_kind(id, field, expected) => "in record {id}, {field} should be {expected.name}"
+      :single_for_list(id, field) => "in record {id}, {field} should be a list, not a single value"
+      :list_for_single(id, field) => "in record {id}, {field} should be a single value, not a list"
       :not_finite(id, field) => "in record {id}, {field} isn't a finite number"
       :ambiguous_id(id) => "two different records have the id {id}"
     }
@@ -141,9 +153,20 @@ fn check_record(schema: Schema, record: Record) fails SampleError {
 
   for name, value in record.fields {
     field = schema.field(name) else fail :undeclared_field(record.id, name)
-    if value.kind() != field.kind { fail :wrong_kind(record.id, name, field.kind) }
-    if value is :float(number) and not number.is_finite() { fail :not_finite(record.id, name) }
+    if field.shape is :list(_) { fail :single_for_list(record.id, name) }
+    check_value(record.id, field, value)
   }
+
+  for name, values in record.lists {
+    field = schema.field(name) else fail :undeclared_field(record.id, name)
+    if field.shape is :single { fail :list_for_single(record.id, name) }
+    for value in values { check_value(record.id, field, value) }
+  }
+}
+
+fn check_value(id: Str, field: Field, value: Value) fails SampleError {
+  if value.kind() != field.kind { fail :wrong_kind(id, field.name, field.kind) }
+  if value is :float(number) and not number.is_finite() { fail :not_finite(id, field.name) }
 }
 
 // The place in `rows` of the record with this id.

@@ -47,3 +47,38 @@ test "an error names the record and the field" {
   expect "{SampleError.ambiguous_id("a")}" == "two different records have the id a"
   expect "{SampleError.wrong_kind("a", "kg", :float)}" == "in record a, kg should be float"
 }
+
+test "an error says whether a list was due" {
+  expect "{SampleError.single_for_list("a", "kg")}"
+    == "in record a, kg should be a list, not a single value"
+  expect "{SampleError.list_for_single("a", "kg")}"
+    == "in record a, kg should be a single value, not a list"
+}
+
+fn weight_lists() -> Schema {
+  Schema {
+    ..weights(),
+    fields: [Field { name: "kg", kind: :float, shape: :list(empty: :missing) }],
+  }
+}
+
+fn listing(name: Str, numbers: [F64]) -> Record {
+  values = numbers.map(number => Value.float(number))
+  Record { id: "a", fields: Map(), lists: Map.of_pairs([(copy name, values)]) }
+}
+
+test "a list has to be declared, and its numbers finite" {
+  expect Sample.new(weight_lists(), [listing("lb", [])]) fails :undeclared_field("a", "lb")
+
+  odd = each(F64.infinity(), -F64.infinity(), 0.0 / 0.0)
+  expect Sample.new(weight_lists(), [listing("kg", [1.5, odd])]) fails :not_finite("a", "kg")
+}
+
+test "the copies of a record have to have their lists alike" {
+  a = listing("kg", [1.0, 2.0])
+  expect Sample.new(weight_lists(), [a, a]).size() == 2
+  expect Sample.new(weight_lists(), [a, listing("kg", [2.0, 1.0])]) fails :ambiguous_id("a")
+
+  bare = Record { id: "a", fields: Map() }
+  expect Sample.new(weight_lists(), [bare, listing("kg", [])]) fails :ambiguous_id("a")
+}

@@ -5,9 +5,17 @@ import ./filter { Condition, Filter, Kind, Missing, Value }
 // Something that not every engine offers on every field. `ranges` is <, <=, >, >= and between.
 pub type Feature = ranges | prefixes | substrings | sorting
 
+// What an empty list counts as. There's no default, since engines differ.
+pub type EmptyList = present | missing
+
+// Whether a field holds one value, or any number of them.
+pub type Shape = single | list(empty: EmptyList)
+
 pub data Field {
   name: Text,
+  // In a list, this is the kind of each value.
   kind: Kind,
+  shape: Shape = :single,
   // The engine is never asked to use these features on the field.
   lacks: List<Feature> = [],
   // Whether a lookup may find more than the records that meet it, as when the engine ignores case
