@@ -1,6 +1,7 @@
 // Filter trees, and what they mean under each treatment of missing values.
 
 import json
+import ./schema { Schema }
 
 pub type Value = int(Int) | float(F64) | text(Text) | bool(Bool)
 
@@ -94,6 +95,15 @@ pub fn Condition.is_met_by(self, value: Value) -> Bool {
   }
 }
 
+// One value that meets the condition is enough, except that != needs them all to.
+pub fn Condition.is_met_by_list(self, values: [Value]) -> Bool {
+  if self is :compare(:not_equal, _) {
+    values.all(value => @is_met_by(value))
+  } else {
+    values.any(value => @is_met_by(value))
+  }
+}
+
 pub fn Condition.truth(self, value: Value?, missing: Missing) -> Truth {
   if value is some(present) { return truth_of(@is_met_by(present)) }
 
@@ -129,20 +139,44 @@ table disjunction(a: Truth, b: Truth) -> Truth {
 }
 
 // The meaning of a filter, which every check in this package is proved against.
-pub fn Filter.truth(self, record: Record, missing: Missing) -> Truth {
-  claim if missing != :unknown { result != :unknown }
+pub fn Filter.truth_under(self, record: Record, schema: Schema) -> Truth {
+  claim if schema.missing != :unknown { result != :unknown }
 
   match self {
     :everything => :yes
-    :field(name, condition) => condition.truth(record.fields.get(name), missing)
-    :is_missing(name) => truth_of(not record.fields.has(name))
-    :negated(inner) => negation(inner.truth(record, missing))
-    :both(a, b) => conjunction(a.truth(record, missing), b.truth(record, missing))
-    :either(a, b) => disjunction(a.truth(record, missing), b.truth(record, missing))
+    :field(name, condition) => {
+      if schema.list_in(record, name) is some(values) {
+        return truth_of(condition.is_met_by_list(values))
+      }
+
+      condition.truth(record.fields.get(name), schema.missing)
+    }
+    :is_missing(name) => {
+      truth_of(not record.fields.has(name) and schema.list_in(record, name) is none)
+    }
+    :negated(inner) => negation(inner.truth_under(record, schema))
+    :both(a, b) => conjunction(a.truth_under(record, schema), b.truth_under(record, schema))
+    :either(a, b) => disjunction(a.truth_under(record, schema), b.truth_under(record, schema))
   }
 }
 
 // Whether an engine should return the record, which it shouldn't if the answer is unknown.
+pub fn Filter.selects_under(self, record: Record, schema: Schema) -> Bool {
+  @truth_under(record, schema) == :yes
+}
+
+// This and `selects` are for a record with no lists. They panic on any other, since only the schema
+// says what an empty list counts as.
+pub fn Filter.truth(self, record: Record, missing: Missing) -> Truth {
+  claim if missing != :unknown { result != :unknown }
+
+  if not record.lists.is_empty() {
+    panic("a record with lists needs truth_under or selects_under")
+  }
+
+  @truth_under(record, Schema { fields: [], missing })
+}
+
 pub fn Filter.selects(self, record: Record, missing: Missing) -> Bool {
   @truth(record, missing) == :yes
 }

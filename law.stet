@@ -40,14 +40,14 @@ pub data Group {
 } where parts.size >= 1
 
 pub fn Law.group(self, schema: Schema) -> Group {
-  claim every record: Record { result.adds_up(record, schema.missing) }
+  claim every record: Record { result.adds_up(record, schema) }
   claim result.are_parts_known == (self is :lookup(_, _) | :absence(_))
   claim if result.are_parts_known { identical(result.parts, [result.whole]) }
   claim if self is :true_false_unknown(scope, filter) {
     result.relation is :partition
       and identical(result.whole, scope)
       and result.parts.size == (if schema.missing is :unknown { 3 } else { 2 })
-      and every record: Record { result.sorts_by_truth(filter, record, schema.missing) }
+      and every record: Record { result.sorts_by_truth(filter, record, schema) }
   }
 
   claim if self is :around_value(scope, _, _) {
@@ -88,30 +88,30 @@ pub fn Law.group(self, schema: Schema) -> Group {
       parts: [:field(name, condition)],
     }
     :rewriting(filter, rule) => {
-      Group { relation: :equality, whole: filter, parts: [rule.apply(filter, schema.missing)] }
+      Group { relation: :equality, whole: filter, parts: [rule.apply(filter, schema)] }
     }
   }
 }
 
 // No part selects a record that the whole doesn't, and no two select the same one. Unless the
 // relation is containment, some part selects each record that the whole does.
-pub spec fn Group.adds_up(self, record: Record, missing: Missing) -> Bool {
-  in_whole = Int(@whole.selects(record, missing))
-  in_parts = @parts.count(part => part.selects(record, missing))
+pub spec fn Group.adds_up(self, record: Record, schema: Schema) -> Bool {
+  in_whole = Int(@whole.selects_under(record, schema))
+  in_parts = @parts.count(part => part.selects_under(record, schema))
   if @relation is :containment { in_parts <= in_whole } else { in_parts == in_whole }
 }
 
 // Of the whole's records, the first part has just those of which the filter is true, the second
 // those of which it's false, and any third those of which it's unknown.
-spec fn Group.sorts_by_truth(self, filter: Filter, record: Record, missing: Missing) -> Bool {
-  home = match filter.truth(record, missing) {
+spec fn Group.sorts_by_truth(self, filter: Filter, record: Record, schema: Schema) -> Bool {
+  home = match filter.truth_under(record, schema) {
     :yes => 0
     :no => 1
     :unknown => 2
   }
 
   every at, part in @parts {
-    part.selects(record, missing) == (@whole.selects(record, missing) and at == home)
+    part.selects_under(record, schema) == (@whole.selects_under(record, schema) and at == home)
   }
 }
 
@@ -128,8 +128,10 @@ fn within(scope: Filter, filter: Filter) -> Filter {
 // Selects the records of which the filter is unknown. It's spelled with `is_missing`, because few
 // engines can ask whether a condition is unknown, and one that could would be marking its own work.
 fn unknown_part(filter: Filter) -> Filter {
-  claim every record: Record {
-    result.selects(record, :unknown) == (filter.truth(record, :unknown) == :unknown)
+  claim every schema: Schema {
+    schema.missing != :unknown or every record: Record {
+      result.selects_under(record, schema) == (filter.truth_under(record, schema) == :unknown)
+    }
   }
 
   match filter {
@@ -141,9 +143,11 @@ fn unknown_part(filter: Filter) -> Filter {
 
 // Selects the records of which the filter has this outcome, or is unknown.
 fn could_be(filter: Filter, outcome: Bool) -> Filter {
-  claim every record: Record {
-    result.selects(record, :unknown)
-      == (filter.truth(record, :unknown) != if outcome { :no } else { :yes })
+  claim every schema: Schema {
+    schema.missing != :unknown or every record: Record {
+      result.selects_under(record, schema)
+        == (filter.truth_under(record, schema) != if outcome { :no } else { :yes })
+    }
   }
 
   match (filter, outcome) {

@@ -1,6 +1,7 @@
 // Ways to spell a filter differently without changing what it means.
 
 import ./filter { Condition, Filter, Missing, Operator, Record, Value }
+import ./schema { Schema }
 
 // Familiar laws such as "p or not p is true" are absent, because they fail when p is unknown.
 pub type Rewrite =
@@ -21,25 +22,25 @@ pub type Rewrite =
 
 // Rewrites the outermost parts of the filter that the rule fits, if there are any. The result is
 // true, false and unknown for just the same records, so a part can be rewritten under a `not` too.
-pub fn Rewrite.apply(self, filter: Filter, missing: Missing) -> Filter {
+pub fn Rewrite.apply(self, filter: Filter, schema: Schema) -> Filter {
   claim every record: Record {
-    result.truth(record, missing) == filter.truth(record, missing)
+    result.truth_under(record, schema) == filter.truth_under(record, schema)
   }
 
-  if @at_root(filter, missing) is some(rewritten) { return rewritten }
+  if @at_root(filter, schema) is some(rewritten) { return rewritten }
 
   match filter {
     :everything | :field(_, _) | :is_missing(_) => filter
-    :negated(inner) => :negated(@apply(inner, missing))
-    :both(a, b) => :both(@apply(a, missing), @apply(b, missing))
-    :either(a, b) => :either(@apply(a, missing), @apply(b, missing))
+    :negated(inner) => :negated(@apply(inner, schema))
+    :both(a, b) => :both(@apply(a, schema), @apply(b, schema))
+    :either(a, b) => :either(@apply(a, schema), @apply(b, schema))
   }
 }
 
-fn Rewrite.at_root(self, filter: Filter, missing: Missing) -> Filter? {
+fn Rewrite.at_root(self, filter: Filter, schema: Schema) -> Filter? {
   claim if result is some(rewritten) {
     every record: Record {
-      rewritten.truth(record, missing) == filter.truth(record, missing)
+      rewritten.truth_under(record, schema) == filter.truth_under(record, schema)
     }
   }
 
@@ -58,10 +59,10 @@ fn Rewrite.at_root(self, filter: Filter, missing: Missing) -> Filter? {
     (:absorption, :both(a, b)) => :both(filter, :either(a, b))
     (:absorption, :either(a, b)) => :either(filter, :both(a, b))
     (:complement, :field(name, :compare(operator, value))) => {
-      complement(name, operator, value, missing)
+      complement(name, operator, value, schema.missing)
     }
     (:split_comparison, :field(name, :compare(operator, value))) => {
-      split_comparison(name, operator, value, missing)
+      split_comparison(name, operator, value, schema.missing)
     }
     (:split_between, :field(name, :between(low, high))) => {
       :both(comparison(name, :at_least, low), comparison(name, :at_most, high))

@@ -1,7 +1,7 @@
 fn x(operator: Operator, number: Int) -> Filter { comparison("x", operator, :int(number)) }
 
 fn rewritten(rule: Rewrite, filter: Filter, missing: Missing = :unknown) -> Text {
-  "{rule.apply(filter, missing)}"
+  "{rule.apply(filter, Schema { fields: [], missing })}"
 }
 
 test "each rule about and, or and not gives its own spelling" {
@@ -40,5 +40,5 @@ test "the spelling depends on the treatment of missing values" {
 test "a rule reaches the inner parts that it fits, and leaves the others alone" {
   filter = Filter.negated(:both(x(:equal, 1), :either(x(:less, 2), x(:equal, 3))))
   expect rewritten(:equal_as_list, filter) == "not (x in (1) and (x < 2 or x in (3)))"
-  expect Rewrite.split_between.apply(filter, :unknown) == filter
+  expect Rewrite.split_between.apply(filter, Schema { fields: [], missing: :unknown }) == filter
 }

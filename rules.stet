@@ -106,7 +106,7 @@ pub spec fn lists_differences(sample: Sample, faults: Faults, filter: Filter, id
   every row in sample.rows {
     names(faults.missing, row) == (ids.count_of(row.record.id) < sample.times_due(filter, row))
       and names(faults.extra, row)
-        == (ids.has(row.record.id) and not filter.selects(row.record, sample.schema.missing))
+        == (ids.has(row.record.id) and not filter.selects_under(row.record, sample.schema))
   }
 }
 

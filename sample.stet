@@ -197,7 +197,7 @@ pub fn Sample.scan(self, filter: Filter) -> List<Text> {
       ids.count_of(other.record.id) == if position < at { @times_due(filter, other) } else { 0 }
     }
 
-    if filter.selects(row.record, @schema.missing) { ids.grow_by(row.copies, row.record.id) }
+    if filter.selects_under(row.record, @schema) { ids.grow_by(row.copies, row.record.id) }
   }
 
   ids
@@ -210,5 +210,5 @@ pub spec fn Sample.is_right(self, filter: Filter, ids: [Text]) -> Bool {
 }
 
 pub spec fn Sample.times_due(self, filter: Filter, row: Row) -> Int {
-  if filter.selects(row.record, @schema.missing) { row.copies } else { 0 }
+  if filter.selects_under(row.record, @schema) { row.copies } else { 0 }
 }

@@ -1,6 +1,6 @@
 // The user's description of her fields, and of what her engine can do with them.
 
-import ./filter { Condition, Filter, Kind, Missing, Value }
+import ./filter { Condition, Filter, Kind, Missing, Record, Value }
 
 // Something that not every engine offers on every field. `ranges` is <, <=, >, >= and between.
 pub type Feature = ranges | prefixes | substrings | sorting
@@ -77,6 +77,13 @@ pub fn Schema.field(self, name: Str) -> read Field? {
 
 pub fn Schema.matches_loosely(self, name: Str) -> Bool {
   @field(name) is some(field) and field.is_loose
+}
+
+// The record's list, unless that's missing or counts as missing, or the field isn't a list.
+pub fn Schema.list_in(self, record: Record, name: Str) -> read List<Value>? {
+  values = try record.lists.get(name)
+  :list(empty) = (try @field(name)).shape else return none
+  if values.is_empty() and empty is :missing { none } else { values }
 }
 
 // Whether the engine can be expected to run this filter.

@@ -12,7 +12,7 @@ pub proof fn right_results_add_up(
   whole: [Text],
   parts: [List<Text>],
 ) {
-  require every record: Record { group.adds_up(record, sample.schema.missing) }
+  require every record: Record { group.adds_up(record, sample.schema) }
   require sample.is_right(group.whole, whole), parts.size == group.parts.size
   require every at, ids in parts { sample.is_right(group.parts[at], ids) }
 
@@ -26,16 +26,14 @@ pub proof fn right_results_add_up(
 }
 
 proof fn copies_add_up(sample: Sample, row: Row, filters: [Filter], parts: [List<Text>]) {
-  spec missing = sample.schema.missing
-
   require parts.size == filters.size
   require every at, ids in parts {
     ids.count_of(row.record.id)
-      == if filters[at].selects(row.record, missing) { row.copies } else { 0 }
+      == if filters[at].selects_under(row.record, sample.schema) { row.copies } else { 0 }
   }
 
   claim times_in(parts, row.record.id)
-    == row.copies * filters.count(filter => filter.selects(row.record, missing))
+    == row.copies * filters.count(filter => filter.selects_under(row.record, sample.schema))
 
   if parts.size > 0 {
     copies_add_up(sample, row, filters[..parts.size - 1], parts[..parts.size - 1])

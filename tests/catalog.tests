@@ -1,6 +1,8 @@
 // Fields that hold lists, on a sample that's small enough to read.
 
-import ../addup { EmptyList, Field, Missing, Record, Sample, Schema, Value }
+import sim
+import tasks
+import ../addup { EmptyList, Field, Filter, Missing, Operator, Record, Sample, Schema, Value }
 
 fn item(id: Str, tags: [Str], sizes: [Int], price: Int) -> Record {
   var lists = Map<Text, List<Value>>()
@@ -61,4 +63,53 @@ test "each of a list's values has to be of the field's kind" {
   var records = items()
   records[1].lists["sizes"] = [:int(40), :text("41")]
   expect Sample.new(declared(), records) fails :wrong_kind("b", "sizes", :int)
+}
+
+fn tags(operator: Operator, tag: Str) -> Filter { :field("tags", :compare(operator, :text(tag))) }
+
+fn sizes(operator: Operator, size: Int) -> Filter {
+  :field("sizes", :compare(operator, :int(size)))
+}
+
+// Each letter is an id.
+fn scanned(filter: Filter, schema: Schema = declared()) -> Text {
+  catalog(schema).scan(filter).join("")
+}
+
+test "a condition is true of a list if one of its values meets it" {
+  expect scanned(tags(:equal, "red")) == "ab"
+  expect scanned(:both(tags(:equal, "red"), tags(:equal, "blue"))) == "b"
+  expect scanned(:field("sizes", :between(:int(40), :int(42)))) == "bc"
+  expect scanned(:both(sizes(:at_least, 40), sizes(:at_most, 42))) == "abc"
+  expect scanned(:negated(sizes(:less, 40))) == "bcd"
+  expect scanned(sizes(:at_least, 40)) == "abc"
+}
+
+test "a record is due as often as it was loaded, however many of its values match" {
+  sample = Sample.new(declared(), items() + [items()[1]])
+  expect sample.scan(tags(:equal, "red")) == ["a", "b", "b"]
+}
+
+test "!=, not and `is missing` follow the declared treatments of empty lists and missing values" {
+  cases: List<(EmptyList, Missing, Text)> = [
+    (:present, :unknown, "cd cd e"),
+    (:present, :no_match, "cd cde e"),
+    (:present, :unequal, "cde cde e"),
+    (:missing, :unknown, "c c de"),
+    (:missing, :no_match, "c cde de"),
+    (:missing, :unequal, "cde cde de"),
+  ]
+
+  filters = [tags(:not_equal, "red"), :negated(tags(:equal, "red")), :is_missing("tags")]
+  for (empty, missing, expected) in cases {
+    expect filters.map(filter => scanned(filter, declared(empty, missing))).join(" ") == expected
+  }
+}
+
+test "a filter won't guess what a record's lists mean without the schema" {
+  sim.allow_panics(1)
+  expect Filter.is_missing("tags").selects(items()[4], :unknown)
+  expect tasks.isolated(
+    () => Filter.is_missing("tags").selects(items()[3], :unknown)
+  ) fails tasks.StopReport { .. }
 }
