@@ -18,7 +18,8 @@ pub type Law =
   | absence(field: Text)
   // Within the scope, the filter is true, false or unknown of each record.
   | true_false_unknown(scope: Filter, filter: Filter)
-  // Within the scope, each record's field is at, below or above the value, or is missing.
+  // Within the scope, each record's field is at, below or above the value, or is missing. A list
+  // counts as the first of those that any of its values is, and as above if it has none.
   | around_value(scope: Filter, field: Text, value: Value)
   // `a` finds all that `a and b` does.
   | narrowing(a: Filter, b: Filter)
@@ -70,16 +71,7 @@ pub fn Law.group(self, schema: Schema) -> Group {
       Group { relation: :equality, whole: filter, parts: [filter], are_parts_known: true }
     }
     :true_false_unknown(scope, filter) => true_false_unknown(scope, filter, schema.missing)
-    :around_value(scope, name, value) => {
-      parts: List<Filter> = [
-        within(scope, comparison(name, :equal, value)),
-        within(scope, comparison(name, :less, value)),
-        within(scope, comparison(name, :greater, value)),
-        within(scope, :is_missing(name)),
-      ]
-
-      Group { relation: :partition, whole: scope, parts }
-    }
+    :around_value(scope, name, value) => around_value(scope, name, value, schema)
     :narrowing(a, b) => Group { relation: :containment, whole: a, parts: [:both(a, b)] }
     :widening(a, b) => Group { relation: :containment, whole: :either(a, b), parts: [a] }
     :relaxing(name, condition, toward) => Group {
@@ -118,6 +110,23 @@ spec fn Group.sorts_by_truth(self, filter: Filter, record: Record, schema: Schem
 fn true_false_unknown(scope: Filter, filter: Filter, missing: Missing) -> Group {
   var parts: List<Filter> = [within(scope, filter), within(scope, :negated(filter))]
   if missing is :unknown { parts.push(within(scope, unknown_part(filter))) }
+  Group { relation: :partition, whole: scope, parts }
+}
+
+fn around_value(scope: Filter, name: Str, value: Value, schema: Schema) -> Group {
+  var below = comparison(name, :less, value), above = comparison(name, :greater, value)
+  if schema.is_list(name) {
+    below = :both(below, comparison(name, :not_equal, value))
+    above = :both(:negated(comparison(name, :at_most, value)), :negated(:is_missing(name)))
+  }
+
+  parts: List<Filter> = [
+    within(scope, comparison(name, :equal, value)),
+    within(scope, below),
+    within(scope, above),
+    within(scope, :is_missing(name)),
+  ]
+
   Group { relation: :partition, whole: scope, parts }
 }
 

@@ -1,4 +1,5 @@
 import ./draw { Drawer }
+import ./schema { Field }
 import ./tests/engines { animals }
 
 fn is_one(name: Str) -> Filter { comparison(name, :equal, :int(1)) }
@@ -24,6 +25,13 @@ test "the unknown part of `and` leaves out a record that the other operand rules
 test "each part of a partition stays within the scope" {
   expect spelled(:around_value(is_one("y"), "x", :int(5)))
     == ["y = 1", "y = 1 and x = 5", "y = 1 and x < 5", "y = 1 and x > 5", "y = 1 and x is missing"]
+}
+
+test "the parts around a value don't overlap on a list, and have room for an empty one" {
+  field = Field { name: "x", kind: :int, shape: :list(empty: :present) }
+  schema = Schema { fields: [field], missing: :unknown }
+  expect Law.around_value(:everything, "x", :int(5)).group(schema).parts.map(part => "{part}")
+    == ["x = 5", "x < 5 and x != 5", "not (x <= 5) and not (x is missing)", "x is missing"]
 }
 
 expect spelled(:narrowing(is_one("x"), is_one("y"))) == ["x = 1", "x = 1 and y = 1"]

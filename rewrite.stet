@@ -44,6 +44,10 @@ fn Rewrite.at_root(self, filter: Filter, schema: Schema) -> Filter? {
     }
   }
 
+  if filter is :field(name, condition) and schema.is_list(name) {
+    if @needs_single_value(condition) { return none }
+  }
+
   match (self, filter) {
     (:double_negation, _) => :negated(:negated(filter))
     (:repetition, _) => :either(filter, filter)
@@ -73,6 +77,17 @@ fn Rewrite.at_root(self, filter: Filter, schema: Schema) -> Filter? {
     }
     (:equal_as_list, :field(name, :compare(:equal, value))) => :field(name, :one_of([value]))
     else => none
+  }
+}
+
+// These assume that one value decides two conditions, while a list can be both below and above a
+// value, or neither if it's empty.
+fn Rewrite.needs_single_value(self, condition: Condition) -> Bool {
+  match (self, condition) {
+    (:complement, :compare(operator, _)) => operator is not :equal | :not_equal
+    (:split_comparison, :compare(operator, _)) => operator is :less | :greater | :not_equal
+    (:split_between, :between(_, _)) => true
+    else => false
   }
 }
 

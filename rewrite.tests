@@ -1,3 +1,5 @@
+import ./schema { EmptyList, Field }
+
 fn x(operator: Operator, number: Int) -> Filter { comparison("x", operator, :int(number)) }
 
 fn rewritten(rule: Rewrite, filter: Filter, missing: Missing = :unknown) -> Text {
@@ -41,4 +43,35 @@ test "a rule reaches the inner parts that it fits, and leaves the others alone" 
   filter = Filter.negated(:both(x(:equal, 1), :either(x(:less, 2), x(:equal, 3))))
   expect rewritten(:equal_as_list, filter) == "not (x in (1) and (x < 2 or x in (3)))"
   expect Rewrite.split_between.apply(filter, Schema { fields: [], missing: :unknown }) == filter
+}
+
+fn holding(numbers: [Int]) -> Record {
+  values = numbers.map(number => Value.int(number))
+  Record { id: "a", fields: Map(), lists: Map.of_pairs([("x", values)]) }
+}
+
+test "a rule is used on a list just if its usual spelling keeps the meaning there" {
+  field = Field { name: "x", kind: :int, shape: :list(each(EmptyList.all)) }
+  lists = Schema { fields: [field], missing: each(Missing.all) }
+  records = [holding([]), holding([0, 1]), holding([1, 2]), holding([0, 2]), holding([0, 3])]
+
+  var filters = Operator.all.map(operator => x(operator, 1))
+  filters += [:field("x", :between(:int(1), :int(2))), :field("x", :one_of([:int(1), :int(2)]))]
+  for rule in Rewrite.all {
+    for filter in filters {
+      usual = rule.apply(filter, Schema { ..lists, fields: [] })
+      holds = records.all(record => {
+        usual.truth_under(record, lists) == filter.truth_under(record, lists)
+      })
+
+      expect rule.apply(filter, lists) == if holds { usual } else { filter }
+    }
+  }
+}
+
+test "a rule that skips a list still rewrites the other fields beside it" {
+  field = Field { name: "x", kind: :int, shape: :list(empty: :present) }
+  filter = Filter.both(x(:less, 1), comparison("y", :less, :int(1)))
+  expect "{Rewrite.complement.apply(filter, Schema { fields: [field], missing: :unknown })}"
+    == "x < 1 and not (y >= 1)"
 }

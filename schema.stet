@@ -79,6 +79,10 @@ pub fn Schema.matches_loosely(self, name: Str) -> Bool {
   @field(name) is some(field) and field.is_loose
 }
 
+pub fn Schema.is_list(self, name: Str) -> Bool {
+  @field(name) is some(field) and field.shape is :list(_)
+}
+
 // The record's list, unless that's missing or counts as missing, or the field isn't a list.
 pub fn Schema.list_in(self, record: Record, name: Str) -> read List<Value>? {
   values = try record.lists.get(name)
