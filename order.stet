@@ -19,10 +19,45 @@ table missing_comes_first(sorting: Sorting, direction: Direction) -> Bool {
   _                | _           => false
 }
 
+// The value that a record sorts by, or none if it sorts with the missing, as any empty list does.
+pub fn Order.key(self, record: Record) -> read Value? {
+  claim if record.fields.has(@field) or not record.lists.has(@field) {
+    identical(result, record.fields.get(@field))
+  }
+
+  claim if not record.fields.has(@field) and record.lists.get(@field) is some(values) {
+    if result is some(key) { is_extreme(@direction, values, key) } else { values.is_empty() }
+  }
+
+  if record.fields.get(@field) is some(value) { return value }
+  values = try record.lists.get(@field)
+  if values.is_empty() { return none }
+
+  var best = 0
+  for at, value in values {
+    invariant every earlier in 0..at { not @leads(values[earlier], values[best]) }
+
+    if @leads(value, values[best]) { best = at }
+  }
+
+  values[best]
+}
+
+// The key is the least of the values if the direction is ascending, and otherwise the greatest.
+spec fn is_extreme(direction: Direction, values: [Value], key: Value) -> Bool {
+  (any value in values { identical(value, key) }) and every value in values {
+    (if direction is :ascending { value.compare(key) } else { key.compare(value) }) is not :less
+  }
+}
+
+fn Order.leads(self, a: Value, b: Value) -> Bool {
+  if @direction is :ascending { a.compare(b) is :less } else { b.compare(a) is :less }
+}
+
 // Whether `a` has to come before `b`.
 pub fn Order.puts_before(self, a: Record, b: Record, sorting: Sorting) -> Bool {
-  match (a.fields.get(@field), b.fields.get(@field)) {
-    (some(x), some(y)) => x.compare(y) == if @direction is :ascending { :less } else { :greater }
+  match (@key(a), @key(b)) {
+    (some(x), some(y)) => @leads(x, y)
     (none, some(_)) => missing_comes_first(sorting, @direction)
     (some(_), none) => not missing_comes_first(sorting, @direction)
     (none, none) => false
@@ -88,8 +123,8 @@ spec fn are_swapped(order: Order, sample: Sample, earlier: Text, later: Text) ->
     and belongs_before(
       order,
       sample.schema.sorting,
-      sample.rows[b].record.fields.get(order.field),
-      sample.rows[a].record.fields.get(order.field),
+      order.key(sample.rows[b].record),
+      order.key(sample.rows[a].record),
     )
 }
 

@@ -1,5 +1,5 @@
 import ./filter { Value }
-import ./schema { Field, Schema }
+import ./schema { EmptyList, Field, Schema }
 
 // Records a and b tie at 1, c is 2, and m and n have no value.
 fn ranked(sorting: Sorting) -> Sample {
@@ -14,8 +14,12 @@ fn ranked(sorting: Sorting) -> Sample {
 
 // Each letter is an id.
 fn inversion(sorting: Sorting, direction: Direction, letters: Str) -> Text? {
+  inversion_in(ranked(sorting), direction, letters)
+}
+
+fn inversion_in(sample: Sample, direction: Direction, letters: Str) -> Text? {
   ids = letters.char_list().map(letter => "{letter}")
-  found = try Order { field: "rank", direction }.first_inversion(ranked(sorting), ids)
+  found = try Order { field: "rank", direction }.first_inversion(sample, ids)
   found.earlier.id + found.later.id
 }
 
@@ -46,4 +50,33 @@ test "missing values go where the schema says" {
     expect inversion(sorting, direction, right) is none
     expect inversion(sorting, direction, wrong) == wrong
   }
+}
+
+// Record w has both the least and the greatest value, e has an empty list, and m has no list.
+fn listed(empty: EmptyList, sorting: Sorting) -> Sample {
+  var records: List<Record> = [Record { id: "m", fields: Map() }]
+  lists: List<(Text, List<Int>)> = [("w", [3, 1, 9, 4]), ("n", [2, 5]), ("e", [])]
+  for (id, ranks) in lists {
+    values = ranks.map(rank => Value.int(rank))
+    records.push(Record { id, fields: Map(), lists: Map.of_pairs([("rank", values)]) })
+  }
+
+  fields: List<Field> = [Field { name: "rank", kind: :int, shape: :list(empty) }]
+  Sample.new(Schema { fields, missing: :unknown, sorting }, records)
+}
+
+test "a list sorts by its least value when ascending, and its greatest when descending" {
+  sample = listed(:present, :missing_last)
+  direction = each(Direction.all)
+  expect inversion_in(sample, direction, "wn") is none
+  expect inversion_in(sample, direction, "nw") == "nw"
+}
+
+test "an empty list sorts with the missing, however it's declared" {
+  sorting = each(Sorting.all)
+  direction = each(Direction.all)
+  sample = listed(each(EmptyList.all), sorting)
+  expect inversion_in(sample, direction, "eme") is none
+  expect ["en", "ne"].map(letters => inversion_in(sample, direction, letters) is none)
+    == ["ma", "am"].map(letters => inversion(sorting, direction, letters) is none)
 }
