@@ -112,6 +112,10 @@ fn column_of(sample: Sample, field: Field) -> Column {
   }
 
   var values = sample.rows.filter_map(row => row.record.fields.get(field.name))
+  for row in sample.rows {
+    if row.record.lists.get(field.name) is some(list) { values.extend(list) }
+  }
+
   values.sort_with((a, b) => a.compare(b) is :less)
   values.dedup()
 
@@ -279,6 +283,9 @@ fn Drawer.value(edit self) -> Value {
   column = @columns[@column]
   if @rng.chance(0.4) and @sample.rows.get(@row) is some(row) {
     if row.record.fields.get(column.field.name) is some(value) { return value }
+    if row.record.lists.get(column.field.name) is some(list) and @rng.choice(list) is some(value) {
+      return value
+    }
   }
 
   last = column.values.size - 1

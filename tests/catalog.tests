@@ -2,7 +2,12 @@
 
 import sim
 import tasks
-import ../addup { EmptyList, Field, Filter, Missing, Operator, Record, Sample, Schema, Value }
+import ../addup {
+  Direction, EmptyList, Field, Filter, Missing, Operator, Options, Order, Query, Record, Report,
+  Sample, Schema, Value, verify,
+}
+import ../draw { Drawer }
+import ./engines { Engine }
 
 fn item(id: Str, tags: [Str], sizes: [Int], price: Int) -> Record {
   var lists = Map<Text, List<Value>>()
@@ -112,4 +117,41 @@ test "a filter won't guess what a record's lists mean without the schema" {
   expect tasks.isolated(
     () => Filter.is_missing("tags").selects(items()[3], :unknown)
   ) fails tasks.StopReport { .. }
+}
+
+fn report_on(sample: Sample, engine: Engine, seed: Int) -> Report {
+  verify(sample, query => engine.run(query), Options { seed })
+}
+
+test "a correct engine passes under each of the six declarations" {
+  sample = catalog(declared(each(EmptyList.all), each(Missing.all)))
+  expect report_on(sample, Engine { sample }, each(0..10)).verdict() == :passed
+}
+
+test "a run of 48 checks looks up each of the 12 different values" {
+  sample = catalog(declared(each(EmptyList.all), each(Missing.all)))
+  var drawer = Drawer.new(sample, each(0..10), Options {}.max_conditions), asked = List<Text>()
+  for _ in 0..48 {
+    :lookup(name, :compare(:equal, value)) = drawer.check().law else continue
+    asked.push("{name} {value}")
+  }
+
+  // The fields take turns.
+  expect Set.of(asked[..3].map(each => copy each.cut(' ').0)).size == 3
+  expect asked.sorted().join(", ")
+    == "price 50, price 70, price 90, sizes 38, sizes 40, sizes 41, sizes 42, sizes 44, "
+      + `tags "Red", tags "blue", tags "red", tags "retro"`
+}
+
+fn sorted_catalog() -> Sample { catalog(Schema { ..declared(), sorting: :missing_last }) }
+
+test "a correct engine passes when it sorts, with the empty and the missing in either order" {
+  engine = Engine { sample: sorted_catalog(), is_reversed: each(false, true) }
+  expect report_on(engine.sample, engine, each(0..10)).verdict() == :passed
+
+  answers = Direction.all.map(direction => {
+    engine.run(Query { filter: :everything, order: Order { field: "sizes", direction } }).join("")
+  })
+
+  expect answers == if engine.is_reversed { ["abced", "acbed"] } else { ["abcde", "acbde"] }
 }

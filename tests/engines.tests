@@ -87,12 +87,17 @@ pub fn Engine.run(self, query: Query) -> List<Text> {
 }
 
 fn Engine.sorted(self, records: [Record], name: Str, is_descending: Bool) -> List<Record> {
-  var present = records.filter(record => record.fields.has(name))
-  present.sort_with((a, b) => @sign(a.fields[name], b.fields[name]) < 0)
+  var present = records.filter(record => @key(record, name, is_descending) is not none)
+  present.sort_with((a, b) => {
+    @key(a, name, is_descending) is some(x)
+      and @key(b, name, is_descending) is some(y)
+      and @sign(x, y) < 0
+  })
+
   if is_descending { present.reverse() }
   if @bug == :sort_drops_missing { return present }
 
-  absent = records.filter(record => not record.fields.has(name))
+  absent = records.filter(record => @key(record, name, is_descending) is none)
   is_absent_first = match @sample.schema.sorting {
     :missing_first => true
     :missing_last => false
@@ -102,6 +107,27 @@ fn Engine.sorted(self, records: [Record], name: Str, is_descending: Bool) -> Lis
   }
 
   if is_absent_first { absent + present } else { present + absent }
+}
+
+fn Engine.key(self, record: Record, name: Str, is_descending: Bool) -> Value? {
+  var values = @list(record, name) else return record.fields.get(name)
+  values.sort_with((a, b) => @sign(a, b) < 0)
+  if is_descending { values.last() } else { values.first() }
+}
+
+// The list that the engine has stored for a field, if any.
+fn Engine.list(self, record: Record, name: Str) -> List<Value>? {
+  values = try record.lists.get(name)
+  drops_empty =
+    @sample.schema.fields.any(field => field.name == name and field.shape == :list(:missing))
+  if drops_empty and values.size == 0 { none } else { values }
+}
+
+fn Engine.list_meets(self, values: [Value], condition: Condition) -> Bool {
+  match condition {
+    :compare(:not_equal, other) => not @list_meets(values, :compare(:equal, other))
+    else => values.any(value => @meets(value, condition))
+  }
 }
 
 fn Engine.times_returned(self, filter: Filter, record: Record) -> Int {
@@ -125,6 +151,7 @@ fn Engine.halves(self, filter: Filter, record: Record) -> Int {
   match filter {
     :everything => 2
     :is_missing(name) => {
+      if @list(record, name) is not none { return 0 }
       value = record.fields.get(name) else return 2
       2 * Int(@bug == :zero_counts_as_missing and value == :int(0))
     }
@@ -138,6 +165,7 @@ fn Engine.halves(self, filter: Filter, record: Record) -> Int {
     }
     :field(name, condition) => {
       if record.fields.get(name) is some(value) { return 2 * Int(@meets(value, condition)) }
+      if @list(record, name) is some(values) { return 2 * Int(@list_meets(values, condition)) }
       match @sample.schema.missing {
         :unknown => 1
         :no_match => 0
