@@ -199,7 +199,7 @@ fn Drawer.law(edit self) -> Law? {
     8 => :narrowing(@filter(), @filter())
     9 => :widening(@filter(), @filter())
     10..=11 => :relaxing(name, @condition(), @value())
-    12..=15 => :lookup(name, try @pattern(@value()))
+    12..=15 => :lookup(name, try @search())
     else => @rewriting()
   }
 }
@@ -251,10 +251,7 @@ fn Drawer.condition(edit self) -> Condition {
   value = @value()
   drawn: Condition? = match @rng.below(10) {
     0..=4 => :compare(@pick(Operator.all), value)
-    5 => {
-      other = @value()
-      if other.compare(value) is :less { :between(other, value) } else { :between(value, other) }
-    }
+    5 => @between(value)
     6 => :one_of([value] + List.filled_by(@rng.below(4), _ => @value()))
     7..=8 => @pattern(value)
     else => none
@@ -262,6 +259,22 @@ fn Drawer.condition(edit self) -> Condition {
 
   if drawn is some(condition) and @columns[@column].field.supports(condition) { return condition }
   :compare(:equal, value)
+}
+
+fn Drawer.between(edit self, value: Value) -> Condition {
+  other = @value()
+  if other.compare(value) is :less { :between(other, value) } else { :between(value, other) }
+}
+
+const range_operators: List<Operator> = [:less, :at_most, :greater, :at_least]
+
+// Returns a condition to look up in the current column. That's a range for a list of numbers, since
+// many of the rewrites that test a range are only true of single values.
+fn Drawer.search(edit self) -> Condition? {
+  value = @value()
+  is_list = @columns[@column].field.shape is :list(_)
+  if not (is_list and value is :int(_) | :float(_)) { return @pattern(value) }
+  if @rng.chance(0.5) { @between(value) } else { :compare(@pick(range_operators), value) }
 }
 
 // Returns a search for one or more whole characters of a text.

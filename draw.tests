@@ -1,7 +1,7 @@
 import ./check { Query }
 import ./filter { Missing, Record }
 import ./law { Group }
-import ./schema { Schema }
+import ./schema { EmptyList, Schema }
 import ./tests/engines { animals }
 
 fn drawn(sample: Sample, seed: Int = 0, max_conditions: Positive = 4) -> List<Check> {
@@ -9,7 +9,7 @@ fn drawn(sample: Sample, seed: Int = 0, max_conditions: Positive = 4) -> List<Ch
   List.filled_by(1000, _ => drawer.check())
 }
 
-// A law's filters depend on nothing else in a schema.
+// With no lists, a law's filters depend on nothing else in a schema.
 const with_unknowns = Schema { fields: [], missing: :unknown }
 
 fn conditions_in(filter: Filter) -> List<Condition> {
@@ -277,4 +277,65 @@ test "drawn checks have the same key just when they ask the same, whatever the f
   for at, group in groups {
     expect keys.find(keys[at]) == groups.find_where(other => asks_the_same(other, group))
   }
+}
+
+// Two records have two of the values each, and one has an empty list.
+fn lists_of(field: Field, values: [Value]) -> Sample {
+  records = List.filled_by(3, at => {
+    list = copy values[2 * at..min(2 * at + 2, values.size)]
+    Record { id: "{at}", fields: Map(), lists: Map.of_pairs([(field.name, list)]) }
+  })
+
+  listed = Field { ..field, shape: :list(empty: :present) }
+  Sample.new(Schema { fields: [listed], missing: :unknown }, records)
+}
+
+// The first word of each kind of condition that's looked up.
+fn lookups_on(sample: Sample) -> Text {
+  words = drawn(sample).filter_map(check => {
+    if check.law is :lookup(_, condition) { copy "{condition}".cut(' ').0 } else { none }
+  })
+
+  Set.of(words).keys().sorted().join(" ")
+}
+
+test "ranges are looked up on a list of numbers, where the sample can give their answer" {
+  numbers =
+    each(List.filled_by(4, n => Value.int(n)), List.filled_by(4, n => Value.float(F64(n) / 2.0)))
+
+  field = Field { name: "x", kind: numbers[0].kind() }
+  expect lookups_on(lists_of(field, numbers)) == "< <= = > >= between"
+  expect lookups_on(lists_of(Field { ..field, is_loose: true }, numbers)) == "<= = >= between"
+  expect lookups_on(lists_of(Field { ..field, lacks: [:ranges] }, numbers)) == "="
+  expect lookups_on(sample_of(field, numbers)) == "="
+}
+
+test "a list of another kind has the lookups that a single value does" {
+  texts = List.filled_by(4, n => Value.text("t{n}"))
+  expect lookups_on(lists_of(Field { name: "x", kind: :text }, texts)) == "= contains starts"
+
+  flags = List.filled_by(4, n => Value.bool(n == 0))
+  expect lookups_on(lists_of(Field { name: "x", kind: :bool }, flags)) == "="
+}
+
+test "a list takes part in every law, and in every rewrite but that of `between`" {
+  sample = lists_of(Field { name: "x", kind: :int }, List.filled_by(4, n => Value.int(n)))
+  laws = drawn(sample).map(check => check.law)
+  for rule in Rewrite.all {
+    expect laws.any(law => law is :rewriting(_, used) and used == rule) == (rule != :split_between)
+  }
+
+  expect laws.any(law => law is :absence(_))
+  expect laws.any(law => law is :true_false_unknown(_, _))
+  expect laws.any(law => law is :around_value(_, _, _))
+  expect laws.any(law => law is :narrowing(_, _))
+  expect laws.any(law => law is :widening(_, _))
+  expect laws.any(law => law is :relaxing(_, _, _))
+}
+
+test "a list that's empty everywhere is asked about a placeholder" {
+  field = Field { name: "x", kind: :int, shape: :list(each(EmptyList.all)) }
+  record = Record { id: "a", fields: Map(), lists: Map.of_pairs([("x", List<Value>())]) }
+  asked = conditions_asked(drawn(Sample.new(Schema { ..with_unknowns, fields: [field] }, [record])))
+  expect asked.size > 0 and asked.flat_map(values_in).all(found => found == :int(0))
 }
