@@ -3,11 +3,11 @@
 import sim
 import tasks
 import ../addup {
-  Direction, EmptyList, Field, Filter, Missing, Operator, Options, Order, Query, Record, Report,
-  Sample, Schema, Value, verify,
+  Check, Count, Direction, EmptyList, Field, Filter, Finding, Law, Missing, Operator, Options,
+  Order, Query, Record, Report, Sample, Schema, Value, verify,
 }
 import ../draw { Drawer }
-import ./engines { Engine }
+import ./engines { Engine, ListBug }
 
 fn item(id: Str, tags: [Str], sizes: [Int], price: Int) -> Record {
   var lists = Map<Text, List<Value>>()
@@ -154,4 +154,87 @@ test "a correct engine passes when it sorts, with the empty and the missing in e
   })
 
   expect answers == if engine.is_reversed { ["abced", "acbed"] } else { ["abcde", "acbde"] }
+}
+
+fn finding(sample: Sample, engine: Engine, law: Law) -> Finding {
+  :failed(found) = Check { law }.run(sample, query => engine.run(query)) else panic("it passed")
+  found
+}
+
+// The ids that are missing, extra and repeated.
+fn faults(found: Finding) -> (Text, Text, Text) {
+  (ids_of(found.faults.missing), ids_of(found.faults.extra), ids_of(found.faults.repeated))
+}
+
+fn ids_of(counts: [Count]) -> Text { counts.map(count => count.record.id).join("") }
+
+fn red_lookup() -> Law { :lookup("tags", :compare(:equal, :text("red"))) }
+
+test "an engine that returns a record for each value that matches fails" {
+  engine = Engine { sample: catalog(), list_bug: :joins_each_match }
+  expect report_on(catalog(), engine, each(0..10)).verdict() == :failed
+
+  found = finding(catalog(), engine, :lookup("tags", :starts_with("re")))
+  expect faults(found) == ("", "", "ab")
+  expect "{found}".contains(`tags: ["blue", "red", "red"]`)
+}
+
+test "an engine that indexes only each list's first value fails" {
+  engine = Engine { sample: catalog(), list_bug: :indexes_first_value }
+  expect report_on(catalog(), engine, each(0..10)).verdict() == :failed
+  expect faults(finding(catalog(), engine, red_lookup())) == ("b", "", "")
+}
+
+test "an engine that runs `between` as two separate bounds fails" {
+  engine = Engine { sample: catalog(), list_bug: :between_is_two_bounds }
+  expect report_on(catalog(), engine, each(0..10)).verdict() == :failed
+
+  found = finding(catalog(), engine, :lookup("sizes", :between(:int(40), :int(42))))
+  expect faults(found) == ("", "a", "")
+}
+
+test "an engine that stores empty lists as missing fails, unless each list is declared so" {
+  engine = Engine { sample: catalog(declared(empty: :missing)) }
+  seed = each(0..10)
+  expect report_on(catalog(), engine, seed).verdict() == :failed
+
+  found = finding(catalog(), engine, :absence("tags"))
+  expect faults(found) == ("", "d", "") and "{found}".contains("tags: []")
+  expect report_on(engine.sample, engine, seed).verdict() == :passed
+
+  var only_tags = declared()
+  only_tags.fields[0].shape = :list(empty: :missing)
+  expect report_on(catalog(only_tags), engine, seed).verdict() == :failed
+}
+
+test "an engine that sorts by each list's first value fails, unless the lists lack sorting" {
+  engine = Engine { sample: sorted_catalog(), list_bug: :sorts_by_first_value }
+  seed = each(0..10)
+  report = report_on(engine.sample, engine, seed)
+  expect report.verdict() == :failed
+  expect report.findings.all(found => found.faults.is_empty() and not found.misordered.is_empty())
+
+  var unsorted = copy engine.sample.schema
+  for at in 0..2 { unsorted.fields[at].lacks = [:sorting] }
+  expect report_on(catalog(unsorted), engine, seed).verdict() == :passed
+}
+
+test "an engine that ignores the case of tags fails, unless they're loose" {
+  engine = Engine { sample: catalog(), ignores_case: true }
+  seed = each(0..10)
+  expect report_on(catalog(), engine, seed).verdict() == :failed
+  expect faults(finding(catalog(), engine, red_lookup())) == ("", "c", "")
+
+  var loose = declared()
+  loose.fields[0].is_loose = true
+  expect report_on(catalog(loose), engine, seed).verdict() == :passed
+}
+
+test "every planted bug about lists is found, under each declaration" {
+  schema = Schema { ..declared(each(EmptyList.all), each(Missing.all)), sorting: :missing_last }
+  engine = Engine { sample: catalog(schema), list_bug: each(ListBug.all) }
+  report = verify(engine.sample, query => engine.run(query), Options { max_findings: 1 })
+  expect report.findings is [found]
+    and found.check.run(engine.sample, query => Engine { ..engine, list_bug: none }.run(query))
+      is :passed(_)
 }

@@ -55,10 +55,23 @@ pub type Bug =
   | sort_drops_missing
   | unfiltered_sort_drops_missing
 
-// The options after `bug` are things that an engine may do on purpose.
+// These only show on a field that holds lists.
+pub type ListBug =
+  | joins_each_match
+  | indexes_first_value
+  | ranges_see_first_value
+  | between_is_two_bounds
+  | unequal_if_any_differs
+  | and_needs_one_value
+  | not_less_is_at_least
+  | sorts_by_first_value
+  | sorts_by_least_both_ways
+
+// The options after the bugs are things that an engine may do on purpose.
 pub data Engine {
   sample: Sample,
   bug: Bug? = none,
+  list_bug: ListBug? = none,
   is_reversed: Bool = false,
   ignores_case: Bool = false,
   ignores_fractions: Bool = false,
@@ -111,7 +124,9 @@ fn Engine.sorted(self, records: [Record], name: Str, is_descending: Bool) -> Lis
 
 fn Engine.key(self, record: Record, name: Str, is_descending: Bool) -> Value? {
   var values = @list(record, name) else return record.fields.get(name)
+  if @list_bug == :sorts_by_first_value { return values.first() }
   values.sort_with((a, b) => @sign(a, b) < 0)
+  if @list_bug == :sorts_by_least_both_ways { return values.first() }
   if is_descending { values.last() } else { values.first() }
 }
 
@@ -125,12 +140,45 @@ fn Engine.list(self, record: Record, name: Str) -> List<Value>? {
 
 fn Engine.list_meets(self, values: [Value], condition: Condition) -> Bool {
   match condition {
+    :compare(:not_equal, _) if @list_bug == :unequal_if_any_differs => {
+      values.any(value => @meets(value, condition))
+    }
     :compare(:not_equal, other) => not @list_meets(values, :compare(:equal, other))
+    :between(low, high) if @list_bug == :between_is_two_bounds => {
+      @list_meets(values, :compare(:at_least, low))
+        and @list_meets(values, :compare(:at_most, high))
+    }
+    _ if @sees_first_value_only(condition) => {
+      values.first() is some(first) and @meets(first, condition)
+    }
     else => values.any(value => @meets(value, condition))
   }
 }
 
+fn Engine.sees_first_value_only(self, condition: Condition) -> Bool {
+  is_range = condition is :between(_, _) | :compare(:less | :at_most | :greater | :at_least, _)
+  @list_bug == :indexes_first_value or (@list_bug == :ranges_see_first_value and is_range)
+}
+
+// What a shortcut that's only right for single values makes of the filter, if the engine takes one.
+fn Engine.list_shortcut(self, filter: Filter, record: Record) -> Int? {
+  match (try @list_bug, filter) {
+    (:joins_each_match, :field(name, condition)) if condition is not :compare(:not_equal, _) => {
+      (try @list(record, name)).count(value => @meets(value, condition))
+    }
+    (:and_needs_one_value, :both(:field(name, a), :field(other, b))) if name == other => {
+      Int((try @list(record, name)).any(value => @meets(value, a) and @meets(value, b)))
+    }
+    (:not_less_is_at_least, :negated(:field(name, :compare(:less, bound)))) => {
+      Int(@list_meets(try @list(record, name), :compare(:at_least, bound)))
+    }
+    else => none
+  }
+}
+
 fn Engine.times_returned(self, filter: Filter, record: Record) -> Int {
+  if @list_shortcut(filter, record) is some(times) { return times }
+
   match (@bug, filter) {
     (some(:returns_nothing), _) => 0
     (some(:ignores_filter), _) => 1
