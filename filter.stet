@@ -145,11 +145,12 @@ pub fn Filter.truth_under(self, record: Record, schema: Schema) -> Truth {
   match self {
     :everything => :yes
     :field(name, condition) => {
-      if schema.list_in(record, name) is some(values) {
+      value = record.fields.get(name)
+      if value is none and schema.list_in(record, name) is some(values) {
         return truth_of(condition.is_met_by_list(values))
       }
 
-      condition.truth(record.fields.get(name), schema.missing)
+      condition.truth(value, schema.missing)
     }
     :is_missing(name) => {
       truth_of(not record.fields.has(name) and schema.list_in(record, name) is none)
