@@ -2,12 +2,13 @@
 
 import ./addup { Options, Query, Report, verify }
 import ./check { fetch }
-import ./filter { Condition, Filter, Missing, Operator, Record, Value }
+import ./filter { Condition, Filter, Operator, Record, Value }
 import ./judge { judge, times_in }
 import ./law { Group, Law }
+import ./order { Order }
 import ./proofs/counting { right_results_add_up }
 import ./sample { Sample }
-import ./schema { Field }
+import ./schema { Field, Schema, Sorting }
 
 pub proof fn right_results_pass(sample: Sample, law: Law, whole: [Text], parts: [List<Text>]) {
   spec group = law.group(sample.schema)
@@ -54,9 +55,9 @@ pub proof fn comparisons_are_plain(field: Field, held: Value, operator: Operator
   }
 
   claim every record: Record {
-    every missing: Missing {
+    every schema: Schema {
       if record.fields.get(field.name) is some(found) and identical(found, held) {
-        Filter.field(field.name, :compare(operator, asked)).truth(record, missing)
+        Filter.field(field.name, :compare(operator, asked)).truth_under(record, schema)
           == if holds { :yes } else { :no }
       }
     }
@@ -69,18 +70,103 @@ spec fn allows(operator: Operator, is_less: Bool, is_equal: Bool, is_greater: Bo
     or (is_greater and operator is :greater | :at_least | :not_equal)
 }
 
-// README.md's table of the treatments of missing values.
-pub proof fn missing_is_as_declared(record: Record, name: Text, condition: Condition) {
+// README.md's table of the treatments of missing values, which an empty list may be declared to
+// follow too.
+pub proof fn missing_is_as_declared(
+  schema: Schema,
+  record: Record,
+  name: Text,
+  condition: Condition,
+) {
   require not record.fields.has(name)
+  require if record.lists.get(name) is some(values) {
+    values.is_empty() and schema.field(name) is some(field) and field.shape is :list(:missing)
+  }
 
-  spec asked = Filter.field(name, condition)
-  spec negated = Filter.negated(asked)
+  spec asked = Filter.field(name, condition).truth_under(record, schema)
+  spec negated = Filter.negated(:field(name, condition)).truth_under(record, schema)
   spec is_unequal = condition is :compare(:not_equal, _)
 
-  claim asked.truth(record, :unknown) is :unknown and negated.truth(record, :unknown) is :unknown
-  claim not asked.selects(record, :no_match) and negated.selects(record, :no_match)
-  claim asked.selects(record, :unequal) == is_unequal
-    and negated.selects(record, :unequal) != is_unequal
+  claim Filter.is_missing(name).truth_under(record, schema) is :yes
+  claim match schema.missing {
+    :unknown => asked is :unknown and negated is :unknown
+    :no_match => asked is :no and negated is :yes
+    :unequal => (asked, negated) == if is_unequal { (:yes, :no) } else { (:no, :yes) }
+  }
+}
+
+// Any other list isn't missing. A condition is true of it if one of its values meets that, or for
+// != if none is equal, and is otherwise false.
+pub proof fn lists_are_as_declared(
+  schema: Schema,
+  record: Record,
+  name: Text,
+  values: [Value],
+  condition: Condition,
+) {
+  require not record.fields.has(name)
+  require record.lists.get(name) is some(loaded) and identical(loaded, values)
+  require schema.field(name) is some(field)
+    and field.shape is :list(empty)
+    and (empty is :present or not values.is_empty())
+
+  spec holds = if condition is :compare(:not_equal, other) {
+    not any value in values { Condition.compare(:equal, other).is_met_by(value) }
+  } else {
+    any value in values { condition.is_met_by(value) }
+  }
+
+  claim Filter.is_missing(name).truth_under(record, schema) is :no
+  claim Filter.field(name, condition).truth_under(record, schema) == if holds { :yes } else { :no }
+}
+
+// The records differ at most in the order of their lists' values, and in how often each is there.
+spec fn are_rearranged(a: Record, b: Record) -> Bool {
+  identical(a.fields, b.fields) and every name: Text {
+    match (a.lists.get(name), b.lists.get(name)) {
+      (some(x), some(y)) => are_among(x, y) and are_among(y, x)
+      (none, none) => true
+      else => false
+    }
+  }
+}
+
+spec fn are_among(values: [Value], others: [Value]) -> Bool {
+  every value in values {
+    any other in others { identical(value, other) }
+  }
+}
+
+pub proof fn rearranging_keeps_truth(schema: Schema, filter: Filter, a: Record, b: Record) {
+  require are_rearranged(a, b)
+
+  claim filter.truth_under(a, schema) == filter.truth_under(b, schema)
+
+  match filter {
+    :everything | :field(_, _) | :is_missing(_) => {}
+    :negated(inner) => rearranging_keeps_truth(schema, inner, a, b)
+    :both(left, right) | :either(left, right) => {
+      rearranging_keeps_truth(schema, left, a, b)
+      rearranging_keeps_truth(schema, right, a, b)
+    }
+  }
+}
+
+// A sample has no NaN.
+pub proof fn rearranging_keeps_order(
+  order: Order,
+  sorting: Sorting,
+  a: Record,
+  b: Record,
+  other: Record,
+) {
+  require are_rearranged(a, b)
+  require if a.lists.get(order.field) is some(values) {
+    every value in values { not (value is :float(number) and number.is_nan()) }
+  }
+
+  claim order.puts_before(a, other, sorting) == order.puts_before(b, other, sorting)
+  claim order.puts_before(other, a, sorting) == order.puts_before(other, b, sorting)
 }
 
 // The other claims see the engine only through `fetch`. An engine with effects might answer

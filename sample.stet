@@ -1,6 +1,7 @@
 // The records that the user has loaded into her engine, checked against her schema.
 
 import ./filter { Filter, Kind, Record, Value }
+import ./proofs/equality { equal_records_compare_alike }
 import ./schema { Field, Schema }
 
 // A record, and how many times it was loaded.
@@ -90,6 +91,10 @@ pub fn Sample.new(schema: Schema, records: [Record]) -> Sample fails SampleError
         sample.position(record.id) is some(row)
           and (sample.rows[row].record == record) == (other == record)
           and (other == record) == (record == other)
+      }
+    } by {
+      if sample.position(record.id) is some(row) {
+        equal_records_compare_alike(sample.rows[row].record, other, record)
       }
     }
 
