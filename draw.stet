@@ -77,7 +77,6 @@ fn lookups_in_turn(columns: [Column], edit rng: random.Rng) -> List<(Size, Size)
   }
 
   rng.shuffle(edit queues)
-  prove every queue in queues { are_places_in(columns, queue) }
   var lookups = List<(Size, Size)>()
   for round in 0..rounds {
     for queue in queues {

@@ -83,6 +83,8 @@ pub fn Sample.new(schema: Schema, records: [Record]) -> Sample fails SampleError
   var sample = Sample { schema, rows: [], positions: Map(), loaded: 0 }
   for at, record in records {
     invariant identical(sample.schema, schema) and sample.holds(records[..at])
+
+    // The records so far fit the schema, and none clashes with another.
     invariant can_be_loaded(schema, records[..at])
 
     // An earlier record with this id equals its row's, so `add` compares this one with them all.

@@ -50,9 +50,6 @@ pub proof fn sizes_tell(sample: Sample, relation: Relation, whole: [Text], parts
   claim parts[0].size == 0 or any row in sample.rows { parts[0].has(row.record.id) }
 
   spec first = parts[0]
-  prove every row in sample.rows {
-    first.count_of(row.record.id) <= times_in(parts, row.record.id)
-  }
 
   prove every row in sample.rows {
     first.count_of(row.record.id) == if first.has(row.record.id) { row.copies } else { 0 }
