@@ -43,7 +43,7 @@ The whole should contain the part.
 demo/main.stet tests a small engine that walks the trees itself. test/sqlite.stet turns them into SQL, and finds the row that a damaged SQLite index has lost.
 
 ## Describing your engine
-The engine must hold just the sample's records. A record is an id and its fields, which are `:int`, `:float`, `:text` or `:bool`. Leave out a field that's missing. Make the sample varied, with each field missing from some records.
+The engine must hold just the sample's records. A record is an id and its fields, which are `:int`, `:float`, `:text` or `:bool`, or [lists](#fields-that-hold-lists) of one of those. Leave out a field that's missing. Make the sample varied, with each field missing from some records.
 
 | `Schema.missing` | A condition on a missing field is |
 |-|-|
@@ -78,19 +78,66 @@ A *check* is a group of queries, made of a whole and its parts:
 
 A *lookup* is a check that searches for a value, a prefix or a substring. Its result has to equal the loaded records that meet it, or to contain them if the field is loose. You can run one by hand, as in `Check { law: :lookup("title", :starts_with("oak")) }.run(sample, engine)`. A range on a text can't be looked up, and nor can `!=`, `<` or `>` on a loose field, since the sample doesn't say what those should find. `check.is_supported(schema)` is false for them.
 
+## Fields that hold lists
+Give a field of any kind the shape `:list`, and say whether your engine counts an empty one as `:present` or as `:missing`. There's no default, since engines differ. A record's lists go in its `lists`, and its single values in its `fields`.
+
+```stet
+fn shirt(id: Str, price: Int, tags: List<Text>?) -> Record {
+  var record = Record { id, fields: Map.of_pairs([("price", Value.int(price))]) }
+  if tags is some(known) { record.lists["tags"] = known.map(tag => Value.text(tag)) }
+  record
+}
+
+fn shirts() -> Sample {
+  fields: List<Field> = [
+    Field { name: "price", kind: :int },
+    Field { name: "tags", kind: :text, shape: :list(empty: :present) },
+  ]
+
+  records = [shirt("a", 50, ["red", "retro"]), shirt("b", 70, []), shirt("c", 90, none)]
+  Sample.new(Schema { fields, missing: :unknown }, records)
+}
+```
+
+- A condition is true if at least one of the list's values meets it, and otherwise false. For `between`, one value has to lie within both bounds, but two conditions joined by `and` may be met by different values.
+- The exception is `!=`, which is true if no value is equal.
+- An empty list that counts as present is never unknown, and isn't missing. One that counts as missing is treated just as a missing field is.
+- A record is due as often as it was loaded, however many of its values match.
+- A list sorts by its least value when ascending, and its greatest when descending. An empty one sorts with the missing, however it's declared.
+- A list field can be loose or lack features, as any other can.
+
+Each different value in a field's lists is looked up. On a list of numbers, so are ranges, at random: `<=`, `>=` and `between`, and also `<` and `>` unless the field is loose.
+
+A list can be both below and above a value, so **these checks aren't used on lists.** All of the others are.
+
+| Check | What's true only of single values |
+|-|-|
+| `:complement` of `<`, `<=`, `>` or `>=` | `x < 1` is `not (x >= 1)` |
+| `:split_comparison` of `<` or `>` | `x < 1` is `x <= 1 and x != 1` |
+| `:split_comparison` of `!=` | `x != 1` is `x < 1 or x > 1` |
+| `:split_between` | `x between 1 and 2` is `x >= 1 and x <= 2` |
+| `:around_value`, in its usual form | `x = 1`, `x < 1`, `x > 1` and `x is missing` make up the whole |
+
+Those rewrites leave such a condition as it is, even in a hand-made check. On a list, the parts of `:around_value` are `x = 1`, `x < 1 and x != 1`, `not (x <= 1) and not (x is missing)` and `x is missing`.
+
+To ask what a filter makes of one record, call `filter.truth_under(record, schema)` or `selects_under`. `filter.truth(record, missing)` and `selects` can't know what an empty list counts as, so they panic on a record that has lists.
+
 ## The report
 `report.verdict()` is `:passed`, `:failed` or `:inconclusive`, which means that nothing failed but no check was evidence. In `report.tally`, only `selective` checks are evidence. Those that `matched_everything` or `matched_nothing`, and `repeats` of earlier ones, are counted separately.
 
 Each of `report.findings` has its reduced queries in `whole` and `parts`. Its `faults` list the records that are `missing`, `extra` or `repeated` and the ids that are `foreign`, and `misordered` has the results that were out of order. Where an answer is compared with the sample itself, a record that the engine shouldn't have returned is extra. Where the engine's answers are compared with one another, a record is missing if one side lacks it, which may also mean that the other side shouldn't have it. `sample.scan(filter)` shows the right answer, and `finding.check.run(sample, engine)` runs the check again after a fix.
 
-`verify` takes `Options` as a third argument: `seed` (0), `checks` (1,000), `max_conditions` in a drawn filter (4), and `max_findings` (5), at which it stops early. Every fourth check looks up another of the data's values. The fields take turns at that, and one that has run out leaves its turns to the rest. To try every value, ask for four times as many checks as the fields have different values. A field that's missing everywhere counts as having one. Another fourth try each field's `:is_missing` and then its two orders, which takes about 12 checks a field. A check makes up to five queries. With a plain scan as the engine, one took about 20 ms on 100,000 records, and 200 ms on a million.
+`verify` takes `Options` as a third argument: `seed` (0), `checks` (1,000), `max_conditions` in a drawn filter (4), and `max_findings` (5), at which it stops early. Every fourth check looks up another of the data's values. The fields take turns at that, and one that has run out leaves its turns to the rest. To try every value, ask for four times as many checks as the fields have different values. A field with no values counts as having one. Another fourth try each field's `:is_missing` and then its two orders, which takes about 12 checks a field. A check makes up to five queries. With a plain scan as the engine, one took about 20 ms on 100,000 records, and 200 ms on a million.
 
 ## What's proved
-These hold for every sample, treatment of missing values and engine, even one that answers differently each time. An answer is *right* if it has the records that `Filter.truth` in filter.stet selects, each as often as it was loaded, and in order if the query asks for one. rules.stet defines the terms that the claims use.
+These hold for every sample, every treatment of missing values and empty lists, and every engine, even one that answers differently each time. An answer is *right* if it has the records that `Filter.truth_under` in filter.stet selects, each as often as it was loaded, and in order if the query asks for one. rules.stet defines the terms that the claims use.
 
 **The queries**
-- Each of the six operators means what its symbol does, and a condition on a missing field follows the table above.
-- Every rewrite leaves a filter true, false and unknown for just the same records.
+- Each of the six operators means what its symbol does, and a condition on a missing field follows the table above. So does one on an empty list that counts as missing.
+- Any other list isn't missing, and a condition is true of it if one of its values meets that, or for `!=` if none is equal, and is otherwise false.
+- A list sorts by its least value when ascending and its greatest when descending, and an empty one sorts with the missing.
+- Reordering or repeating a list's values never changes whether a filter is true, false or unknown of the record, or which records it sorts before and after.
+- Every rewrite leaves a filter true, false and unknown for just the same records, with lists of any length.
 - Every check's filters really do partition, contain or equal one another. The parts of a true, false and unknown partition are just the whole's records of which the filter is true, false and unknown.
 - `verify` only gives the engine queries that `Schema.supports` and `Schema.can_sort_by` allow.
 
@@ -116,19 +163,21 @@ These hold for every sample, treatment of missing values and engine, even one th
 - It ends, if the engine does. That's proved for an engine with no effects.
 
 ### Where the proofs stop
-The claims rest on a few definitions that the code shares, so it's only tested that these say what this page does: `Filter.truth` for filters other than a comparison, and the schema's account of `lacks` and of what can be looked up. The claims see the engine through `fetch` in check.stet. It's proved that this hands over queries and answers unchanged, for an engine with no effects, and only tested that nothing else calls the engine. They don't cover an engine that itself calls this package's checks.
+The claims rest on a few definitions that the code shares, so it's only tested that these say what this page does: what `between`, `:one_of`, prefixes and substrings ask of one value, what `not`, `and` and `or` mean, and the schema's account of `lacks` and of what can be looked up. The claims see the engine through `fetch` in check.stet. It's proved that this hands over queries and answers unchanged, for an engine with no effects, and only tested that nothing else calls the engine. They don't cover an engine that itself calls this package's checks.
 
 These are only tested too:
 - Which checks are drawn, how the fields share the lookups, that the checks' numbers stay in the data's range, and that their patterns aren't empty.
+- That every rewrite which holds for a list is used on one, and which record and field a refused sample's error names.
 - Which checks are skipped as repeats, that every failure goes to be reduced, which smaller checks reducing tries, and which failures are merged into one finding.
-- That a whole run passes an engine with its own order of texts, or one that ignores case or rounds on a loose field, and that declaring a field loose changes no other checks.
+- That a whole run passes an engine with its own order of texts, or one that ignores case or rounds on a loose field, be it a list or not, and that declaring a field loose changes no other checks.
+- That a program with no lists gets the same queries and report from a seed as before there were any.
 - That an engine's failure is passed on.
 - Printing.
 
-The tests use a separately written engine, both as it is and with each of 21 planted bugs, and SQLite. A pass is evidence about your engine and not a proof, since the checks are a random selection. An engine that's consistently wrong can still pass with too many matches on a loose field, or with a wrong answer about a value that was never looked up. Prefixes and substrings are looked up at random, so a run may miss the few that an engine gets wrong.
+The tests use a separately written engine, both as it is and with each of 30 planted bugs, 9 of them about lists. They also use SQLite, without lists. A pass is evidence about your engine and not a proof, since the checks are a random selection. An engine that's consistently wrong can still pass with too many matches on a loose field, or with a wrong answer about a value that was never looked up. Prefixes, substrings and the ranges on a list are looked up at random, so a run may miss the few that an engine gets wrong.
 
 ### What's checked at run time
 No index can be out of range. `stet add` still reports these:
-- **4 calls of `panic`.** `Check.run` panics on a hand-made check that the schema doesn't support. It's proved that `verify` never gives it one, and that two others can't be reached. The last would take 200 unusable draws in a row, which has a chance of under 1 in 10^24.
+- **5 calls of `panic`.** `Filter.truth` panics on a record with lists, and none of the checks call it. `Check.run` panics on a hand-made check that the schema doesn't support. It's proved that `verify` never gives it one, and that two others can't be reached. The last would take 200 unusable draws in a row, which has a chance of under 1 in 10^24.
 - **18 guards.** Nine are on counters, which would have to reach 2^56. Nine are on the depth of recursion over a filter, which only matters if it's nested thousands deep.
 - **2 loops,** the reducer's. `stet prove` shows that they end, but `stet add` doesn't run that proof.
