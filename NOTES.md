@@ -1,7 +1,7 @@
 # Notes
 
 ## Open questions about the spec
-None.
+- **What should a mark say where the sample can't give the right answer?** That's a condition on a loose field, or a range on a text. Comparing the answer with a plain scan would mark one that's right by what was declared, against rule 1. So a record that such a condition leaves open isn't counted, whether or not it came, and the rest are. A finding can then have no marked query. The alternative is a way to declare that texts are ordered by their bytes, which would settle their ranges.
 
 ## Rules that must always hold
 1. An engine that answers correctly, by what I declared, is never accused.
@@ -16,6 +16,8 @@ None.
 10. Reordering or repeating the values in a list never changes which records a query should return, how often, or in what order.
 11. An engine that answers correctly about lists, by what I declared, is never accused.
 12. Every rewrite keeps a filter's meaning, and the true, false and unknown results hold each record exactly once, for lists of any length, under every treatment of missing values and empty lists.
+13. A mark's numbers are exact, with duplicates counted, and are about the very answer that the finding was made from.
+14. Marking asks the engine nothing more. Each seed gives the same queries, verdict, tally and findings as it would without marks.
 
 ## Other rules
 - The sample is all that the engine holds, and any other id is a fault.
@@ -37,3 +39,6 @@ None.
 - A printed query quotes a field's name if it has anything but ASCII letters, digits, `_` and `.`.
 - On a loose field, a lookup that returns only some copies of a record that doesn't meet it reports that record as missing, since nothing is extra there.
 - A printed finding lists three records of each kind, and says how many more there are.
+- If a check asks the same query twice, each answer has its own mark, or none.
+- An answer with some copies of a record that's left open has too few, by the rest of them.
+- Each of a filter's conditions is left open separately, so `a or not a` leaves a record open if `a` does.
