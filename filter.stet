@@ -1,7 +1,7 @@
 // Filter trees, and what they mean under each treatment of missing values.
 
 import json
-import ./schema { Schema }
+import ./schema { Field, Schema }
 
 pub type Value = int(Int) | float(F64) | text(Text) | bool(Bool)
 
@@ -164,6 +164,41 @@ pub fn Filter.truth_under(self, record: Record, schema: Schema) -> Truth {
 // Whether an engine should return the record, which it shouldn't if the answer is unknown.
 pub fn Filter.selects_under(self, record: Record, schema: Schema) -> Bool {
   @truth_under(record, schema) == :yes
+}
+
+// A loose field or a range on a text can leave a right engine a choice. This is the nearest to true
+// that it can find the filter if `is_upper`, and otherwise the nearest to false.
+pub fn Filter.truth_bound(self, record: Record, schema: Schema, is_upper: Bool) -> Truth {
+  match self {
+    :field(name, condition) if schema.field(name) is some(field) => {
+      if record.fields.get(name) is some(value) {
+        return truth_of(condition.bound(field, value, is_upper))
+      }
+
+      values = schema.list_in(record, name) else return condition.truth(none, schema.missing)
+      truth_of(condition.list_bound(field, values, is_upper))
+    }
+    :everything | :field(_, _) | :is_missing(_) => @truth_under(record, schema)
+    :negated(inner) => negation(inner.truth_bound(record, schema, not is_upper))
+    :both(a, b) => {
+      conjunction(a.truth_bound(record, schema, is_upper), b.truth_bound(record, schema, is_upper))
+    }
+    :either(a, b) => {
+      disjunction(a.truth_bound(record, schema, is_upper), b.truth_bound(record, schema, is_upper))
+    }
+  }
+}
+
+fn Condition.bound(self, field: Field, value: Value, is_upper: Bool) -> Bool {
+  if field.settles(self, value) { @is_met_by(value) } else { is_upper }
+}
+
+fn Condition.list_bound(self, field: Field, values: [Value], is_upper: Bool) -> Bool {
+  if self is :compare(:not_equal, _) {
+    values.all(value => @bound(field, value, is_upper))
+  } else {
+    values.any(value => @bound(field, value, is_upper))
+  }
 }
 
 // This and `selects` are for a record with no lists. They panic on any other, since only the schema

@@ -71,6 +71,20 @@ fn Field.can_look_up(self, condition: Condition) -> Bool {
   }
 }
 
+// Whether every engine that's right by what was declared agrees if the value meets the condition.
+// In any order of texts, a text is equal to itself, and that's all that is known.
+pub fn Field.settles(self, condition: Condition, value: Value) -> Bool {
+  match condition {
+    :compare(operator, bound) if @kind is :text and operator is not :equal | :not_equal => {
+      value == bound
+    }
+    :between(low, high) if @kind is :text => value == low and value == high
+    _ if not @is_loose => true
+    :compare(:not_equal | :less | :greater, _) => not condition.is_met_by(value)
+    else => condition.is_met_by(value)
+  }
+}
+
 pub fn Schema.field(self, name: Str) -> read Field? {
   @fields.first_where(field => field.name == name)
 }
