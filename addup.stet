@@ -10,6 +10,7 @@ import ./draw { Drawer }
 import ./filter
 import ./judge
 import ./law
+import ./mark
 import ./order
 import ./reduce { reduce }
 import ./report
@@ -57,6 +58,7 @@ pub type Evidence = check.Evidence
 pub type Finding = check.Finding
 pub type Source = check.Source
 pub type Answer = check.Answer
+pub type Mark = mark.Mark
 pub type Misordered = check.Misordered
 pub type Faults = judge.Faults
 pub type Count = judge.Count

@@ -3,6 +3,7 @@
 import ./filter { Filter, spelled_name }
 import ./judge { Count, Faults, add_up, judge }
 import ./law { Group, Law, Relation }
+import ./mark { Mark, mark }
 import ./order { Inversion, Order }
 import ./proofs/comparing { adds_up_if_right, faults_are_differences, has_known_part }
 import ./proofs/counting { right_results_add_up, sizes_tell }
@@ -22,8 +23,9 @@ pub data Check { law: Law, order: Order? = none }
 
 pub type Source = engine | sample
 
-// A query, where its result came from, and how many ids that had.
-pub data Answer { query: Query, source: Source, size: Size }
+// A query, where its result came from, and how many ids that had. It has a mark if the sample shows
+// that the engine answered wrongly.
+pub data Answer { query: Query, source: Source, size: Size, mark: Mark? = none }
 
 pub data Misordered { query: Query, inversion: Inversion }
 
@@ -207,7 +209,19 @@ fn Results.outcome(take self, check: Check, sample: Sample, group: Group) -> Out
   }
 
   proof faults_are_differences(sample, group, faults, ids[0], ids[1..])
-  :failed(Finding { check, relation, whole: answers[0], parts: answers[1..], faults, misordered })
+  shown = marked(sample, answers, ids)
+  :failed(Finding { check, relation, whole: shown[0], parts: shown[1..], faults, misordered })
+}
+
+// Marking an answer costs a scan, so it waits until the check has failed.
+fn marked(sample: Sample, take answers: List<Answer>, ids: [List<Text>]) -> List<Answer> {
+  require answers.size == ids.size
+
+  for at, edit answer in answers {
+    if answer.source is :engine { answer.mark = mark(sample, answer.query, ids[at]) }
+  }
+
+  answers
 }
 
 spec fn Results.are_right(self, sample: Sample) -> Bool {
@@ -276,7 +290,8 @@ pub Query is Shown {
 
 pub Answer is Shown {
   fn text(self) -> Text {
-    "{@query}  ({@size} {if @source is :engine { "returned" } else { "loaded" }})"
+    line = "{@query}  ({@size} {if @source is :engine { "returned" } else { "loaded" }})"
+    if @mark is some(found) { "{line}  {found}" } else { line }
   }
 }
 

@@ -195,7 +195,7 @@ test "a finding prints its queries and the records at fault" {
   expect "{finding(Check { law: :rewriting(age(:at_most, 9), :complement) }, :at_most_is_less)}"
     == """
       The part should equal the whole.
-        whole: age <= 9  (25 returned)
+        whole: age <= 9  (25 returned)  wrong: 2 too few
         part 1: not (age > 9)  (27 returned)
         missing: r7 \{age: 9, name: "heron", kg: 1.75, tame: false}: loaded 1, whole 0, parts 1
         missing: r33 \{age: 9, name: "émeu", kg: 0}: loaded 1, whole 0, parts 1

@@ -111,7 +111,7 @@ fn count_of(row: Row, in_whole: Int, take in_parts: List<Int>) -> Count {
 }
 
 // Returns how often each of the sample's rows is among the ids, and adds other ids to `foreign`.
-fn count_rows(sample: Sample, ids: [Text], edit foreign: Set<Text>) -> List<Int> {
+pub fn count_rows(sample: Sample, ids: [Text], edit foreign: Set<Text>) -> List<Int> {
   claim result.size == sample.rows.size
   claim every position, row in sample.rows { result[position] == ids.count_of(row.record.id) }
   claim every id: Text {

@@ -2,8 +2,12 @@
 
 import codec
 import sha256
-import ../addup { Field, Options, Query, Record, Sample, Schema, Sorting, Value, verify }
+import ../addup {
+  Check, Field, Filter, Finding, Law, Mark, Options, Order, Query, Record, Sample, Schema, Sorting,
+  Value, verify,
+}
 import ./engines { Engine }
+import ./seeds { without_marks }
 
 fn item(id: Str, price: Int, sizes: [Int]) -> Record {
   lists: Map<Text, List<Value>> = Map.of_pairs([("sizes", sizes.map(size => Value.int(size)))])
@@ -30,6 +34,123 @@ fn strict_answer(query: Query) -> List<Text> {
   right_answer(Query { ..query, filter: :field(name, :compare(:less, value)) })
 }
 
+fn finding(check: Check, engine: fn(Query) -> List<Text>, sample: Sample = stock()) -> Finding {
+  :failed(found) = check.run(sample, engine) else panic("it passed")
+  found
+}
+
+// What follows the query on the whole's printed line, and on each part's.
+fn endings(found: Finding) -> List<Text> {
+  "{found}".lines()[1..2 + found.parts.size].map(line => copy line[(line.find_last('(') else 0)..])
+}
+
+fn ids(words: Str) -> List<Text> { words.words().map(word => copy word) }
+
+fn up_to_70() -> Check {
+  Check { law: :relaxing("price", :between(:int(50), :int(70)), :int(70)) }
+}
+
+test "only the query that was answered wrongly is marked" {
+  found = finding(up_to_70(), strict_answer)
+  expect found.whole.mark == Mark { too_few: 1 } and found.parts[0].mark is none
+  expect "{found}" == """
+    The whole should contain the part.
+      whole: price <= 70  (2 returned)  wrong: 1 too few
+      part 1: price between 50 and 70  (3 returned)
+      missing: b \{price: 70, sizes: [40, 41]}: loaded 1, whole 0, parts 1
+    """
+}
+
+test "a mark counts the records that the finding doesn't list" {
+  found = finding(up_to_70(), query => {
+    ids(if query.filter is :field(_, :between(_, _)) { "a b" } else { "a" })
+  })
+
+  expect endings(found) == ["(1 returned)  wrong: 2 too few", "(2 returned)  wrong: 1 too few"]
+  expect found.faults.missing.map(count => count.record.id) == ["b"]
+}
+
+// Partitions the sample by the filter, with an engine that gives these ids for its negation.
+fn partitioned(filter: Filter, negated: [Text]) -> List<Text> {
+  endings(finding(Check { law: :true_false_unknown(:everything, filter) }, query => {
+    if query.filter is :negated(_) { negated } else { right_answer(query) }
+  }))
+}
+
+test "a record of which the query is unknown is one too many" {
+  expect partitioned(:field("price", :compare(:equal, :int(50))), ids("b d e"))
+    == ["(5 loaded)", "(2 returned)", "(3 returned)  wrong: 1 too many", "(1 returned)"]
+}
+
+test "an answer of the right size can have too few and too many" {
+  at_least = right_answer(Query { filter: :field("sizes", :compare(:at_least, :int(40))) })
+  expect partitioned(:field("sizes", :compare(:less, :int(40))), at_least)
+    == ["(5 loaded)", "(1 returned)", "(3 returned)  wrong: 1 too few, 1 too many", "(1 returned)"]
+}
+
+test "each absent copy counts, and so does each surplus or foreign one" {
+  (returned, expected) = each(
+    ("b c zz", "(3 returned)  wrong: 1 too few, 2 too many"),
+    ("b b b", "(3 returned)  wrong: 1 too many"),
+    ("b b zz zz", "(4 returned)  wrong: 2 too many"),
+    ("", "(0 returned)  wrong: 2 too few"),
+  )
+
+  check = Check { law: :lookup("price", :compare(:equal, :int(70))) }
+  found = finding(check, _ => ids(returned), stock(copies_of_b: 2))
+  expect endings(found) == [expected, "(2 loaded)"]
+}
+
+fn by_price(law: Law) -> Check {
+  Check { law, order: Order { field: "price", direction: :ascending } }
+}
+
+test "an answer is marked as out of order, and the unsorted sample isn't" {
+  sample = stock(:missing_last)
+  (returned, expected) = each(
+    ("c a d b e", "(5 returned)  wrong: out of order"),
+    ("c a d b", "(4 returned)  wrong: 1 too few, out of order"),
+    ("c a d zz b", "(5 returned)  wrong: 1 too few, 1 too many, out of order"),
+  )
+
+  expect endings(finding(by_price(:unfiltered), _ => ids(returned), sample))
+    == ["(5 loaded)", expected]
+  expect by_price(:unfiltered).run(sample, _ => ids("c a b d e")) is :passed(_)
+}
+
+test "a query that's asked twice is marked only where it was answered wrongly" {
+  // There's nothing to commute, so the part is the whole again.
+  check = by_price(:rewriting(:field("price", :compare(:at_least, :int(70))), :commutation))
+  wrong_turn = each(1, 2)
+  var calls = 0
+  found = finding(check, _ => {
+    calls += 1
+    ids(if calls == wrong_turn { "d b b" } else { "b d" })
+  }, stock(:missing_last))
+
+  wrong: Mark? = Mark { too_many: 1, is_out_of_order: true }
+  expect found.whole.query == found.parts[0].query and calls == 2
+  expect (found.whole.mark, found.parts[0].mark)
+    == if wrong_turn == 1 { (wrong, none) } else { (none, wrong) }
+}
+
+test "a whole run marks just the lone <= in each finding" {
+  options = Options { seed: each(0..10) }
+  expect verify(stock(), right_answer, options).verdict() == :passed
+
+  report = verify(stock(), strict_answer, options)
+  expect report.verdict() == :failed
+  for found in report.findings {
+    answers = [found.whole] + found.parts
+    expect answers.any(answer => answer.mark is not none)
+    for answer in answers {
+      mark = answer.mark else continue
+      expect answer.query.filter is :field(_, :compare(:at_most, _))
+      expect mark.too_few > 0 and mark.too_many == 0
+    }
+  }
+}
+
 // A digest of every query that the engine is given on seeds 0 to 9, and of each report.
 fn digest(engine: fn(Query) -> List<Text>) -> Text {
   var transcript = ""
@@ -43,7 +164,7 @@ fn digest(engine: fn(Query) -> List<Text>) -> Text {
       Options { seed },
     )
 
-    transcript.add("{report}\n")
+    transcript.add("{without_marks(report)}\n")
   }
 
   codec.hex(sha256.sha256(transcript)).first_bytes(16)

@@ -1,9 +1,19 @@
-// A program with no list fields has to keep getting the same queries and report from each seed.
+// A program with no list fields has to keep getting the same queries and report from each seed,
+// but for the marks.
 
 import codec
 import sha256
-import ../addup { Missing, Options, verify }
+import ../addup { Missing, Options, Report, verify }
 import ./engines { Bug, Engine, animals }
+
+pub fn without_marks(take report: Report) -> Report {
+  for edit finding in report.findings {
+    finding.whole.mark = none
+    for edit part in finding.parts { part.mark = none }
+  }
+
+  report
+}
 
 // A digest of every query that the engine is given on seeds 0 to 4, and of each report.
 fn digest(missing: Missing, bug: Bug?) -> Text {
@@ -19,7 +29,7 @@ fn digest(missing: Missing, bug: Bug?) -> Text {
       Options { seed, checks: 300 },
     )
 
-    transcript.add("{report}\n")
+    transcript.add("{without_marks(report)}\n")
   }
 
   codec.hex(sha256.sha256(transcript)).first_bytes(16)

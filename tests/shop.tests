@@ -76,7 +76,7 @@ test "a lookup with extra records says how to declare the field loose, which the
   engine = Engine { sample: shop(), bug: :index_keeps_a_stale_flag }
   expect "{finding(shop(), engine, lookup("sale", :bool(true)))}" == """
     The part should equal the whole.
-      whole: sale = true  (3 returned)
+      whole: sale = true  (3 returned)  wrong: 1 too many
       part 1: sale = true  (2 loaded)
       extra: b \{title: "lamp oak", price: 1.75, sale: false}: loaded 1, whole 1, parts 0
       If sale is meant to match loosely, give its Field `is_loose: true`.
@@ -204,7 +204,7 @@ test "a record whose price was lost is extra in `is missing`, and missing from i
   expect missing_and_extra(absence) == ("", "d")
   expect "{absence}" == """
     The part should equal the whole.
-      whole: price is missing  (2 returned)
+      whole: price is missing  (2 returned)  wrong: 1 too many
       part 1: price is missing  (1 loaded)
       extra: d \{title: "desk", price: 9, sale: true}: loaded 1, whole 1, parts 0
     """

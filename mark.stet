@@ -1,0 +1,46 @@
+// Says what's wrong with one of the engine's answers, going by the sample.
+
+import ./check { Query }
+import ./filter { Filter }
+import ./judge { count_rows }
+import ./sample { Row, Sample }
+
+// The numbers are about the whole answer, and count each copy of a record.
+pub data Mark {
+  // How many records the answer should have had, and lacked.
+  too_few: Size = 0,
+  // How many of its ids shouldn't have been there, including any that aren't in the sample.
+  too_many: Size = 0,
+  is_out_of_order: Bool = false,
+}
+
+// Returns none if the sample shows nothing wrong with the answer.
+pub fn mark(sample: Sample, query: Query, ids: [Text]) -> Mark? {
+  var foreign = Set<Text>()
+  times = count_rows(sample, ids, edit foreign)
+  var too_few: Size = 0, too_many: Size = ids.count(id => foreign.has(id))
+  for position, row in sample.rows {
+    returned = times[position]
+    due = copies_due(sample, query.filter, row, returned > 0)
+    if returned < due { too_few += due - returned } else { too_many += returned - due }
+  }
+
+  is_out_of_order = query.order is some(order) and order.first_inversion(sample, ids) is not none
+  if too_few == 0 and too_many == 0 and not is_out_of_order { return none }
+  Mark { too_few, too_many, is_out_of_order }
+}
+
+// Where the filter leaves the engine a choice about the record, its own choice is taken as right.
+fn copies_due(sample: Sample, filter: Filter, row: Row, was_returned: Bool) -> Int {
+  if filter.truth_bound(row.record, sample.schema, was_returned) is :yes { row.copies } else { 0 }
+}
+
+pub Mark is Shown {
+  fn text(self) -> Text {
+    var faults = List<Text>()
+    if @too_few > 0 { faults.push("{@too_few} too few") }
+    if @too_many > 0 { faults.push("{@too_many} too many") }
+    if @is_out_of_order { faults.push("out of order") }
+    "wrong: {faults.join(", ")}"
+  }
+}
