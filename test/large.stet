@@ -1,7 +1,7 @@
 // Runs the checks on 100,000 records, where they have to pass a correct engine, and name the one
 // record that another engine's ranges skip.
 
-import addup { Field, Options, Query, Record, Sample, Schema, Value, verify }
+import addup { Field, Mark, Options, Query, Record, Sample, Schema, Value, verify }
 
 const size = 100_000
 const skipped = "r77777"
@@ -31,5 +31,7 @@ fn main() -> u8 {
   Console.print("{sound}\n\n{broken}")
 
   lost = broken.findings.flat_map(finding => finding.faults.missing).map(count => count.record.id)
-  if sound.verdict() is :passed and lost == [skipped] { 0 } else { 1 }
+  answers = broken.findings.flat_map(finding => [finding.whole] + finding.parts)
+  is_marked = answers.filter_map(answer => answer.mark) == [Mark { too_few: 1 }]
+  if sound.verdict() is :passed and lost == [skipped] and is_marked { 0 } else { 1 }
 }

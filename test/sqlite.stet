@@ -2,7 +2,7 @@
 // indexes has lost a row. This also shows how to turn filter trees into SQL.
 
 import addup {
-  Condition, Field, Filter, Options, Query, Record, Report, Sample, Schema, Value, verify,
+  Condition, Field, Filter, Mark, Options, Query, Record, Report, Sample, Schema, Value, verify,
 }
 import exec
 import io
@@ -106,7 +106,9 @@ fn main() -> u8 {
   Console.print("{sound}\n\n{damaged}")
 
   blames_r7 = damaged.findings.all(finding => {
+    marks = ([finding.whole] + finding.parts).filter_map(answer => answer.mark)
     finding.faults.missing.map(count => count.record.id) == ["r7"]
+      and marks == [Mark { too_few: 1 }]
   })
 
   if sound.verdict() is :passed and damaged.verdict() is :failed and blames_r7 { 0 } else { 1 }

@@ -4,6 +4,7 @@ import ../addup {
   Check, Condition, EmptyList, Field, Kind, Law, Missing, Operator, Options, Record, Rewrite,
   Sample, Schema, Sorting, Value, verify,
 }
+import ../mark { mark }
 import ./engines { Engine }
 
 // A record has a list of each kind, and one single value. They're all made from these numbers,
@@ -93,7 +94,16 @@ test "an engine whose lists differ only as declared is never accused" (
   seed: Int,
 ) {
   engine = as_declared(schema_of(empty, missing), held, is_loose)
-  found = verify(engine.sample, query => engine.run(query), Options { seed, checks: 60 })
+  found = verify(
+    engine.sample,
+    query => {
+      ids = engine.run(query)
+      expect mark(engine.sample, query, ids) is none
+      ids
+    },
+    Options { seed, checks: 60 },
+  )
+
   expect found.findings.is_empty()
 }
 

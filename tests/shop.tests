@@ -5,6 +5,7 @@ import ../check { Check, Finding }
 import ../filter { Condition, Missing, Operator, Record, Value }
 import ../judge { Count }
 import ../law { Law }
+import ../mark { Mark }
 import ../sample { Sample }
 import ../schema { Field, Schema }
 import ./engines { Engine }
@@ -208,4 +209,39 @@ test "a record whose price was lost is extra in `is missing`, and missing from i
       part 1: price is missing  (1 loaded)
       extra: d \{title: "desk", price: 9, sale: true}: loaded 1, whole 1, parts 0
     """
+}
+
+// The marks on the whole and each part, if the engine's answers to the whole are replaced.
+fn marks(engine: Engine, law: Law, whole: [Text]) -> List<Mark?> {
+  replaced = law.group(engine.sample.schema).whole
+  outcome = Check { law }.run(engine.sample, query => {
+    if query.filter == replaced { whole } else { engine.run(query) }
+  })
+
+  :failed(found) = outcome else panic("it passed")
+  ([found.whole] + found.parts).map(answer => answer.mark)
+}
+
+test "a loose match isn't marked, but a lost exact one, a surplus copy and a missing field are" {
+  engine = Engine { sample: shop(loose: "title"), ignores_case: true }
+  law = lookup("title", :text("oak lamp"))
+  expect marks(engine, law, ["c"]) == [Mark { too_few: 1 }, none]
+  expect marks(engine, law, ["a", "c", "c", "zz"]) == [Mark { too_many: 2 }, none]
+  expect marks(engine, law, ["c", "e"]) == [Mark { too_few: 1, too_many: 1 }, none]
+}
+
+test "an answer with some copies of a loose match lacks the rest" {
+  records = shop().rows.map(row => row.record)
+  sample = Sample.new(shop(loose: "title").schema, records + [records[2], records[2]])
+  expect marks(Engine { sample }, lookup("title", :text("oak lamp")), ["a", "c"])
+    == [Mark { too_few: 2 }, none]
+}
+
+test "a range on a text is marked for the text that it names, and for no order of the others" {
+  engine = Engine { sample: shop(), orders_like_a_dictionary: each(false, true) }
+  law = Law.rewriting(:field("title", :compare(:at_most, :text("lamp oak"))), :complement)
+  expect marks(engine, law, ["d"]) == [Mark { too_few: 1 }, none]
+
+  // The answers disagree about d, and the sample can't say which of them is right.
+  expect marks(engine, law, ["b"]) == [none, none]
 }
