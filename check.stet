@@ -8,9 +8,9 @@ import ./order { Inversion, Order }
 import ./proofs/comparing { adds_up_if_right, faults_are_differences, has_known_part }
 import ./proofs/counting { right_results_add_up, sizes_tell }
 import ./rules {
-  blames, divides, evidence_in, fetched, finds_at_least, is_declared_loose, is_deserved, is_exact,
-  is_query_at, keeps_a_record, lists_differences, was_one_wrong, were_fetched, were_in_order,
-  were_misordered,
+  are_marked, blames, divides, evidence_in, fetched, finds_at_least, is_declared_loose, is_deserved,
+  is_exact, is_query_at, keeps_a_record, lists_differences, was_one_wrong, were_fetched,
+  were_in_order, were_misordered,
 }
 import ./sample { Sample }
 import ./schema { Schema }
@@ -102,6 +102,10 @@ pub fn Check.run<E>(self, sample: Sample, engine: fn(Query) -> List<Text> fails 
       and were_misordered(sample, finding.misordered)
   }
 
+  claim if succeeds and result is :failed(finding) {
+    are_marked(sample, [finding.whole] + finding.parts, fetched())
+  }
+
   claim if succeeds and result is :failed(finding) { is_deserved(sample, finding) }
   claim if succeeds and result is :passed(found) {
     found == evidence_in(sample, due.relation, fetched()[0], fetched()[1])
@@ -187,7 +191,8 @@ fn Results.outcome(take self, check: Check, sample: Sample, group: Group) -> Out
   claim if result is :failed(finding) {
     identical(finding.check, check)
       and finding.relation == group.relation
-      and identical([finding.whole] + finding.parts, given.answers)
+      and differ_only_in_marks([finding.whole] + finding.parts, given.answers)
+      and are_marked(sample, [finding.whole] + finding.parts, given.ids)
       and finding.faults.are_those_of(sample, group, given.ids[0], given.ids[1..])
       and identical(finding.misordered, given.misordered)
   }
@@ -214,14 +219,22 @@ fn Results.outcome(take self, check: Check, sample: Sample, group: Group) -> Out
 }
 
 // Marking an answer costs a scan, so it waits until the check has failed.
-fn marked(sample: Sample, take answers: List<Answer>, ids: [List<Text>]) -> List<Answer> {
+fn marked(sample: Sample, answers: [Answer], ids: [List<Text>]) -> List<Answer> {
   require answers.size == ids.size
 
-  for at, edit answer in answers {
-    if answer.source is :engine { answer.mark = mark(sample, answer.query, ids[at]) }
-  }
+  claim differ_only_in_marks(result, answers) and are_marked(sample, result, ids)
 
-  answers
+  List.filled_by(answers.size, at => {
+    answer = answers[at]
+    found = if answer.source is :engine { mark(sample, answer.query, ids[at]) } else { none }
+    Answer { ..answer, mark: found }
+  })
+}
+
+spec fn differ_only_in_marks(answers: [Answer], others: [Answer]) -> Bool {
+  answers.size == others.size and every at, answer in answers {
+    identical(Answer { ..answer, mark: others[at].mark }, others[at])
+  }
 }
 
 spec fn Results.are_right(self, sample: Sample) -> Bool {

@@ -169,6 +169,13 @@ pub fn Filter.selects_under(self, record: Record, schema: Schema) -> Bool {
 // A loose field or a range on a text can leave a right engine a choice. This is the nearest to true
 // that it can find the filter if `is_upper`, and otherwise the nearest to false.
 pub fn Filter.truth_bound(self, record: Record, schema: Schema, is_upper: Bool) -> Truth {
+  // A plain scan is always one of the right answers.
+  claim if is_upper {
+    is_at_most(@truth_under(record, schema), result)
+  } else {
+    is_at_most(result, @truth_under(record, schema))
+  }
+
   match self {
     :field(name, condition) if schema.field(name) is some(field) => {
       if record.fields.get(name) is some(value) {
@@ -188,6 +195,9 @@ pub fn Filter.truth_bound(self, record: Record, schema: Schema, is_upper: Bool) 
     }
   }
 }
+
+// False is below unknown, which is below true.
+pub spec fn is_at_most(a: Truth, b: Truth) -> Bool { a == b or a is :no or b is :yes }
 
 fn Condition.bound(self, field: Field, value: Value, is_upper: Bool) -> Bool {
   if field.settles(self, value) { @is_met_by(value) } else { is_upper }

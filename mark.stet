@@ -3,6 +3,8 @@
 import ./check { Query }
 import ./filter { Filter }
 import ./judge { count_rows }
+import ./proofs/counting { size_by_rows }
+import ./rules { is_mark_of, lacking, surplus }
 import ./sample { Row, Sample }
 
 // The numbers are about the whole answer, and count each copy of a record.
@@ -16,13 +18,27 @@ pub data Mark {
 
 // Returns none if the sample shows nothing wrong with the answer.
 pub fn mark(sample: Sample, query: Query, ids: [Text]) -> Mark? {
+  claim is_mark_of(sample, query, ids, result)
+
   var foreign = Set<Text>()
   times = count_rows(sample, ids, edit foreign)
-  var too_few: Size = 0, too_many: Size = ids.count(id => foreign.has(id))
+  proof size_by_rows(sample, ids)
+
+  // Each id is one too many until it's matched with a copy that was due.
+  var too_few: Size = 0, too_many: Size = ids.size
   for position, row in sample.rows {
-    returned = times[position]
-    due = copies_due(sample, query.filter, row, returned > 0)
-    if returned < due { too_few += due - returned } else { too_many += returned - due }
+    invariant too_few
+      == sample.rows[..position].sum(done => lacking(sample, query.filter, done, ids))
+    invariant too_few <= sample.rows[..position].sum(done => done.copies)
+    invariant too_many
+      == ids.count(id => sample.position(id) is none)
+        + sample.rows[..position].sum(done => surplus(sample, query.filter, done, ids))
+        + sample.rows[position..].sum(left => ids.count_of(left.record.id))
+
+    due = copies_due(sample, query.filter, row, times[position] > 0)
+    matched = min(times[position], due)
+    too_few += due - matched
+    too_many -= matched
   }
 
   is_out_of_order = query.order is some(order) and order.first_inversion(sample, ids) is not none

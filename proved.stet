@@ -5,8 +5,10 @@ import ./check { fetch }
 import ./filter { Condition, Filter, Operator, Record, Value }
 import ./judge { judge, times_in }
 import ./law { Group, Law }
+import ./mark { Mark }
 import ./order { Order }
 import ./proofs/counting { right_results_add_up }
+import ./rules { is_in_order, is_mark_of, may_select, must_select }
 import ./sample { Sample }
 import ./schema { Field, Schema, Sorting }
 
@@ -167,6 +169,78 @@ pub proof fn rearranging_keeps_order(
 
   claim order.puts_before(a, other, sorting) == order.puts_before(b, other, sorting)
   claim order.puts_before(other, a, sorting) == order.puts_before(other, b, sorting)
+}
+
+// The filter has no condition on a loose field and no range on a text, so it has one right answer.
+spec fn is_plain(schema: Schema, filter: Filter) -> Bool {
+  match filter {
+    :everything | :is_missing(_) => true
+    :field(name, condition) => if schema.field(name) is some(field) {
+      not field.is_loose
+        and not (field.kind is :text
+          and condition is :between(_, _) | :compare(:less | :at_most | :greater | :at_least, _))
+    }
+    :negated(inner) => is_plain(schema, inner)
+    :both(a, b) | :either(a, b) => is_plain(schema, a) and is_plain(schema, b)
+  }
+}
+
+proof fn plain_leaves_no_choice(schema: Schema, filter: Filter, record: Record) {
+  require is_plain(schema, filter)
+
+  claim filter.truth_bound(record, schema, false) == filter.truth_under(record, schema)
+  claim filter.truth_bound(record, schema, true) == filter.truth_under(record, schema)
+
+  match filter {
+    :everything | :field(_, _) | :is_missing(_) => {}
+    :negated(inner) => plain_leaves_no_choice(schema, inner, record)
+    :both(a, b) | :either(a, b) => {
+      plain_leaves_no_choice(schema, a, record)
+      plain_leaves_no_choice(schema, b, record)
+    }
+  }
+}
+
+// The mark on the answer to such a filter is exactly its difference from the right one.
+pub proof fn plain_marks_are_exact(sample: Sample, query: Query, ids: [Text], mark: Mark?) {
+  require is_plain(sample.schema, query.filter), is_mark_of(sample, query, ids, mark)
+
+  claim (mark is none) == (sample.is_right(query.filter, ids) and is_in_order(sample, query, ids))
+  claim if mark is some(found) {
+    found.too_few == sample.rows.sum(row => {
+      max(sample.times_due(query.filter, row) - ids.count_of(row.record.id), 0)
+    })
+  }
+
+  claim if mark is some(found) {
+    found.too_many
+      == ids.count(id => sample.position(id) is none) + sample.rows.sum(row => {
+        max(ids.count_of(row.record.id) - sample.times_due(query.filter, row), 0)
+      })
+  }
+
+  prove every row in sample.rows {
+    must_select(sample, query.filter, row) == query.filter.selects_under(row.record, sample.schema)
+      and may_select(sample, query.filter, row) == must_select(sample, query.filter, row)
+  } by {
+    plain_leaves_no_choice(sample.schema, query.filter, row.record)
+  }
+}
+
+// Whatever the filter is, an answer isn't marked if it's in order, has the records that it must and
+// only those that it may, and has each as often as it was loaded. A plain scan's is one of those.
+pub proof fn allowed_answers_are_unmarked(sample: Sample, query: Query, ids: [Text], mark: Mark?) {
+  require is_mark_of(sample, query, ids, mark), is_in_order(sample, query, ids)
+
+  spec is_allowed = (every id in ids { sample.position(id) is not none })
+    and every row in sample.rows {
+      times = ids.count_of(row.record.id)
+      (times == 0 and not must_select(sample, query.filter, row))
+        or (times == row.copies and may_select(sample, query.filter, row))
+    }
+
+  claim (mark is none) == is_allowed
+  claim if sample.is_right(query.filter, ids) { mark is none }
 }
 
 // The other claims see the engine only through `fetch`. An engine with effects might answer

@@ -7,9 +7,10 @@ import ./check { Answer, Check, Evidence, Finding, Misordered, Query, Source }
 import ./filter { Filter }
 import ./judge { Faults, names }
 import ./law { Group, Law, Relation }
+import ./mark { Mark }
 import ./reduce
 import ./report { Tally }
-import ./sample { Sample }
+import ./sample { Row, Sample }
 
 // The ids that each query has returned so far.
 pub spec fn fetched() -> [List<Text>] { check.fetch.calls.map(call => call.result else []) }
@@ -60,6 +61,54 @@ pub spec fn were_misordered(sample: Sample, listed: [Misordered]) -> Bool {
           and order.is_broken_by(sample, ids, each.inversion)
       }
     }
+}
+
+// Each of the engine's answers has the mark that its own ids earn, and no other has one.
+pub spec fn are_marked(sample: Sample, answers: [Answer], ids: [List<Text>]) -> Bool {
+  answers.size == ids.size and every at, answer in answers {
+    if answer.source is :engine {
+      is_mark_of(sample, answer.query, ids[at], answer.mark)
+    } else {
+      answer.mark is none
+    }
+  }
+}
+
+// There's a mark just if something is wrong with the ids, and it says all that is.
+pub spec fn is_mark_of(sample: Sample, query: Query, ids: [Text], mark: Mark?) -> Bool {
+  opaque
+
+  too_few = sample.rows.sum(row => lacking(sample, query.filter, row, ids))
+  too_many = ids.count(id => sample.position(id) is none)
+    + sample.rows.sum(row => surplus(sample, query.filter, row, ids))
+  is_out_of_order = not is_in_order(sample, query, ids)
+  (mark is not none) == (too_few > 0 or too_many > 0 or is_out_of_order)
+    and if mark is some(found) {
+      (found.too_few == too_few
+        and found.too_many == too_many
+        and found.is_out_of_order == is_out_of_order)
+    }
+}
+
+// An answer needs all of a record's copies if it has to have the record, or may and has one of
+// them.
+pub spec fn lacking(sample: Sample, filter: Filter, row: Row, ids: [Text]) -> Int {
+  times = ids.count_of(row.record.id)
+  is_needed = must_select(sample, filter, row) or (times > 0 and may_select(sample, filter, row))
+  if is_needed { max(row.copies - times, 0) } else { 0 }
+}
+
+pub spec fn surplus(sample: Sample, filter: Filter, row: Row, ids: [Text]) -> Int {
+  times = ids.count_of(row.record.id)
+  if may_select(sample, filter, row) { max(times - row.copies, 0) } else { times }
+}
+
+pub spec fn must_select(sample: Sample, filter: Filter, row: Row) -> Bool {
+  filter.truth_bound(row.record, sample.schema, false) is :yes
+}
+
+pub spec fn may_select(sample: Sample, filter: Filter, row: Row) -> Bool {
+  filter.truth_bound(row.record, sample.schema, true) is :yes
 }
 
 // The engine was asked one of these queries, and returned the wrong records or the wrong order.

@@ -80,17 +80,16 @@ proof fn equal_sums(rows: [Row], less: fn(Row) -> Int, more: fn(Row) -> Int) {
   if rows.size > 0 { equal_sums(rows[..rows.size - 1], less, more) }
 }
 
-proof fn size_by_rows(sample: Sample, ids: [Text]) {
-  require every id in ids {
-    any row in sample.rows { row.record.id == id }
-  }
+pub proof fn size_by_rows(sample: Sample, ids: [Text]) {
+  claim ids.size
+    == ids.count(id => sample.position(id) is none)
+      + sample.rows.sum(row => ids.count_of(row.record.id))
 
-  claim ids.size == sample.rows.sum(row => ids.count_of(row.record.id))
+  last = ids.last() else return
+  spec rest = ids[..ids.size - 1]
+  size_by_rows(sample, rest)
 
-  if ids.last() is some(last) and sample.rows.find_where(row => row.record.id == last) is some(at) {
-    spec rest = ids[..ids.size - 1]
-    size_by_rows(sample, rest)
-
+  if sample.position(last) is some(at) {
     // The last id adds one to its own row's count, and to no other.
     sum_differs_at(
       sample.rows,
