@@ -2,7 +2,7 @@
 
 import ./addup { Options, Query, Report, verify }
 import ./check { fetch }
-import ./filter { Condition, Filter, Operator, Record, Value }
+import ./filter { Condition, Filter, Operator, Ordering, Record, Value }
 import ./judge { judge, times_in }
 import ./law { Group, Law }
 import ./mark { Mark }
@@ -241,6 +241,40 @@ pub proof fn allowed_answers_are_unmarked(sample: Sample, query: Query, ids: [Te
 
   claim (mark is none) == is_allowed
   claim if sample.is_right(query.filter, ids) { mark is none }
+}
+
+// How a right engine may compare two values, in README.md's terms. It may order texts in any way,
+// and on a loose field it may take different values as equal.
+spec fn may_compare(field: Field, held: Value, asked: Value, seen: Ordering) -> Bool {
+  if held == asked { return seen is :equal }
+  if seen is :equal { field.is_loose } else { field.kind is :text or seen == held.compare(asked) }
+}
+
+// The claims on marks share `Field.settles` with the code. This says, without it, that however a
+// right engine compares values, it agrees with a plain scan on each one that's called settled.
+pub proof fn settled_values_leave_no_choice(
+  field: Field,
+  held: Value,
+  condition: Condition,
+  sees: fn(Value) -> Ordering,
+  finds_pattern: Bool,
+) {
+  require field.compares_with(held), field.supports(condition), field.settles(condition, held)
+  require every asked: Value {
+    if field.compares_with(asked) { may_compare(field, held, asked, sees(asked)) }
+  }
+
+  spec is_found = match condition {
+    :compare(operator, asked) => {
+      allows(operator, sees(asked) is :less, sees(asked) is :equal, sees(asked) is :greater)
+    }
+    :between(low, high) => sees(low) is not :less and sees(high) is not :greater
+    :one_of(choices) => any choice in choices { sees(choice) is :equal }
+    :starts_with(_) | :contains(_) =>
+      condition.is_met_by(held) or (field.is_loose and finds_pattern)
+  }
+
+  claim is_found == condition.is_met_by(held)
 }
 
 // The other claims see the engine only through `fetch`. An engine with effects might answer
