@@ -31,11 +31,11 @@ fn main() -> u8 {
 }
 ```
 
-That prints a tally, and then findings such as this one:
+That prints a tally, and then findings such as this one, where a [mark](#reading-a-mark) shows which query was answered wrongly:
 
 ```
 The whole should contain the part.
-  whole: year <= 1965  (1 returned)
+  whole: year <= 1965  (1 returned)  wrong: 1 too few
   part 1: year between 1815 and 1965  (2 returned)
   missing: dune {year: 1965}: loaded 1, whole 0, parts 1
 ```
@@ -125,9 +125,36 @@ To ask what a filter makes of one record, call `filter.truth_under(record, schem
 ## The report
 `report.verdict()` is `:passed`, `:failed` or `:inconclusive`, which means that nothing failed but no check was evidence. In `report.tally`, only `selective` checks are evidence. Those that `matched_everything` or `matched_nothing`, and `repeats` of earlier ones, are counted separately.
 
-Each of `report.findings` has its reduced queries in `whole` and `parts`. Its `faults` list the records that are `missing`, `extra` or `repeated` and the ids that are `foreign`, and `misordered` has the results that were out of order. Where an answer is compared with the sample itself, a record that the engine shouldn't have returned is extra. Where the engine's answers are compared with one another, a record is missing if one side lacks it, which may also mean that the other side shouldn't have it. `sample.scan(filter)` shows the right answer, and `finding.check.run(sample, engine)` runs the check again after a fix.
+Each of `report.findings` has its reduced queries in `whole` and `parts`. Its `faults` list the records that are `missing`, `extra` or `repeated` and the ids that are `foreign`, and `misordered` has the results that were out of order. Where an answer is compared with the sample itself, a record that the engine shouldn't have returned is extra. Where the engine's answers are compared with one another, a record is missing if one side lacks it, which may also mean that the other side shouldn't have it. The marks say which, where the sample can tell. `sample.scan(filter)` shows the right answer, and `finding.check.run(sample, engine)` runs the check again after a fix.
 
 `verify` takes `Options` as a third argument: `seed` (0), `checks` (1,000), `max_conditions` in a drawn filter (4), and `max_findings` (5), at which it stops early. Every fourth check looks up another of the data's values. The fields take turns at that, and one that has run out leaves its turns to the rest. To try every value, ask for four times as many checks as the fields have different values. A field with no values counts as having one. Another fourth try each field's `:is_missing` and then its two orders, which takes about 12 checks a field. A check makes up to five queries. With a plain scan as the engine, one took about 20 ms on 100,000 records, and 200 ms on a million.
+
+### Reading a mark
+Each query of a finding that the engine answered wrongly is marked, and those are the ones to take to its author. There may be several. A result that was read from the sample is never marked.
+
+```
+  part 1: price = 70 order by price ascending  (3 returned)  wrong: 1 too few, 2 too many, out of order
+```
+
+A mark prints only what applies. A program reads it as `finding.whole.mark` or `finding.parts[0].mark`, which is none if the query isn't marked.
+
+| Printed | In a `Mark` | Means |
+|-|-|-|
+| too few | `too_few` | how many records the answer should have had, and lacked. Each absent copy counts |
+| too many | `too_many` | how many of its ids shouldn't have been there. Each surplus copy counts, and so does an id that isn't in the sample, each time that it comes |
+| out of order | `is_out_of_order` | that the finding lists this answer as out of order |
+
+The numbers are about the whole answer, and not just the records that the finding lists. Marking asks the engine nothing more, and costs about one scan of the sample for each query of a check that fails.
+
+**A loose field or a range on a text can leave a record open,** so that a right engine may return it or not. A mark doesn't count that choice, and so such a finding may have no marked query, though one of its answers is wrong.
+
+| Condition | What's settled. Any other value is left open |
+|-|-|
+| a range on a text, loose or not | a text that's equal to the bound, or to both bounds of `between` |
+| any other `!=`, `<` or `>` on a loose field | a value that doesn't meet it exactly can't match |
+| any other condition on a loose field | a value that meets it exactly has to match |
+
+A missing field is never left open, and the rest of a filter or of a list may settle a record. Surplus copies, foreign ids and the order always count.
 
 ## What's proved
 These hold for every sample, every treatment of missing values and empty lists, and every engine, even one that answers differently each time. An answer is *right* if it has the records that `Filter.truth_under` in filter.stet selects, each as often as it was loaded, and in order if the query asks for one. rules.stet defines the terms that the claims use.
@@ -153,6 +180,13 @@ These hold for every sample, every treatment of missing values and empty lists, 
 - It also lists each result that was out of order, with two records that really came the wrong way round. A check with no order is never reported as out of order.
 - A pass is tallied by the records that its queries returned. It's `selective` only if its first part had some of the sample's records and lacked others.
 
+**Marks**
+- Each mark is worked out from the very ids that its query returned in that check, and a result from the sample has none. A check makes no more queries for them.
+- If a query has no loose field and no range on a text, it's marked just when its answer isn't right, and the numbers are exactly how that differs from the right one.
+- Any other query is marked just when its answer is out of order, lacks a record that it must have, or has a record that it can't, a foreign id or the wrong number of copies. A right answer is never marked.
+- A value is only taken as settled if every engine that's right by what was declared agrees on it, however it orders texts or matches loosely.
+- A mark says out of order just when that answer was.
+
 **A whole run, by `verify`**
 - An engine whose answers are all right gets no findings.
 - Each finding, once reduced, is the outcome of a check that was really run, and the engine's answer to one of its queries wasn't right. If any check fails, there's at least one finding.
@@ -170,7 +204,8 @@ These are only tested too:
 - That every rewrite which holds for a list is used on one, and which record and field a refused sample's error names.
 - Which checks are skipped as repeats, that every failure goes to be reduced, which smaller checks reducing tries, and which failures are merged into one finding.
 - That a whole run passes an engine with its own order of texts, or one that ignores case or rounds on a loose field, be it a list or not, and that declaring a field loose changes no other checks.
-- That a program with no lists gets the same queries and report from a seed as before there were any.
+- Which records a loose field or a range on a text leaves open, beyond what's said above of one value, and so that the answers of an engine which is loose or has its own order of texts aren't marked.
+- That a program with no lists gets the same queries and report from a seed as before there were any, and that marks change nothing else in a report.
 - That an engine's failure is passed on.
 - Printing.
 
@@ -179,5 +214,5 @@ The tests use a separately written engine, both as it is and with each of 30 pla
 ### What's checked at run time
 No index can be out of range. `stet add` still reports these:
 - **5 calls of `panic`.** `Filter.truth` panics on a record with lists, and none of the checks call it. `Check.run` panics on a hand-made check that the schema doesn't support. It's proved that `verify` never gives it one, and that two others can't be reached. The last would take 200 unusable draws in a row, which has a chance of under 1 in 10^24.
-- **18 guards.** Nine are on counters, which would have to reach 2^56. Nine are on the depth of recursion over a filter, which only matters if it's nested thousands deep.
+- **19 guards.** Nine are on counters, which would have to reach 2^56. Ten are on the depth of recursion over a filter, which only matters if it's nested thousands deep.
 - **2 loops,** the reducer's. `stet prove` shows that they end, but `stet add` doesn't run that proof.
