@@ -157,7 +157,7 @@ The numbers are about the whole answer, and not just the records that the findin
 A missing field is never left open, and the rest of a filter or of a list may settle a record. Surplus copies, foreign ids and the order always count.
 
 ## What's proved
-These hold for every sample, every treatment of missing values and empty lists, and every engine, even one that answers differently each time. An answer is *right* if it has the records that `Filter.truth_under` in filter.stet selects, each as often as it was loaded, and in order if the query asks for one. rules.stet defines the terms that the claims use.
+These hold for every sample, every treatment of missing values and empty lists, and every engine, even one that answers differently each time. An answer is *right* if it has the records that `Filter.truth_under` in filter.stet selects, each as often as it was loaded, and in order if the query asks for one. That means matching exactly and ordering texts by their bytes, so an engine that's loose or has its own order of texts may give answers that aren't right in this sense. rules.stet defines the terms that the claims use.
 
 **The queries**
 - Each of the six operators means what its symbol does, and a condition on a missing field follows the table above. So does one on an empty list that counts as missing.
@@ -174,23 +174,23 @@ These hold for every sample, every treatment of missing values and empty lists, 
 
 **One check, by `Check.run`**
 - It passes just when the results add up and are in any order that was asked for. Each id is then on both sides equally often, or for containment, no more often in the part, and each query has all of a record's copies or none.
-- Otherwise the finding lists exactly the records that are missing, extra or repeated and the ids that are foreign, each once, and every number in it is right.
+- Otherwise the finding lists exactly the records that are missing, extra or repeated and the ids that are foreign, each once, with the right counts.
+- The finding also lists each result that was out of order, with two records that really came the wrong way round. A check with no order is never reported as out of order.
 - A check of `:is_missing` against the sample, or a lookup on a field that isn't declared loose, passes just when the engine's answer is right. Its finding calls a record extra just when the query returned it and it doesn't meet the query, and missing just when it meets the query and came less often than it was loaded. No other check calls a record extra.
 - A lookup on a loose field passes just when the answer has every record that meets it, and perhaps others of the sample's, each as often as it was loaded and in any order that was asked for.
-- It also lists each result that was out of order, with two records that really came the wrong way round. A check with no order is never reported as out of order.
 - A pass is tallied by the records that its queries returned. It's `selective` only if its first part had some of the sample's records and lacked others.
 
 **Marks**
 - Each mark is worked out from the very ids that its query returned in that check, and a result from the sample has none. A check makes no more queries for them.
 - If a query has no loose field and no range on a text, it's marked just when its answer isn't right, and the numbers are exactly how that differs from the right one.
-- Any other query is marked just when its answer is out of order, lacks a record that it must have, or has a record that it can't, a foreign id or the wrong number of copies. A right answer is never marked.
-- A value is only taken as settled if every engine that's right by what was declared agrees on it, however it orders texts or matches loosely.
+- Any other query is marked just when its answer is out of order, has a foreign id or the wrong number of copies, or is wrong about a record that isn't [left open](#reading-a-mark). So a wrong answer may have no mark, or numbers that are too low. A right answer is never marked.
+- The table of what's settled is safe: every engine that behaves as declared agrees on those values, however it orders texts or matches loosely. That marks follow the table is only tested.
 - A mark says out of order just when that answer was.
 
 **A whole run, by `verify`**
 - An engine whose answers are all right gets no findings.
 - Each finding, once reduced, is the outcome of a check that was really run, and the engine's answer to one of its queries wasn't right. If any check fails, there's at least one finding.
-- If a failure had missing, extra or repeated records before it was reduced, some finding lists at least one of them. `tally.failed` is the number of failures that were reduced.
+- If a failure had missing, extra or repeated records before it was reduced, some finding lists at least one of them. Its other records, a wrong order or a foreign id may not be in the report, so run it again after each fix. `tally.failed` is the number of failures that were reduced.
 - Reducing never makes a check larger, and stops only when each of the next smaller checks that it knows has passed, has none of those records at fault or is unsupported.
 - `tally.selective` is never more than the number of selective passes. If there are no findings, it and the other two kinds of pass are counted exactly. The tally adds up to `checks`, unless the run reached `max_findings`.
 - The verdict is `:passed` just when there are no findings and some check was selective, and `:failed` just when there's a finding.
@@ -202,14 +202,17 @@ The claims rest on a few definitions that the code shares, so it's only tested t
 These are only tested too:
 - Which checks are drawn, how the fields share the lookups, that the checks' numbers stay in the data's range, and that their patterns aren't empty.
 - That every rewrite which holds for a list is used on one, and which record and field a refused sample's error names.
-- Which checks are skipped as repeats, that every failure goes to be reduced, which smaller checks reducing tries, and which failures are merged into one finding.
+- Which checks are skipped as repeats, that every failure goes to be reduced, which smaller checks reducing tries, that the report has the reduced form, and which failures are merged into one finding.
 - That a whole run passes an engine with its own order of texts, or one that ignores case or rounds on a loose field, be it a list or not, and that declaring a field loose changes no other checks.
-- Which records a loose field or a range on a text leaves open, beyond what's said above of one value, and so that the answers of an engine which is loose or has its own order of texts aren't marked.
+- Which records a loose field or a range on a text leaves open. So it's only tested that an engine isn't marked for being loose as declared, or for its own order of texts.
 - That a program with no lists gets the same queries and report from a seed as before there were any, and that marks change nothing else in a report.
 - That an engine's failure is passed on.
 - Printing.
 
-The tests use a separately written engine, both as it is and with each of 30 planted bugs, 9 of them about lists. They also use SQLite, without lists. A pass is evidence about your engine and not a proof, since the checks are a random selection. An engine that's consistently wrong can still pass with too many matches on a loose field, or with a wrong answer about a value that was never looked up. Prefixes, substrings and the ranges on a list are looked up at random, so a run may miss the few that an engine gets wrong.
+The tests use a separately written engine, both as it is and with each of 30 planted bugs, 9 of them about lists. They also use SQLite, without lists. A pass is evidence about your engine and not a proof, since the checks are a random selection. An engine that's consistently wrong can still pass:
+- It may match too much on a loose field, or be wrong about a value that was never looked up.
+- Prefixes, substrings and the ranges on a list of numbers are looked up at random, so a run may miss the few that it gets wrong.
+- `verify` never looks up any other range, and only checks that the answers add up. So a range index that has one number in the wrong place often passes, even if every value is looked up, and so do ranges on texts that all run backwards.
 
 ### What's checked at run time
 No index can be out of range. `stet add` still reports these:
