@@ -27,3 +27,29 @@ README.md, NOTES.md or a claim names each of these.
 - **A lost record hides a wrong order or a foreign id.** On the tests' 40 animals, an engine that ignores the order gets five findings about that. If it also loses r7, the report has one finding, about r7, on each of ten seeds, and nothing of the order. A deleted id in `is missing` vanishes in the same way. The verdict is still `:failed`, and the second fault shows once the first is mended.
 - **A report doesn't say how many values were never looked up.** With 10,000 serial numbers and one of them stored wrongly, the default run passed on nine seeds of ten.
 - **A stale index passes on a loose field.** With the animals' `tame` declared loose, an engine that lists r7 as both true and false passed on all ten seeds.
+
+## 2027-01-08, of d596026
+The code is the same as in the review above, so its two bugs are still there. I looked for kinds of answer that no check pins down, and at the cost of a run in which many checks fail. I called the package from another project, in optimized builds.
+
+These showed nothing wrong:
+- Six engines that drop, repeat or invent records, on 20 seeds each. No report printed the same finding twice.
+- A hand-made filter nested 5,000 deep, which took 0.2 s to check and print, and a run with `max_conditions: 2000`, which took 13 s.
+- Ten texts of 100 KB each, in words or as one repeated letter, which took under 3 s. At 1 MB each they took under 40 s.
+- SQLite with a stale flag in a covering index, which failed on each of four seeds.
+
+### Bugs
+**1. An engine passes though its sorted queries drop a record that its unsorted ones find.**
+- Input: the fields `price`, an `:int`, and `in_stock`, a `:bool`, with `sorting: :missing_last`, and records r0 to r39. rN's price is 10 × N, and is missing if 10 divides N. It's in stock if N is odd, and that's missing if 9 divides N. The engine answers each query that's ordered by `price` from an index which has its own copy of the fields, and there r7's `in_stock` is false. Its other queries are right. So `in_stock = true` has r7, and `in_stock = true order by price ascending` doesn't.
+- Right answer: `:failed`, naming r7. SPEC.md is about indexes and shortcuts that drop rows unnoticed, and asking for an order can't change which records match. None of README.md's ways of passing applies, since no field is loose, every value was looked up, and the condition is a plain `=`. Run by hand with that order, the lookup fails and marks `1 too few`.
+- What it did: `:passed` on all of seeds 0 to 19, under each treatment of missing values, and also with 100,000 checks. With `:unknown` and seed 0, 72 of the engine's 2,279 answers were wrong, and the report counted 654 selective checks. It passed in the same way with every flag in the index inverted. With a stale `:int` in place of the flag it passed on all 20 seeds, and with a stale `:text` on none.
+
+**2. On a list of texts, an engine passes though it runs every `>` as `>=`, or its `between` finds nothing.**
+- Input: one field, `days`, a list of `:text` that isn't loose, with `empty: :present` and `sorting: :missing_last`. In records r0 to r19, rN holds two days of March 2026, N + 1 and N + 4, as in `["2026-03-01", "2026-03-04"]`. One more record lacks the field. I tried three engines, each with one slip wherever the condition occurs: `>` is run as `>=`, `<` is run as `<=`, or the bounds of `between` are swapped.
+- Right answer: `:failed` for each. `days > "2026-03-23"` should find nothing, and the first engine returns r19. No order of texts puts a text above itself, and README.md's table calls that case settled. The third engine finds nothing for `days between "2026-03-01" and "2026-03-23"`, though its own `>=` and `<=` find every record that has the field. README.md says that ranges on texts are only compared with other queries, and that they may all run backwards. These engines aren't right in any order, and their own answers show it.
+- What it did: each was `:passed` on all of seeds 0 to 19, under each treatment of missing values, and also with 100,000 checks. With `:unknown` and seed 0, they got 79, 62 and 125 of 2,165 answers wrong. With one text in each record, or with lists of numbers, all three failed on every seed.
+
+### Gaps for the owner to decide
+README.md names the first two. The third isn't named, but is only a few times slower than a run that passes.
+- **On long texts, an engine that can't find short substrings mostly passes.** Mine found nothing for a substring of one or two characters, as a trigram index may. With 40 records and one other field, it passed on none of 20 seeds when the texts had 20 characters, on 2 when they had 200, on 16 at 2,000 and on 19 at 20,000. README.md says that a run may miss "the few that it gets wrong", and this engine gets every such search wrong.
+- **On a wide schema, the last fields' sorted listings are left out, whatever the seed.** With 100 sortable fields and the default options, an engine that drops r7 from the unfiltered listing by the last field passed on all 20 seeds. One that ignores the order by that field passed on 6. With 50 fields, both always failed. README.md gives the cost of 12 checks a field, but the report doesn't say that some were never run.
+- **An engine that caps its results is slow to report.** With 100,000 records of 30 fields, and answers cut off at 10,000 ids, the default run took 302 s, of which the engine had 76 s. Its 301 failures all became one finding, about the unfiltered query. With no cap it took 92 s, of which the engine had 75 s.
