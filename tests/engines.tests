@@ -72,9 +72,12 @@ pub data Engine {
   sample: Sample,
   bug: Bug? = none,
   list_bug: ListBug? = none,
+  // What its ranges see in place of the record with this one's id.
+  stale_in_ranges: Record? = none,
   is_reversed: Bool = false,
   ignores_case: Bool = false,
   ignores_fractions: Bool = false,
+  rounds_to_tens: Bool = false,
   // It matches texts exactly, but their case only settles ties in their order.
   orders_like_a_dictionary: Bool = false,
 }
@@ -156,8 +159,12 @@ fn Engine.list_meets(self, values: [Value], condition: Condition) -> Bool {
 }
 
 fn Engine.sees_first_value_only(self, condition: Condition) -> Bool {
-  is_range = condition is :between(_, _) | :compare(:less | :at_most | :greater | :at_least, _)
-  @list_bug == :indexes_first_value or (@list_bug == :ranges_see_first_value and is_range)
+  @list_bug == :indexes_first_value
+    or (@list_bug == :ranges_see_first_value and is_range(condition))
+}
+
+fn is_range(condition: Condition) -> Bool {
+  condition is :between(_, _) | :compare(:less | :at_most | :greater | :at_least, _)
 }
 
 // What a shortcut that's only right for single values makes of the filter, if the engine takes one.
@@ -196,6 +203,10 @@ fn Engine.times_returned(self, filter: Filter, record: Record) -> Int {
 
 // False is 0, unknown is 1 and true is 2.
 fn Engine.halves(self, filter: Filter, record: Record) -> Int {
+  if @stale_in_ranges is some(stale) and stale.id == record.id and stale != record {
+    if filter is :field(_, condition) and is_range(condition) { return @halves(filter, stale) }
+  }
+
   match filter {
     :everything => 2
     :is_missing(name) => {
@@ -272,6 +283,7 @@ fn Engine.folded(self, text: Str) -> Text {
 fn Engine.sign(self, a: Value, b: Value) -> Int {
   match (a, b) {
     (:int(x), :int(y)) if @bug == :numbers_compare_as_text => sign_of("{x}", "{y}")
+    (:int(x), :int(y)) if @rounds_to_tens => sign_of(x.floor_div(10), y.floor_div(10))
     (:int(x), :int(y)) => sign_of(x, y)
     (:float(x), :float(y)) if @ignores_fractions and x.floor() == y.floor() => 0
     (:float(x), :float(y)) => Int(x > y) - Int(x < y)
