@@ -1,6 +1,6 @@
 // Engines with an index that has the wrong value for one record, and that only some queries use.
 
-import ../addup { Field, Kind, Missing, Record, Sample, Schema }
+import ../addup { Field, Missing, Record, Sample, Schema, Shape }
 import ./engines { Engine }
 import ./runs { blames_only, numbered, put, report_on }
 
@@ -42,4 +42,22 @@ test "an engine that rounds a loose price and its bounds passes" {
   set_time_limit(120s)
   sample = prices(Field { ..price, is_loose: true }, each(Missing.all), step: 3)
   expect report_on(Engine { sample, rounds_to_tens: true }, each(0..20)).verdict() == :passed
+}
+
+type Place = Int where 0 <= it < 200
+type Shift = Int where 50 <= it <= 150
+
+test "any record is named if the ranges have it a quarter of the values or more from its place" (
+  place: Place,
+  shift: Shift,
+  shape: Shape,
+  is_loose: Bool,
+  missing: Missing,
+  seed: Int,
+) {
+  field = each(price, Field { ..price, kind: :float })
+  declared = Field { ..field, shape, is_loose }
+  stale = priced(declared, place, 10 * ((place + shift) % 200) + 5)
+  engine = Engine { sample: prices(declared, missing), stale_in_ranges: stale }
+  expect blames_only(report_on(engine, seed), "r{place}")
 }
