@@ -76,7 +76,7 @@ A *check* is a group of queries, made of a whole and its parts:
 - **Containment.** `a or b` contains `a`, which contains `a and b`. A relaxed condition contains the original.
 - **Equality.** The unfiltered query returns what was loaded, both unsorted and in each order. `:is_missing` returns the records that were loaded without the field. A filter agrees with its rewrites, which rewrite.stet lists.
 
-A *lookup* is a check that searches for a value, a prefix or a substring. Its result has to equal the loaded records that meet it, or to contain them if the field is loose. You can run one by hand, as in `Check { law: :lookup("title", :starts_with("oak")) }.run(sample, engine)`. A range on a text can't be looked up, and nor can `!=`, `<` or `>` on a loose field, since the sample doesn't say what those should find. `check.is_supported(schema)` is false for them.
+A *lookup* is a check that searches for a value, a range, a prefix or a substring. Its result has to equal the loaded records that meet it, or to contain them if the field is loose. You can run one by hand, as in `Check { law: :lookup("title", :starts_with("oak")) }.run(sample, engine)`. A range on a text can't be looked up, and nor can `!=`, `<` or `>` on a loose field, since the sample doesn't say what those should find. `check.is_supported(schema)` is false for them.
 
 ## Fields that hold lists
 Give a field of any kind the shape `:list`, and say whether your engine counts an empty one as `:present` or as `:missing`. There's no default, since engines differ. A record's lists go in its `lists`, and its single values in its `fields`.
@@ -106,7 +106,7 @@ fn shirts() -> Sample {
 - A list sorts by its least value when ascending, and its greatest when descending. An empty one sorts with the missing, however it's declared.
 - A list field can be loose or lack features, as any other can.
 
-Each different value in a field's lists is looked up. On a list of numbers, so are ranges, at random: `<=`, `>=` and `between`, and also `<` and `>` unless the field is loose.
+Each different value in a field's lists is looked up, and ranges are looked up as they are on a single value.
 
 A list can be both below and above a value, so **these checks aren't used on lists.** All of the others are.
 
@@ -205,14 +205,14 @@ These are only tested too:
 - Which checks are skipped as repeats, that every failure goes to be reduced, which smaller checks reducing tries, that the report has the reduced form, and which failures are merged into one finding.
 - That a whole run passes an engine with its own order of texts, or one that ignores case or rounds on a loose field, be it a list or not, and that declaring a field loose changes no other checks.
 - Which records a loose field or a range on a text leaves open. So it's only tested that an engine isn't marked for being loose as declared, or for its own order of texts.
-- That a program with no lists gets the same queries and report from a seed as before there were any, and that marks change nothing else in a report.
+- That marks change nothing else in a report.
 - That an engine's failure is passed on.
 - Printing.
 
 The tests use a separately written engine, both as it is and with each of 30 planted bugs, 9 of them about lists. They also use SQLite, without lists. A pass is evidence about your engine and not a proof, since the checks are a random selection. An engine that's consistently wrong can still pass:
 - It may match too much on a loose field, or be wrong about a value that was never looked up.
-- Prefixes, substrings and the ranges on a list of numbers are looked up at random, so a run may miss the few that it gets wrong.
-- `verify` never looks up any other range, and only checks that the answers add up. So a range index that has one number in the wrong place often passes, even if every value is looked up, and so do ranges on texts that all run backwards.
+- Prefixes, substrings and ranges are looked up at random, so a run may miss the few that it gets wrong. A range index that has one record near its right place, among many values, may take more `checks` to catch.
+- A range on a text is never looked up, so ranges on texts that all run backwards pass.
 
 ### What's checked at run time
 No index can be out of range. `stet add` still reports these:

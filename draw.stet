@@ -189,7 +189,7 @@ fn Drawer.order(edit self) -> Order? {
 
 fn Drawer.law(edit self) -> Law? {
   name = @columns[@column].field.name
-  match @rng.below(24) {
+  match @rng.below(28) {
     0..=5 => :true_false_unknown(@scope(), @filter())
     6..=7 => {
       value = @value()
@@ -198,7 +198,11 @@ fn Drawer.law(edit self) -> Law? {
     8 => :narrowing(@filter(), @filter())
     9 => :widening(@filter(), @filter())
     10..=11 => :relaxing(name, @condition(), @value())
-    12..=15 => :lookup(name, try @search())
+    12..=15 => {
+      value = @value()
+      :lookup(name, try @pattern(value))
+    }
+    16..=19 => :lookup(name, @range())
     else => @rewriting()
   }
 }
@@ -267,12 +271,8 @@ fn Drawer.between(edit self, value: Value) -> Condition {
 
 const range_operators: List<Operator> = [:less, :at_most, :greater, :at_least]
 
-// Returns a condition to look up in the current column. That's a range for a list of numbers, since
-// many of the rewrites that test a range are only true of single values.
-fn Drawer.search(edit self) -> Condition? {
+fn Drawer.range(edit self) -> Condition {
   value = @value()
-  is_list = @columns[@column].field.shape is :list(_)
-  if not (is_list and value is :int(_) | :float(_)) { return @pattern(value) }
   if @rng.chance(0.5) { @between(value) } else { :compare(@pick(range_operators), value) }
 }
 

@@ -136,8 +136,8 @@ test "a short run's lookups are every fourth check, and are spread over the fiel
   checks = drawn(animals())[..80]
   var fields = Set<Text>()
   for at, check in checks {
-    expect (check.law is :lookup(_, :compare(_, _))) == (at % 4 == 3)
-    if check.law is :lookup(name, :compare(_, _)) { fields.add(name) }
+    expect (check.law is :lookup(_, :compare(:equal, _))) == (at % 4 == 3)
+    if check.law is :lookup(name, :compare(:equal, _)) { fields.add(name) }
   }
 
   expect fields.has("age") and fields.has("name") and fields.has("kg")
@@ -190,7 +190,9 @@ test "each lookup is of a new value, in a field that has had the fewest of those
   }
 
   expect asked.map(values => values.size) == due
-  for _ in 0..8 { expect drawer.check().law is not :lookup(_, _) }
+  for _ in 0..8 {
+    expect drawer.check().law is not :lookup(_, :compare(:equal, _))
+  }
 }
 
 test "any field may have the first lookup, whatever its place and size" {
@@ -199,7 +201,7 @@ test "any field may have the first lookup, whatever its place and size" {
   for seed in 0..200 {
     var drawer = Drawer.new(sample, seed, 1)
     for _ in 0..4 {
-      if drawer.check().law is :lookup(name, _) { firsts.increment(name) }
+      if drawer.check().law is :lookup(name, :compare(:equal, _)) { firsts.increment(name) }
     }
   }
 
@@ -299,15 +301,18 @@ fn lookups_on(sample: Sample) -> Text {
   Set.of(words).keys().sorted().join(" ")
 }
 
-test "ranges are looked up on a list of numbers, where the sample can give their answer" {
+test "ranges are looked up on numbers, in a list or not, where the sample can give their answer" {
   numbers =
     each(List.filled_by(4, n => Value.int(n)), List.filled_by(4, n => Value.float(F64(n) / 2.0)))
 
   field = Field { name: "x", kind: numbers[0].kind() }
-  expect lookups_on(lists_of(field, numbers)) == "< <= = > >= between"
-  expect lookups_on(lists_of(Field { ..field, is_loose: true }, numbers)) == "<= = >= between"
-  expect lookups_on(lists_of(Field { ..field, lacks: [:ranges] }, numbers)) == "="
-  expect lookups_on(sample_of(field, numbers)) == "="
+  (declared, expected) = each(
+    (field, "< <= = > >= between"),
+    (Field { ..field, is_loose: true }, "<= = >= between"),
+    (Field { ..field, lacks: [:ranges] }, "="),
+  )
+
+  expect lookups_on(each(lists_of(declared, numbers), sample_of(declared, numbers))) == expected
 }
 
 test "a list of another kind has the lookups that a single value does" {

@@ -1,7 +1,7 @@
 // A program that uses the package. Its engine is a bookshop's catalog, whose shortcut for `not`
 // forgets that a book may have no year.
 
-import addup { Field, Filter, Options, Record, Sample, Schema, Value, verify }
+import addup { Field, Filter, Record, Sample, Schema, Value, verify }
 
 data Book { slug: Text, year: Int? }
 
@@ -41,6 +41,6 @@ fn record_of(book: Book) -> Record {
 fn main() {
   schema = Schema { fields: [Field { name: "year", kind: :int }], missing: :unknown }
   sample = Sample.new(schema, books.map(record_of))
-  report = verify(sample, query => search(query.filter), Options { max_findings: 2 })
+  report = verify(sample, query => search(query.filter))
   Console.print("{report}")
 }

@@ -4,6 +4,6 @@ test "the demo reports the book that's both false and unknown" {
   var stdout = FakeStdout.new()
   code = with Console = edit stdout, Log = FakeLog.new() { main() }
   printed = stdout.out.utf8_lossy()
-  expect code == 0 and printed.starts_with("failed: 2 findings")
+  expect code == 0 and printed.starts_with("failed: 5 findings")
   expect printed.contains("  repeated: beowulf \{}: loaded 1, whole 1, parts 0 + 1 + 1\n")
 }

@@ -170,6 +170,6 @@ fn digest(engine: fn(Query) -> List<Text>) -> Text {
   codec.hex(sha256.sha256(transcript)).first_bytes(16)
 }
 
-// These were recorded before there were marks.
-expect digest(right_answer) == "a4d1d027d135d0db"
-expect digest(strict_answer) == "387cc7b1ced8e249"
+// These are recorded with marking switched off, as those in seeds.tests are.
+expect digest(right_answer) == "8d2405c31b295186"
+expect digest(strict_answer) == "335a44861a45bb65"

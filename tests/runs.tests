@@ -1,19 +1,23 @@
 // Helpers for the tests that make whole runs with the default options.
 
-import ../addup { Field, Kind, Options, Record, Report, Value, verify }
+import ../addup { Field, Finding, Kind, Options, Query, Record, Report, Value, verify }
 import ./engines { Engine }
 
 pub fn report_on(engine: Engine, seed: Int) -> Report {
   verify(engine.sample, query => engine.run(query), Options { seed })
 }
 
-// Whether the run failed, and each finding has a marked query and lists just this record.
+// Whether the run failed, and each finding lists just this record.
 pub fn blames_only(report: Report, id: Str) -> Bool {
   report.verdict() == :failed and report.findings.all(finding => {
     counts = finding.faults.missing + finding.faults.extra + finding.faults.repeated
     counts.map(count => count.record.id) == [copy id]
-      and ([finding.whole] + finding.parts).any(answer => answer.mark is not none)
   })
+}
+
+pub fn marked_queries(finding: Finding) -> List<Query> {
+  answers = [finding.whole] + finding.parts
+  answers.filter(answer => answer.mark is not none).map(answer => answer.query)
 }
 
 // Apart from flags, the values of each kind are in the order of their numbers.

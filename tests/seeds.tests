@@ -1,5 +1,5 @@
-// A program with no list fields has to keep getting the same queries and report from each seed,
-// but for the marks.
+// Each seed has to keep giving the same queries and report, until a change is meant to draw others.
+// Marking mustn't affect them, so they're recorded with `marked` in check.stet switched off.
 
 import codec
 import sha256
@@ -35,7 +35,6 @@ fn digest(missing: Missing, bug: Bug?) -> Text {
   codec.hex(sha256.sha256(transcript)).first_bytes(16)
 }
 
-// These were recorded before there were list fields.
-expect digest(:unknown, none) == "03d96a1f9186c792"
-expect digest(:no_match, :at_most_is_less) == "00039ddbc2db0ebb"
-expect digest(:unequal, :ignores_order) == "6310e9fe6a4cd129"
+expect digest(:unknown, none) == "1aace44ab1ef9b3e"
+expect digest(:no_match, :at_most_is_less) == "beeae4bce761105b"
+expect digest(:unequal, :ignores_order) == "71b2fa4be58c14b1"

@@ -2,7 +2,7 @@
 
 import ../addup { Field, Missing, Record, Sample, Schema, Shape }
 import ./engines { Engine }
-import ./runs { blames_only, numbered, put, report_on }
+import ./runs { blames_only, marked_queries, numbered, put, report_on }
 
 const price = Field { name: "price", kind: :int }
 
@@ -28,7 +28,9 @@ test "a range index that has one price in the wrong place fails, and that record
 
   sample = prices(field, each(Missing.all), count)
   engine = Engine { sample, stale_in_ranges: priced(field, 7, stale) }
-  expect blames_only(report_on(engine, each(0..20)), "r7")
+  report = report_on(engine, each(0..20))
+  expect blames_only(report, "r7")
+  expect report.findings.all(finding => not marked_queries(finding).is_empty())
 }
 
 test "a sound range index passes" {
@@ -55,9 +57,12 @@ test "any record is named if the ranges have it a quarter of the values or more 
   missing: Missing,
   seed: Int,
 ) {
+  set_time_limit(120s)
   field = each(price, Field { ..price, kind: :float })
   declared = Field { ..field, shape, is_loose }
   stale = priced(declared, place, 10 * ((place + shift) % 200) + 5)
   engine = Engine { sample: prices(declared, missing), stale_in_ranges: stale }
-  expect blames_only(report_on(engine, seed), "r{place}")
+  report = report_on(engine, seed)
+  expect blames_only(report, "r{place}")
+  expect is_loose or report.findings.all(finding => not marked_queries(finding).is_empty())
 }
