@@ -1,6 +1,6 @@
 // Engines with an index that has the wrong value for one record, and that only some queries use.
 
-import ../addup { Field, Missing, Record, Sample, Schema, Shape }
+import ../addup { Field, Kind, Missing, Options, Record, Sample, Schema, Shape, verify }
 import ./engines { Engine }
 import ./runs { blames_only, marked_queries, numbered, put, report_on }
 
@@ -65,4 +65,48 @@ test "any record is named if the ranges have it a quarter of the values or more 
   report = report_on(engine, seed)
   expect blames_only(report, "r{place}")
   expect is_loose or report.findings.all(finding => not marked_queries(finding).is_empty())
+}
+
+// The flag is 1 or 0 if it's an int. A stale copy has r7 out of stock.
+fn stock(flag: Kind, missing: Missing, is_stale: Bool = false) -> Sample {
+  in_stock = Field { name: "in_stock", kind: flag }
+  records = List.filled_by(40, n => {
+    var record = Record { id: "r{n}", fields: Map() }
+    if n % 10 != 0 { put(edit record, price, :int(10 * n)) }
+    if n % 9 != 0 {
+      put(edit record, in_stock, numbered(flag, if is_stale and n == 7 { 0 } else { n % 2 }))
+    }
+
+    record
+  })
+
+  Sample.new(Schema { fields: [price, in_stock], missing, sorting: :missing_last }, records)
+}
+
+test "an engine fails if its queries by price drop a record that its unsorted ones find" {
+  set_time_limit(120s)
+  flag = each(Kind.bool, Kind.int)
+  missing = each(Missing.all)
+  seed = each(0..20)
+  sound = Engine { sample: stock(flag, missing) }
+  stale = Engine { sample: stock(flag, missing, is_stale: true) }
+  report = verify(
+    sound.sample,
+    query => {
+      if query.order is some(order) and order.field == "price" {
+        stale.run(query)
+      } else {
+        sound.run(query)
+      }
+    },
+    Options { seed },
+  )
+
+  expect blames_only(report, "r7")
+  for finding in report.findings {
+    expect marked_queries(finding)
+      .any(query => query.order is some(order) and order.field == "price")
+  }
+
+  expect report_on(sound, seed).verdict() == :passed
 }
