@@ -1,6 +1,8 @@
 // Engines with an index that has the wrong value for one record, and that only some queries use.
 
-import ../addup { Field, Kind, Missing, Options, Record, Sample, Schema, Shape, verify }
+import ../addup {
+  Direction, Field, Kind, Missing, Options, Order, Record, Sample, Schema, Shape, verify,
+}
 import ./engines { Engine }
 import ./runs { blames_only, marked_queries, numbered, put, report_on }
 
@@ -109,4 +111,73 @@ test "an engine fails if its queries by price drop a record that its unsorted on
   }
 
   expect report_on(sound, seed).verdict() == :passed
+}
+
+// Twelve records have a price, and take turns to have each of two values for the field, or none.
+// The one that's `moved` takes the next one's turn.
+fn beside_price(field: Field, missing: Missing, moved: Int? = none) -> Sample {
+  records = List.filled_by(12, n => {
+    var record = priced(price, n, n)
+    turn = (n + Int(moved == n)) % 3
+    if turn < 2 { put(edit record, field, numbered(field.kind, turn)) }
+    record
+  })
+
+  Sample.new(Schema { fields: [price, field], missing, sorting: :missing_last }, records)
+}
+
+test "any record is named if one order's queries see another value for it, or none" (
+  place: Place,
+  kind: Kind,
+  shape: Shape,
+  is_loose: Bool,
+  direction: Direction,
+  missing: Missing,
+  seed: Int,
+) {
+  set_time_limit(120s)
+  field = Field { name: "other", kind, shape, is_loose }
+  sound = Engine { sample: beside_price(field, missing) }
+  stale = Engine { sample: beside_price(field, missing, moved: place % 12) }
+  report = verify(
+    sound.sample,
+    query => {
+      if query.order == Order { field: "price", direction } {
+        stale.run(query)
+      } else {
+        sound.run(query)
+      }
+    },
+    Options { seed },
+  )
+
+  expect blames_only(report, "r{place % 12}")
+}
+
+// No lookup could show this, since each answer has all of the exact matches.
+test "an engine fails if it matches loosely only when it sorts, or only when it doesn't" (
+  is_loose_when_sorted: Bool,
+  missing: Missing,
+  seed: Int,
+) {
+  set_time_limit(120s)
+  field = Field { ..price, is_loose: true, lacks: [:sorting] }
+  rank = Field { name: "rank", kind: :bool }
+  records = prices(field, missing, count: 12, step: 3).rows.map(row => row.record)
+  sample = Sample.new(Schema { fields: [field, rank], missing, sorting: :missing_last }, records)
+  exact = Engine { sample }
+  rounding = Engine { sample, rounds_to_tens: true }
+  report = verify(
+    sample,
+    query => {
+      if (query.order is not none) == is_loose_when_sorted {
+        rounding.run(query)
+      } else {
+        exact.run(query)
+      }
+    },
+    Options { seed },
+  )
+
+  expect report.verdict() == :failed
 }
