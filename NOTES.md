@@ -18,6 +18,7 @@
 12. Every rewrite keeps a filter's meaning, and the true, false and unknown results hold each record exactly once, for lists of any length, under every treatment of missing values and empty lists.
 13. A mark's numbers are exact, with duplicates counted, and are about the very answer that the finding was made from.
 14. Marking asks the engine nothing more. Each seed gives the same queries, verdict, tally and findings as it would without marks.
+15. Asking for an order can't change which records match.
 
 ## Other rules
 - The sample is all that the engine holds, and any other id is a fault.
@@ -29,6 +30,7 @@
 - -0.0 and 0.0 are the same value.
 - A record that both sides of a check repeat is still reported. An extra record that comes more often than it was loaded is also reported as repeated.
 - The seed sets the order in which the fields take their turns at lookups, so a run with fewer lookups than fields doesn't always leave out the same ones.
+- A check's queries all have its order, except that the whole of `:sorting` has none.
 - A check is a repeat, and isn't run, if an earlier one made the same queries with the same sorting, and expected the same relation of them.
 - A check matched nothing if its first part is empty. It matched everything if it's a partition whose first part is the whole, or another check whose whole is the entire sample.
 - The engine is never given an empty list of values, an empty prefix or substring, a range on a Bool, or a number outside the range that the field has in the data. A field with no values, because it's missing or empty everywhere, is asked about 0, "a" or false.

@@ -74,7 +74,7 @@ A *check* is a group of queries, made of a whole and its parts:
 
 - **Partition.** The records where a filter is true, false and unknown make up the whole. So do those where a field is at, below or above a value, or missing.
 - **Containment.** `a or b` contains `a`, which contains `a and b`. A relaxed condition contains the original.
-- **Equality.** The unfiltered query returns what was loaded, both unsorted and in each order. `:is_missing` returns the records that were loaded without the field. A filter agrees with its rewrites, which rewrite.stet lists.
+- **Equality.** The unfiltered query returns what was loaded, both unsorted and in each order. `:is_missing` returns the records that were loaded without the field. A filter agrees with its rewrites, which rewrite.stet lists, and finds the same records whether or not it's sorted.
 
 A *lookup* is a check that searches for a value, a range, a prefix or a substring. Its result has to equal the loaded records that meet it, or to contain them if the field is loose. You can run one by hand, as in `Check { law: :lookup("title", :starts_with("oak")) }.run(sample, engine)`. A range on a text can't be looked up, and nor can `!=`, `<` or `>` on a loose field, since the sample doesn't say what those should find. `check.is_supported(schema)` is false for them.
 
@@ -212,6 +212,7 @@ These are only tested too:
 The tests use a separately written engine, both as it is and with each of 30 planted bugs, 9 of them about lists. They also use SQLite, without lists. A pass is evidence about your engine and not a proof, since the checks are a random selection. An engine that's consistently wrong can still pass:
 - It may match too much on a loose field, or be wrong about a value that was never looked up.
 - Prefixes, substrings and ranges are looked up at random, so a run may miss the few that it gets wrong. A range index that has one record near its right place, among many values, may take more `checks` to catch.
+- Sorted and unsorted answers are compared for filters and orders that are drawn at random. One wrong value in one order's index takes more `checks` to catch the more fields there are.
 - A range on a text is never looked up, so ranges on texts that all run backwards pass.
 
 ### What's checked at run time

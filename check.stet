@@ -18,8 +18,12 @@ import ./schema { Schema }
 // What the engine is asked to run. With no order, it may return the ids in any.
 pub data Query { filter: Filter, order: Order? = none }
 
-// Each of the law's queries asks for this order.
+// Each of the law's queries asks for this order, except the whole of `:sorting`.
 pub data Check { law: Law, order: Order? = none }
+
+fn Check.whole_order(self) -> Order? {
+  if @law is :sorting(_) { none } else { @order }
+}
 
 pub type Source = engine | sample
 
@@ -77,7 +81,8 @@ pub fn Check.is_supported(self, schema: Schema) -> Bool {
 // can't be a key, as it may hold floats.
 pub fn Check.key(self, schema: Schema) -> Text {
   group = @law.group(schema)
-  var queries = ([group.whole] + group.parts).map(filter => "{Query { filter, order: @order }}")
+  var queries: List<Text> = ["{Query { filter: group.whole, order: @whole_order() }}"]
+  for filter in group.parts { queries.push("{Query { filter, order: @order }}") }
   if group.relation is :equality { queries.sort() }
   "{group.relation} {queries.join(", ")}"
 }
@@ -143,7 +148,7 @@ pub fn Check.run<E>(self, sample: Sample, engine: fn(Query) -> List<Text> fails 
 
   // What was loaded is known, so there's no need to take the engine's word for it.
   whole_source: Source = if group.whole is :everything { :sample } else { :engine }
-  results.add(sample, Query { filter: group.whole, order: @order }, whole_source, engine)
+  results.add(sample, Query { filter: group.whole, order: @whole_order() }, whole_source, engine)
 
   part_source: Source = if group.are_parts_known { :sample } else { :engine }
   for at, filter in group.parts {

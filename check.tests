@@ -99,6 +99,27 @@ test "the order of each of a check's queries is looked at" {
     and failure.misordered.map(each => each.query) == [Query { filter: backward, order }]
 }
 
+test "a sorting compares a sorted answer with an unsorted one, whose order doesn't matter" {
+  check = Check {
+    law: :sorting(age(:less, 5)),
+    order: Order { field: "kg", direction: :ascending },
+  }
+
+  expect outcome(check) == :passed(:selective)
+
+  found = finding(check, :sort_drops_missing)
+  expect found.misordered.is_empty() and "{found}".starts_with("""
+    The part should equal the whole.
+      whole: age < 5  (15 returned)
+      part 1: age < 5 order by kg ascending  (10 returned)  wrong: 5 too few
+    """)
+
+  // There's nothing to commute, so this has the same filters, but sorts both.
+  resorted = Check { ..check, law: :rewriting(age(:less, 5), :commutation) }
+  expect outcome(resorted, :sort_drops_missing) is :passed(_)
+  expect check.key(animals().schema) != resorted.key(animals().schema)
+}
+
 test "checks that differ in their order, or in any one query, have different keys" {
   orders: List<Order?> = [
     none,
@@ -114,6 +135,7 @@ test "checks that differ in their order, or in any one query, have different key
     :narrowing(age(:less, 5), age(:greater, 8)),
     :true_false_unknown(:everything, age(:equal, 5)),
     :around_value(:everything, "age", :int(5)),
+    :sorting(age(:less, 5)),
   ]
 
   keys = laws.flat_map(law => orders.map(order => Check { law, order }.key(animals().schema)))

@@ -169,7 +169,8 @@ fn Drawer.random_check(edit self) -> Check {
     if not @sample.rows.is_empty() { @row = @rng.below(@sample.rows.size) }
     @column = @rng.below(@columns.size)
     law = @law() else continue
-    check = Check { law, order: @order() }
+    is_sorted = law is :sorting(_) or @rng.chance(0.25)
+    check = Check { law, order: if is_sorted { @order() } else { none } }
     if @is_usable(check) { return check }
   }
 
@@ -178,18 +179,20 @@ fn Drawer.random_check(edit self) -> Check {
 
 fn Drawer.is_usable(self, check: Check) -> Bool {
   group = check.law.group(@sample.schema)
-  (group.are_parts_known or group.parts != [group.whole]) and check.is_supported(@sample.schema)
+  is_resorted = check.law is :sorting(_) and check.order is not none
+  (group.are_parts_known or is_resorted or group.parts != [group.whole])
+    and check.is_supported(@sample.schema)
 }
 
 fn Drawer.order(edit self) -> Order? {
   name = @columns[@rng.below(@columns.size)].field.name
-  if not @sample.schema.can_sort_by(name) or not @rng.chance(0.25) { return none }
+  if not @sample.schema.can_sort_by(name) { return none }
   Order { field: name, direction: @pick(Direction.all) }
 }
 
 fn Drawer.law(edit self) -> Law? {
   name = @columns[@column].field.name
-  match @rng.below(28) {
+  match @rng.below(32) {
     0..=5 => :true_false_unknown(@scope(), @filter())
     6..=7 => {
       value = @value()
@@ -203,6 +206,7 @@ fn Drawer.law(edit self) -> Law? {
       :lookup(name, try @pattern(value))
     }
     16..=19 => :lookup(name, @range())
+    20..=23 => :sorting(@filter())
     else => @rewriting()
   }
 }

@@ -62,6 +62,7 @@ test "every law and every rewrite is drawn, with and without an order" {
   expect checks.any(check => check.law is :narrowing(_, _))
   expect checks.any(check => check.law is :widening(_, _))
   expect checks.any(check => check.law is :relaxing(_, _, _))
+  expect checks.any(check => check.law is :sorting(_))
   expect 100 < checks.count(check => check.order is not none) < 500
 }
 
@@ -122,6 +123,11 @@ test "no check compares one of the engine's results with itself" {
   flags = sample_of(Field { name: "tame", kind: :bool }, [:bool(true), :bool(false)])
   for check in drawn(each(animals(), flags)) {
     group = check.law.group(with_unknowns)
+    if check.law is :sorting(_) {
+      expect check.order is not none
+      continue
+    }
+
     expect check.law is :unfiltered | :lookup(_, _) | :absence(_) or group.parts != [group.whole]
   }
 }

@@ -28,6 +28,9 @@ pub type Law =
   // A condition that's relaxed, toward a value if it can use one, finds all that it did before.
   | relaxing(field: Text, condition: Condition, toward: Value)
   | rewriting(filter: Filter, rule: Rewrite)
+  // The filter finds the same records with no order as with the check's. An engine may answer a
+  // sorted query from another index, with which all of its answers in that order agree.
+  | sorting(filter: Filter)
 
 // How the parts' results, taken together, relate to the whole's.
 pub type Relation = partition | containment | equality
@@ -55,7 +58,7 @@ pub fn Law.group(self, schema: Schema) -> Group {
     result.relation is :partition and identical(result.whole, scope)
   }
 
-  claim if self is :rewriting(filter, _) {
+  claim if self is :rewriting(filter, _) | :sorting(filter) {
     result.relation is :equality and identical(result.whole, filter)
   }
 
@@ -82,6 +85,7 @@ pub fn Law.group(self, schema: Schema) -> Group {
     :rewriting(filter, rule) => {
       Group { relation: :equality, whole: filter, parts: [rule.apply(filter, schema)] }
     }
+    :sorting(filter) => Group { relation: :equality, whole: filter, parts: [filter] }
   }
 }
 

@@ -135,6 +135,7 @@ fn smaller_law(law: Law, edit turn: Countdown) -> Law? {
       :relaxing(name, try smaller_condition(condition, edit turn), toward)
     }
     :rewriting(filter, rule) => :rewriting(try smaller_filter(filter, edit turn), rule)
+    :sorting(filter) => :sorting(try smaller_filter(filter, edit turn))
   }
 }
 
@@ -222,7 +223,8 @@ spec fn law_size(law: Law) -> Int {
     :lookup(_, condition) | :relaxing(_, condition, _) => condition_size(condition)
     :true_false_unknown(a, b) | :narrowing(a, b) | :widening(a, b) =>
       1 + filter_size(a) + filter_size(b)
-    :around_value(filter, _, _) | :rewriting(filter, _) => 1 + filter_size(filter)
+    :around_value(filter, _, _) | :rewriting(filter, _) | :sorting(filter) =>
+      1 + filter_size(filter)
   }
 }
 

@@ -58,6 +58,7 @@ test "each kind of law is cut down, and keeps its order while that matters" {
       :relaxing("age", :between(:int(3), :int(9)), :int(1)),
       :relaxing("age", :compare(:at_least, :int(3)), :int(1)),
     ),
+    (:sorting(clutter), :sorting(culprit)),
     (:lookup("age", :between(:int(3), :int(9))), :lookup("age", :compare(:at_least, :int(3)))),
   ]
 
@@ -168,7 +169,7 @@ fn weight(check: Check) -> Int {
     :absence(_) => 1
     :lookup(name, condition) | :relaxing(name, condition, _) => 1 + nodes(:field(name, condition))
     :true_false_unknown(a, b) | :narrowing(a, b) | :widening(a, b) => 1 + nodes(a) + nodes(b)
-    :around_value(filter, _, _) | :rewriting(filter, _) => 1 + nodes(filter)
+    :around_value(filter, _, _) | :rewriting(filter, _) | :sorting(filter) => 1 + nodes(filter)
   }
 
   of_law + Int(check.order is not none)

@@ -8,6 +8,7 @@ import ./filter { Filter }
 import ./judge { Faults, names }
 import ./law { Group, Law, Relation }
 import ./mark { Mark }
+import ./order { Order }
 import ./reduce
 import ./report { Tally }
 import ./sample { Row, Sample }
@@ -15,12 +16,14 @@ import ./sample { Row, Sample }
 // The ids that each query has returned so far.
 pub spec fn fetched() -> [List<Text>] { check.fetch.calls.map(call => call.result else []) }
 
-// A check's queries are the whole and then each part, all in the check's order. The engine is asked
-// for all but an unfiltered whole, and the part of a lookup or an absence.
+// A check's queries are the whole and then each part, all in the check's order but the whole of a
+// sorting. The engine is asked for all but an unfiltered whole, and the part of a lookup or an
+// absence.
 pub spec fn is_query_at(at: Int, asked: Check, group: Group, query: Query, source: Source) -> Bool {
   filter = ([group.whole] + group.parts).get(at) else return false
   is_known = if at == 0 { filter is :everything } else { asked.law is :lookup(_, _) | :absence(_) }
-  identical(query.filter, filter) and query.order == asked.order and (source is :sample) == is_known
+  order: Order? = if at == 0 and asked.law is :sorting(_) { none } else { asked.order }
+  identical(query.filter, filter) and query.order == order and (source is :sample) == is_known
 }
 
 // Each answer gives one query, where its result came from and how many ids that had.

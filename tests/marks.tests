@@ -171,5 +171,5 @@ fn digest(engine: fn(Query) -> List<Text>) -> Text {
 }
 
 // These are recorded with marking switched off, as those in seeds.tests are.
-expect digest(right_answer) == "8d2405c31b295186"
-expect digest(strict_answer) == "335a44861a45bb65"
+expect digest(right_answer) == "5a5d0288cc50fb10"
+expect digest(strict_answer) == "75855936267b46b9"

@@ -35,6 +35,6 @@ fn digest(missing: Missing, bug: Bug?) -> Text {
   codec.hex(sha256.sha256(transcript)).first_bytes(16)
 }
 
-expect digest(:unknown, none) == "1aace44ab1ef9b3e"
-expect digest(:no_match, :at_most_is_less) == "beeae4bce761105b"
-expect digest(:unequal, :ignores_order) == "71b2fa4be58c14b1"
+expect digest(:unknown, none) == "2d5dd8aec3e75692"
+expect digest(:no_match, :at_most_is_less) == "da3eb69fd0664312"
+expect digest(:unequal, :ignores_order) == "5aa1d41a96a8b012"
