@@ -78,6 +78,8 @@ pub data Engine {
   ignores_case: Bool = false,
   ignores_fractions: Bool = false,
   rounds_to_tens: Bool = false,
+  // It sorts texts by their bytes, whatever its conditions do.
+  sorts_exactly: Bool = false,
   // It matches texts exactly, but their case only settles ties in their order.
   orders_like_a_dictionary: Bool = false,
 }
@@ -107,7 +109,7 @@ fn Engine.sorted(self, records: [Record], name: Str, is_descending: Bool) -> Lis
   present.sort_with((a, b) => {
     @key(a, name, is_descending) is some(x)
       and @key(b, name, is_descending) is some(y)
-      and @sign(x, y) < 0
+      and @sort_sign(x, y) < 0
   })
 
   if is_descending { present.reverse() }
@@ -128,7 +130,7 @@ fn Engine.sorted(self, records: [Record], name: Str, is_descending: Bool) -> Lis
 fn Engine.key(self, record: Record, name: Str, is_descending: Bool) -> Value? {
   var values = @list(record, name) else return record.fields.get(name)
   if @list_bug == :sorts_by_first_value { return values.first() }
-  values.sort_with((a, b) => @sign(a, b) < 0)
+  values.sort_with((a, b) => @sort_sign(a, b) < 0)
   if @list_bug == :sorts_by_least_both_ways { return values.first() }
   if is_descending { values.last() } else { values.first() }
 }
@@ -278,6 +280,10 @@ fn Engine.meets(self, value: Value, condition: Condition) -> Bool {
 
 fn Engine.folded(self, text: Str) -> Text {
   if @ignores_case { text.lower_ascii() } else { text }
+}
+
+fn Engine.sort_sign(self, a: Value, b: Value) -> Int {
+  if @sorts_exactly and (a, b) is (:text(x), :text(y)) { sign_of(x, y) } else { @sign(a, b) }
 }
 
 fn Engine.sign(self, a: Value, b: Value) -> Int {

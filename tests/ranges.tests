@@ -1,0 +1,129 @@
+// Engines that run one kind of range as another, wherever it occurs.
+
+import ../addup {
+  Check, Condition, Field, Filter, Law, Missing, Operator, Options, Query, Record, Sample, Schema,
+  Sorting, Value, Verdict, verify,
+}
+import ./engines { Engine }
+import ./runs { report_on }
+
+type Slip = operator(asked: Operator, run: Operator) | swaps_bounds | backwards
+
+fn Slip.on_condition(self, condition: Condition) -> Condition {
+  match (self, condition) {
+    (:operator(asked, run), :compare(operator, bound)) if operator == asked => :compare(run, bound)
+    (:swaps_bounds | :backwards, :between(low, high)) => :between(high, low)
+    (:backwards, :compare(:less, bound)) => :compare(:greater, bound)
+    (:backwards, :compare(:greater, bound)) => :compare(:less, bound)
+    (:backwards, :compare(:at_most, bound)) => :compare(:at_least, bound)
+    (:backwards, :compare(:at_least, bound)) => :compare(:at_most, bound)
+    else => condition
+  }
+}
+
+fn Slip.on(self, field: Str, filter: Filter) -> Filter {
+  match filter {
+    :field(name, condition) if name == field => :field(name, @on_condition(condition))
+    :everything | :field(_, _) | :is_missing(_) => filter
+    :negated(inner) => :negated(@on(field, inner))
+    :both(a, b) => :both(@on(field, a), @on(field, b))
+    :either(a, b) => :either(@on(field, a), @on(field, b))
+  }
+}
+
+// The slip is only on the sample's first field.
+fn verdict(sample: Sample, slip: Slip, seed: Int) -> Verdict {
+  engine = Engine { sample }
+  report = verify(
+    sample,
+    query => {
+      engine.run(Query { ..query, filter: slip.on(sample.schema.fields[0].name, query.filter) })
+    },
+    Options { seed },
+  )
+
+  report.verdict()
+}
+
+fn march(missing: Missing) -> Sample {
+  records = List.filled_by(21, n => {
+    var record = Record { id: "r{n}", fields: Map() }
+    if n < 20 {
+      record.lists["days"] = [n + 1, n + 4].map(day => Value.text("2026-03-{day.zero_pad(2)}"))
+    }
+
+    record
+  })
+
+  days = Field { name: "days", kind: :text, shape: :list(empty: :present) }
+  Sample.new(Schema { fields: [days], missing, sorting: :missing_last }, records)
+}
+
+test "a wrong range on a list of dates fails" {
+  set_time_limit(120s)
+  sample = march(each(Missing.all))
+  seed = each(0..20)
+  slips: List<Slip> = [:operator(:greater, :at_least), :operator(:less, :at_most), :swaps_bounds]
+  for slip in slips { expect verdict(sample, slip, seed) == :failed }
+  expect report_on(Engine { sample }, seed).verdict() == :passed
+}
+
+const sorted_name = Field { name: "name", kind: :text }
+const unsorted_name = Field { name: "name", kind: :text, lacks: [:sorting] }
+
+fn trees(
+  field: Field,
+  missing: Missing,
+  sorting: Sorting = :missing_last,
+  names: Str = "ash birch cedar elm fir oak",
+) -> Sample {
+  records = names.words().map(name => {
+    Record { id: name.lower_ascii(), fields: Map.of_pairs([("name", Value.text(name))]) }
+  })
+
+  Sample.new(Schema { fields: [field], missing, sorting }, records)
+}
+
+test "ranges that all run backwards fail on a text, unless it can't be sorted by" {
+  set_time_limit(120s)
+  missing = each(Missing.all)
+  seed = each(0..20)
+  expect verdict(trees(sorted_name, missing), :backwards, seed) == :failed
+  expect verdict(trees(unsorted_name, missing), :backwards, seed) == :passed
+  expect verdict(trees(sorted_name, missing, :unsupported), :backwards, seed) == :passed
+  expect report_on(Engine { sample: trees(sorted_name, missing) }, seed).verdict() == :passed
+}
+
+test "an engine may ignore case in a loose text's ranges, though it sorts by bytes" {
+  set_time_limit(120s)
+  loose = Field { ..sorted_name, is_loose: true }
+  sample = trees(loose, each(Missing.all), names: "ash Birch cedar Elm fir oak")
+  engine = Engine { sample, ignores_case: true, sorts_exactly: true }
+  expect report_on(engine, each(0..20)).verdict() == :passed
+}
+
+// The whole's printed line, from an engine that returns nothing for a lone <=.
+fn whole_line(sample: Sample, law: Law) -> Text {
+  engine = Engine { sample }
+  outcome = Check { law }.run(sample, query => {
+    if query.filter is :field(_, :compare(:at_most, _)) { [] } else { engine.run(query) }
+  })
+
+  :failed(found) = outcome else panic("it passed")
+  "{found}".lines()[1]
+}
+
+test "a range on a text is looked up and marked exactly, unless it can't be sorted by" {
+  missing = each(Missing.all)
+  lookup = Law.lookup("name", :compare(:at_most, :text("elm")))
+  contained = Law.relaxing("name", :between(:text("ash"), :text("elm")), :text("oak"))
+
+  sorted = trees(sorted_name, missing)
+  expect Check { law: lookup }.is_supported(sorted.schema)
+  expect whole_line(sorted, each(lookup, contained))
+    == `  whole: name <= "elm"  (0 returned)  wrong: 4 too few`
+
+  unsorted = trees(unsorted_name, missing)
+  expect not Check { law: lookup }.is_supported(unsorted.schema)
+  expect whole_line(unsorted, contained) == `  whole: name <= "elm"  (0 returned)  wrong: 1 too few`
+}
