@@ -1,7 +1,7 @@
 // Theorems about the package as a whole. This file is only here for its proofs.
 
 import ./addup { Options, Query, Report, verify }
-import ./check { fetch }
+import ./check { Check, fetch }
 import ./filter { Condition, Filter, Operator, Ordering, Record, Value }
 import ./judge { judge, times_in }
 import ./law { Group, Law }
@@ -171,13 +171,15 @@ pub proof fn rearranging_keeps_order(
   claim order.puts_before(other, a, sorting) == order.puts_before(other, b, sorting)
 }
 
-// The filter has no condition on a loose field and no range on a text, so it has one right answer.
+// The filter has no condition on a loose field and no range on a text that can't be sorted by, so
+// it has one right answer.
 spec fn is_plain(schema: Schema, filter: Filter) -> Bool {
   match filter {
     :everything | :is_missing(_) => true
     :field(name, condition) => if schema.field(name) is some(field) {
       not field.is_loose
         and not (field.kind is :text
+          and (schema.sorting is :unsupported or field.lacks.has(:sorting))
           and condition is :between(_, _) | :compare(:less | :at_most | :greater | :at_least, _))
     }
     :negated(inner) => is_plain(schema, inner)
@@ -199,6 +201,13 @@ proof fn plain_leaves_no_choice(schema: Schema, filter: Filter, record: Record) 
       plain_leaves_no_choice(schema, b, record)
     }
   }
+}
+
+// A condition with one right answer can be compared with the sample, if the engine can run it.
+pub proof fn plain_conditions_can_be_looked_up(schema: Schema, name: Text, condition: Condition) {
+  require is_plain(schema, :field(name, condition)), schema.supports(:field(name, condition))
+
+  claim Check { law: :lookup(name, condition) }.is_supported(schema)
 }
 
 // The mark on the answer to such a filter is exactly its difference from the right one.

@@ -1,13 +1,14 @@
 // Engines that run one kind of range as another, wherever it occurs.
 
 import ../addup {
-  Check, Condition, Field, Filter, Law, Missing, Operator, Options, Query, Record, Sample, Schema,
-  Sorting, Value, Verdict, verify,
+  Check, Condition, Field, Filter, Kind, Law, Missing, Operator, Options, Query, Record, Sample,
+  Schema, Shape, Sorting, Value, Verdict, verify,
 }
 import ./engines { Engine }
-import ./runs { report_on }
+import ./runs { numbered, put, report_on }
 
-type Slip = operator(asked: Operator, run: Operator) | swaps_bounds | backwards
+type Bound = Operator where it is not :equal | :not_equal
+type Slip = operator(asked: Bound, run: Operator) | swaps_bounds | backwards
 
 fn Slip.on_condition(self, condition: Condition) -> Condition {
   match (self, condition) {
@@ -126,4 +127,32 @@ test "a range on a text is looked up and marked exactly, unless it can't be sort
   unsorted = trees(unsorted_name, missing)
   expect not Check { law: lookup }.is_supported(unsorted.schema)
   expect whole_line(unsorted, contained) == `  whole: name <= "elm"  (0 returned)  wrong: 1 too few`
+}
+
+// Eight records have the field, and nine others that compete with it for the random checks.
+fn crowded(field: Field) -> List<Record> {
+  List.filled_by(8, n => {
+    var record = Record { id: "r{n}", fields: Map() }
+    for each in crowd(field) { put(edit record, each, numbered(each.kind, 10 * n)) }
+    record
+  })
+}
+
+fn crowd(field: Field) -> List<Field> {
+  [field] + List.filled_by(9, at => Field { name: "other{at}", kind: :int })
+}
+
+fn is_wrong(slip: Slip) -> Bool { not (slip is :operator(asked, run) and asked == run) }
+
+test "a range that's run as any other fails on every seed, however its field is crowded" (
+  slip: Slip,
+  shape: Shape,
+  missing: Missing,
+  seed: Int,
+) {
+  set_time_limit(120s)
+  field = Field { name: "x", kind: each(Kind.int, Kind.float, Kind.text), shape }
+  schema = Schema { fields: crowd(field), missing, sorting: :missing_last }
+  expected: Verdict = if is_wrong(slip) { :failed } else { :passed }
+  expect verdict(Sample.new(schema, crowded(field)), slip, seed) == expected
 }
