@@ -1,7 +1,7 @@
 # Notes
 
 ## Open questions about the spec
-- **What should a mark say where the sample can't give the right answer?** That's a condition on a loose field, or a range on a text. Comparing the answer with a plain scan would mark one that's right by what was declared, against rule 1. So a record that such a condition leaves open isn't counted, whether or not it came, and the rest are. A finding can then have no marked query. The alternative is a way to declare that texts are ordered by their bytes, which would settle their ranges.
+None.
 
 ## Rules that must always hold
 1. An engine that answers correctly, by what I declared, is never accused.
@@ -16,9 +16,11 @@
 10. Reordering or repeating the values in a list never changes which records a query should return, how often, or in what order.
 11. An engine that answers correctly about lists, by what I declared, is never accused.
 12. Every rewrite keeps a filter's meaning, and the true, false and unknown results hold each record exactly once, for lists of any length, under every treatment of missing values and empty lists.
-13. A mark's numbers are exact, with duplicates counted, and are about the very answer that the finding was made from.
+13. A mark's numbers are exact, with duplicates counted, for any query with no loose field, unless it has a range on a text that can't be sorted by. They're about the very answer that the finding was made from.
 14. Marking asks the engine nothing more. Each seed gives the same queries, verdict, tally and findings as it would without marks.
 15. Asking for an order can't change which records match.
+16. If a text field isn't loose and can be sorted by, its ranges go by bytes, as its sorting does.
+17. An engine's right answers, by what I declared, are never marked.
 
 ## Other rules
 - The sample is all that the engine holds, and any other id is a fault.

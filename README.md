@@ -55,7 +55,7 @@ Queries ask for an order only if you set `Schema.sorting`, to `:missing_lowest`,
 
 Fields are expected to match exactly. Declare one loose if your engine is meant to match more than that, as when it ignores case or rounds: `Field { name: "title", kind: :text, is_loose: true }`. A field of any kind can be loose. A search on it then has to find at least the exact matches, and its other checks are as strict as before, so all of its conditions have to ignore case or round in the same way, and it still has to sort exactly unless it lacks `:sorting`. Don't declare it just to quiet a finding, since a stale index on that field can then pass.
 
-Texts are expected to sort by their bytes, so give `lacks: [:sorting]` to a field that has another collation. Ranges on texts are only compared with other queries, so a field that matches exactly and has its own order needn't be loose.
+Texts are expected to sort by their bytes. **If a text field isn't loose and can be sorted by, its ranges go by bytes too,** and are looked up and marked as a number's are. So give `lacks: [:sorting]` to a field that has another collation, unless you declare no sorting at all. It needn't be loose if it matches exactly. A text field that's loose or can't be sorted by may have *its own order*, so its ranges are only compared with other queries.
 
 ## The queries
 A `Query` has a `filter`, and may have an `order`, which is a field and a direction. Ties may come in any order.
@@ -76,7 +76,7 @@ A *check* is a group of queries, made of a whole and its parts:
 - **Containment.** `a or b` contains `a`, which contains `a and b`. A relaxed condition contains the original.
 - **Equality.** The unfiltered query returns what was loaded, both unsorted and in each order. `:is_missing` returns the records that were loaded without the field. A filter agrees with its rewrites, which rewrite.stet lists, and finds the same records whether or not it's sorted.
 
-A *lookup* is a check that searches for a value, a range, a prefix or a substring. Its result has to equal the loaded records that meet it, or to contain them if the field is loose. You can run one by hand, as in `Check { law: :lookup("title", :starts_with("oak")) }.run(sample, engine)`. A range on a text can't be looked up, and nor can `!=`, `<` or `>` on a loose field, since the sample doesn't say what those should find. `check.is_supported(schema)` is false for them.
+A *lookup* is a check that searches for a value, a range, a prefix or a substring. Its result has to equal the loaded records that meet it, or to contain them if the field is loose. You can run one by hand, as in `Check { law: :lookup("title", :starts_with("oak")) }.run(sample, engine)`. A range on a text that may have its own order can't be looked up, and nor can `!=`, `<` or `>` on a loose field, since the sample doesn't say what those should find. `check.is_supported(schema)` is false for them.
 
 ## Fields that hold lists
 Give a field of any kind the shape `:list`, and say whether your engine counts an empty one as `:present` or as `:missing`. There's no default, since engines differ. A record's lists go in its `lists`, and its single values in its `fields`.
@@ -146,11 +146,11 @@ A mark prints only what applies. A program reads it as `finding.whole.mark` or `
 
 The numbers are about the whole answer, and not just the records that the finding lists. Marking asks the engine nothing more, and costs about one scan of the sample for each query of a check that fails.
 
-**A loose field or a range on a text can leave a record open,** so that a right engine may return it or not. A mark doesn't count that choice, and so such a finding may have no marked query, though one of its answers is wrong.
+**A loose field, or a range on a text that can't be sorted by, can leave a record open,** so that a right engine may return it or not. A mark doesn't count that choice, and so such a finding may have no marked query, though one of its answers is wrong.
 
 | Condition | What's settled. Any other value is left open |
 |-|-|
-| a range on a text, loose or not | a text that's equal to the bound, or to both bounds of `between` |
+| a range on a text that's loose or can't be sorted by | a text that's equal to the bound, or to both bounds of `between` |
 | any other `!=`, `<` or `>` on a loose field | a value that doesn't meet it exactly can't match |
 | any other condition on a loose field | a value that meets it exactly has to match |
 
@@ -177,14 +177,15 @@ These hold for every sample, every treatment of missing values and empty lists, 
 - Otherwise the finding lists exactly the records that are missing, extra or repeated and the ids that are foreign, each once, with the right counts.
 - The finding also lists each result that was out of order, with two records that really came the wrong way round. A check with no order is never reported as out of order.
 - A check of `:is_missing` against the sample, or a lookup on a field that isn't declared loose, passes just when the engine's answer is right. Its finding calls a record extra just when the query returned it and it doesn't meet the query, and missing just when it meets the query and came less often than it was loaded. No other check calls a record extra.
+- Any condition that the engine can run can be looked up, if its field isn't loose and it isn't a range on a text that can't be sorted by.
 - A lookup on a loose field passes just when the answer has every record that meets it, and perhaps others of the sample's, each as often as it was loaded and in any order that was asked for.
 - A pass is tallied by the records that its queries returned. It's `selective` only if its first part had some of the sample's records and lacked others.
 
 **Marks**
 - Each mark is worked out from the very ids that its query returned in that check, and a result from the sample has none. A check makes no more queries for them.
-- If a query has no loose field and no range on a text, it's marked just when its answer isn't right, and the numbers are exactly how that differs from the right one.
+- If a query has no loose field and no range on a text that can't be sorted by, it's marked just when its answer isn't right, and the numbers are exactly how that differs from the right one.
 - Any other query is marked just when its answer is out of order, has a foreign id or the wrong number of copies, or is wrong about a record that isn't [left open](#reading-a-mark). So a wrong answer may have no mark, or numbers that are too low. A right answer is never marked.
-- The table of what's settled is safe: every engine that behaves as declared agrees on those values, however it orders texts or matches loosely. That marks follow the table is only tested.
+- The table of what's settled is safe: every engine that behaves as declared agrees on those values, however it matches loosely or orders the texts that may have their own order. That marks follow the table is only tested.
 - A mark says out of order just when that answer was.
 
 **A whole run, by `verify`**
@@ -204,7 +205,7 @@ These are only tested too:
 - That every rewrite which holds for a list is used on one, and which record and field a refused sample's error names.
 - Which checks are skipped as repeats, that every failure goes to be reduced, which smaller checks reducing tries, that the report has the reduced form, and which failures are merged into one finding.
 - That a whole run passes an engine with its own order of texts, or one that ignores case or rounds on a loose field, be it a list or not, and that declaring a field loose changes no other checks.
-- Which records a loose field or a range on a text leaves open. So it's only tested that an engine isn't marked for being loose as declared, or for its own order of texts.
+- Which records are left open by a loose field, or by a range on a text that can't be sorted by. So it's only tested that an engine isn't marked for being loose as declared, or for its own order of texts.
 - That marks change nothing else in a report.
 - That an engine's failure is passed on.
 - Printing.
@@ -213,7 +214,8 @@ The tests use a separately written engine, both as it is and with each of 30 pla
 - It may match too much on a loose field, or be wrong about a value that was never looked up.
 - Prefixes, substrings and ranges are looked up at random, so a run may miss the few that it gets wrong. A range index that has one record near its right place, among many values, may take more `checks` to catch.
 - Sorted and unsorted answers are compared for filters and orders that are drawn at random. One wrong value in one order's index takes more `checks` to catch the more fields there are.
-- A range on a text is never looked up, so ranges on texts that all run backwards pass.
+- No range is looked up on a text that's loose or can't be sorted by. There, ranges that all run backwards pass, and so does a range index that has one record in the wrong place, unless a bound happens to be that record's text. On a list of such texts, so do `>` run as `>=`, `<` run as `<=`, and a `between` with its bounds swapped.
+- On a loose number, `<` and `>` aren't looked up, and the other ranges may match too much. So on a list of those, `>` run as `>=` and `<` run as `<=` pass too.
 
 ### What's checked at run time
 No index can be out of range. `stet add` still reports these:

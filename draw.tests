@@ -1,7 +1,7 @@
 import ./check { Query }
 import ./filter { Missing, Record }
 import ./law { Group }
-import ./schema { EmptyList, Schema }
+import ./schema { EmptyList, Schema, Sorting }
 import ./tests/engines { animals }
 
 fn drawn(sample: Sample, seed: Int = 0, max_conditions: Positive = 4) -> List<Check> {
@@ -321,10 +321,22 @@ test "ranges are looked up on numbers, in a list or not, where the sample can gi
   expect lookups_on(each(lists_of(declared, numbers), sample_of(declared, numbers))) == expected
 }
 
-test "a list of another kind has the lookups that a single value does" {
+test "ranges are looked up on texts just if they're exact and can be sorted by" {
   texts = List.filled_by(4, n => Value.text("t{n}"))
-  expect lookups_on(lists_of(Field { name: "x", kind: :text }, texts)) == "= contains starts"
+  field = Field { name: "x", kind: :text }
+  (declared, sorting, expected) = each(
+    (field, Sorting.missing_last, "< <= = > >= between contains starts"),
+    (field, Sorting.unsupported, "= contains starts"),
+    (Field { ..field, lacks: [:sorting] }, Sorting.missing_last, "= contains starts"),
+    (Field { ..field, is_loose: true }, Sorting.missing_last, "= contains starts"),
+  )
 
+  held = each(lists_of(declared, texts), sample_of(declared, texts))
+  sample = Sample.new(Schema { ..held.schema, sorting }, held.rows.map(row => row.record))
+  expect lookups_on(sample) == expected
+}
+
+test "only equality is looked up on a list of flags" {
   flags = List.filled_by(4, n => Value.bool(n == 0))
   expect lookups_on(lists_of(Field { name: "x", kind: :bool }, flags)) == "="
 }

@@ -1,7 +1,7 @@
 // Filter trees, and what they mean under each treatment of missing values.
 
 import json
-import ./schema { Field, Schema }
+import ./schema { Field, Schema, Sorting }
 
 pub type Value = int(Int) | float(F64) | text(Text) | bool(Bool)
 
@@ -166,8 +166,9 @@ pub fn Filter.selects_under(self, record: Record, schema: Schema) -> Bool {
   @truth_under(record, schema) == :yes
 }
 
-// A loose field or a range on a text can leave a right engine a choice. This is the nearest to true
-// that it can find the filter if `is_upper`, and otherwise the nearest to false.
+// A loose field, or a range on a text that can't be sorted by, can leave a right engine a choice.
+// This is the nearest to true that it can find the filter if `is_upper`, and otherwise the nearest
+// to false.
 pub fn Filter.truth_bound(self, record: Record, schema: Schema, is_upper: Bool) -> Truth {
   // A plain scan is always one of the right answers.
   claim if is_upper {
@@ -179,11 +180,11 @@ pub fn Filter.truth_bound(self, record: Record, schema: Schema, is_upper: Bool) 
   match self {
     :field(name, condition) if schema.field(name) is some(field) => {
       if record.fields.get(name) is some(value) {
-        return truth_of(condition.bound(field, value, is_upper))
+        return truth_of(condition.bound(field, schema.sorting, value, is_upper))
       }
 
       values = schema.list_in(record, name) else return condition.truth(none, schema.missing)
-      truth_of(condition.list_bound(field, values, is_upper))
+      truth_of(condition.list_bound(field, schema.sorting, values, is_upper))
     }
     :everything | :field(_, _) | :is_missing(_) => @truth_under(record, schema)
     :negated(inner) => negation(inner.truth_bound(record, schema, not is_upper))
@@ -199,15 +200,21 @@ pub fn Filter.truth_bound(self, record: Record, schema: Schema, is_upper: Bool) 
 // False is below unknown, which is below true.
 pub spec fn is_at_most(a: Truth, b: Truth) -> Bool { a == b or a is :no or b is :yes }
 
-fn Condition.bound(self, field: Field, value: Value, is_upper: Bool) -> Bool {
-  if field.settles(self, value) { @is_met_by(value) } else { is_upper }
+fn Condition.bound(self, field: Field, sorting: Sorting, value: Value, is_upper: Bool) -> Bool {
+  if field.settles(self, value, sorting) { @is_met_by(value) } else { is_upper }
 }
 
-fn Condition.list_bound(self, field: Field, values: [Value], is_upper: Bool) -> Bool {
+fn Condition.list_bound(
+  self,
+  field: Field,
+  sorting: Sorting,
+  values: [Value],
+  is_upper: Bool,
+) -> Bool {
   if self is :compare(:not_equal, _) {
-    values.all(value => @bound(field, value, is_upper))
+    values.all(value => @bound(field, sorting, value, is_upper))
   } else {
-    values.any(value => @bound(field, value, is_upper))
+    values.any(value => @bound(field, sorting, value, is_upper))
   }
 }
 

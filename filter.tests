@@ -62,8 +62,13 @@ test "unknown gives way only to an operand that settles the answer" {
 }
 
 // For each filter, y or n if it has to be true or false, u if unknown, and ? if that's left open.
-fn bounds(filters: [Filter], record: Record, field: Field) -> Text {
-  schema = Schema { fields: [field], missing: :unknown }
+fn bounds(
+  filters: [Filter],
+  record: Record,
+  field: Field,
+  sorting: Sorting = :unsupported,
+) -> Text {
+  schema = Schema { fields: [field], missing: :unknown, sorting }
   letters = filters.map(filter => {
     lower = filter.truth_bound(record, schema, false)
     if lower == filter.truth_bound(record, schema, true) { lower.name.first_bytes(1) } else { "?" }
@@ -92,7 +97,7 @@ fn named(name: Str) -> Record {
   Record { id: "a", fields: Map.of_pairs([("name", Value.text(name))]) }
 }
 
-test "a range on a text is only settled for the text that it names" {
+test "a range on a text that can't be sorted by is only settled for the text that it names" {
   exact = Field { name: "name", kind: :text }
   loose = Field { ..exact, is_loose: true }
   hen = Value.text("hen")
@@ -106,6 +111,11 @@ test "a range on a text is only settled for the text that it names" {
   expect bounds(filters, named("hen"), each(exact, loose)) == "ynnynyy?yy"
   expect bounds(filters, named("lark"), exact) == "ny??????nn"
   expect bounds(filters, named("lark"), loose) == "??????????"
+
+  expect bounds(filters, named("lark"), exact, :missing_last) == "nynnyynynn"
+  expect bounds(filters, named("lark"), loose, :missing_last) == "??????????"
+  expect bounds(filters, named("lark"), Field { ..exact, lacks: [:sorting] }, :missing_last)
+    == "ny??????nn"
 }
 
 test "what's left open gives way to an operand or a list's value that settles the answer" {

@@ -199,7 +199,7 @@ fn relaxed(condition: Condition, toward: Value) -> Condition {
   }
 }
 
-// A bound on a text is never moved, because the engine may order texts in its own way.
+// A bound on a text is never moved, because the engine may order that field's texts in its own way.
 fn is_smaller_number(a: Value, b: Value) -> Bool {
   a is :int(_) | :float(_) and a.kind() == b.kind() and a.compare(b) is :less
 }

@@ -30,7 +30,7 @@ test "a mark is the difference from a right engine's answer, whatever the bug" (
   bug: Bug,
   seed: Int,
 ) {
-  sample = herd(missing, sorting, is_loose: false, has_text_ranges: false)
+  sample = herd(missing, sorting, is_loose: false, has_text_ranges: sorting is not :unsupported)
   engine = Engine { sample, bug }
   for found in verify(sample, query => engine.run(query), Options { seed, checks: 30 }).findings {
     answers = [found.whole] + found.parts

@@ -252,25 +252,36 @@ pub proof fn allowed_answers_are_unmarked(sample: Sample, query: Query, ids: [Te
   claim if sample.is_right(query.filter, ids) { mark is none }
 }
 
-// How a right engine may compare two values, in README.md's terms. It may order texts in any way,
-// and on a loose field it may take different values as equal.
-spec fn may_compare(field: Field, held: Value, asked: Value, seen: Ordering) -> Bool {
+// How a right engine may compare two values, in README.md's terms. It may order texts in any way if
+// they're loose or can't be sorted by, and on a loose field it may take different values as equal.
+spec fn may_compare(
+  field: Field,
+  sorting: Sorting,
+  held: Value,
+  asked: Value,
+  seen: Ordering,
+) -> Bool {
   if held == asked { return seen is :equal }
-  if seen is :equal { field.is_loose } else { field.kind is :text or seen == held.compare(asked) }
+  if seen is :equal { return field.is_loose }
+
+  is_unsorted = sorting is :unsupported or field.lacks.has(:sorting)
+  seen == held.compare(asked) or (field.kind is :text and (field.is_loose or is_unsorted))
 }
 
 // The claims on marks share `Field.settles` with the code. This says, without it, that however a
 // right engine compares values, it agrees with a plain scan on each one that's called settled.
 pub proof fn settled_values_leave_no_choice(
   field: Field,
+  sorting: Sorting,
   held: Value,
   condition: Condition,
   sees: fn(Value) -> Ordering,
   finds_pattern: Bool,
 ) {
-  require field.compares_with(held), field.supports(condition), field.settles(condition, held)
+  require field.compares_with(held), field.supports(condition)
+  require field.settles(condition, held, sorting)
   require every asked: Value {
-    if field.compares_with(asked) { may_compare(field, held, asked, sees(asked)) }
+    if field.compares_with(asked) { may_compare(field, sorting, held, asked, sees(asked)) }
   }
 
   spec is_found = match condition {

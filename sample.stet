@@ -191,9 +191,9 @@ pub fn Sample.position(self, id: Str) -> Size? {
 // How many records were loaded, with copies counted.
 pub fn Sample.size(self) -> Int { @loaded }
 
-// What a correct engine returns, found by a plain scan. An engine may compare texts in its own way,
-// so the checks only rely on this for the whole sample, for the records that lack a field, and for
-// what a lookup must find.
+// What a correct engine returns, found by a plain scan. An engine may be loose, or order some texts
+// in its own way, so the checks only rely on this for the whole sample, for the records that lack a
+// field, and for what a lookup must find.
 pub fn Sample.scan(self, filter: Filter) -> List<Text> {
   claim @is_right(filter, result)
 

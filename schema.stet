@@ -60,25 +60,33 @@ pub fn Field.supports(self, condition: Condition) -> Bool {
   }
 }
 
-// Whether the sample shows which records the engine has to find. An engine may order texts in its
-// own way, and the more that a loose field takes as equal, the less it finds by !=, < and >.
-fn Field.can_look_up(self, condition: Condition) -> Bool {
+fn Field.is_sortable(self, sorting: Sorting) -> Bool {
+  sorting is not :unsupported and @offers(:sorting)
+}
+
+// Whether the engine's ranges may order the field's texts in their own way, and not by bytes.
+fn Field.has_own_order(self, sorting: Sorting) -> Bool {
+  @kind is :text and (@is_loose or not @is_sortable(sorting))
+}
+
+// Whether the sample shows which records the engine has to find. The more that a loose field takes
+// as equal, the less it finds by !=, < and >.
+fn Field.can_look_up(self, condition: Condition, sorting: Sorting) -> Bool {
   match condition {
     :compare(:equal, _) | :one_of(_) | :starts_with(_) | :contains(_) => true
     :compare(:not_equal, _) => not @is_loose
-    :compare(:less | :greater, _) => @kind is not :text and not @is_loose
-    :compare(:at_most | :at_least, _) | :between(_, _) => @kind is not :text
+    :compare(:less | :greater, _) => not @has_own_order(sorting) and not @is_loose
+    :compare(:at_most | :at_least, _) | :between(_, _) => not @has_own_order(sorting)
   }
 }
 
 // Whether every engine that's right by what was declared agrees if the value meets the condition.
-// In any order of texts, a text is equal to itself, and that's all that is known.
-pub fn Field.settles(self, condition: Condition, value: Value) -> Bool {
+// In an engine's own order, a text is equal to itself, and that's all that is known.
+pub fn Field.settles(self, condition: Condition, value: Value, sorting: Sorting) -> Bool {
+  has_own_order = @has_own_order(sorting)
   match condition {
-    :compare(operator, bound) if @kind is :text and operator is not :equal | :not_equal => {
-      value == bound
-    }
-    :between(low, high) if @kind is :text => value == low and value == high
+    :compare(:less | :at_most | :greater | :at_least, bound) if has_own_order => value == bound
+    :between(low, high) if has_own_order => value == low and value == high
     _ if not @is_loose => true
     :compare(:not_equal | :less | :greater, _) => not condition.is_met_by(value)
     else => condition.is_met_by(value)
@@ -116,9 +124,9 @@ pub fn Schema.supports(self, filter: Filter) -> Bool {
 }
 
 pub fn Schema.can_look_up(self, name: Str, condition: Condition) -> Bool {
-  @field(name) is some(field) and field.can_look_up(condition)
+  @field(name) is some(field) and field.can_look_up(condition, @sorting)
 }
 
 pub fn Schema.can_sort_by(self, name: Str) -> Bool {
-  @sorting is not :unsupported and @field(name) is some(field) and field.offers(:sorting)
+  @field(name) is some(field) and field.is_sortable(@sorting)
 }

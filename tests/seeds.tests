@@ -35,6 +35,6 @@ fn digest(missing: Missing, bug: Bug?) -> Text {
   codec.hex(sha256.sha256(transcript)).first_bytes(16)
 }
 
-expect digest(:unknown, none) == "2d5dd8aec3e75692"
-expect digest(:no_match, :at_most_is_less) == "da3eb69fd0664312"
-expect digest(:unequal, :ignores_order) == "5aa1d41a96a8b012"
+expect digest(:unknown, none) == "18d9080257e8cc45"
+expect digest(:no_match, :at_most_is_less) == "8c7985777b2e0d8e"
+expect digest(:unequal, :ignores_order) == "8a7da8412af61ab4"
