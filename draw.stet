@@ -37,7 +37,8 @@ pub type Drawer {
   max_conditions: Positive,
   rng: random.Rng,
   drawn: Int = 0,
-  // The fixed checks that haven't been drawn yet, with the next one last.
+  // The fixed checks that haven't been drawn yet, and then those of the edges, with the next one
+  // last.
   fixed: List<Check>,
   // The values that haven't been looked up yet, as places in `columns` and then in its `values`.
   lookups: List<(Size, Size)>,
@@ -48,7 +49,9 @@ pub type Drawer {
 } where column < columns.size
   claim are_places_in(@columns, @lookups)
   claim every each in @columns { each.is_of(@sample) }
-  claim every each in @fixed { is_fixed_for(@sample.schema, each) }
+  claim every each in @fixed {
+    is_fixed_for(@sample.schema, each) or each.is_supported(@sample.schema)
+  }
 
 pub fn Drawer.new(sample: Sample, seed: Int, max_conditions: Positive) -> Drawer {
   claim identical(result.sample, sample)
@@ -56,7 +59,7 @@ pub fn Drawer.new(sample: Sample, seed: Int, max_conditions: Positive) -> Drawer
   columns = sample.schema.fields.map(field => column_of(sample, field))
   var rng = random.new(seed)
   lookups = lookups_in_turn(columns, edit rng).reversed()
-  fixed = fixed_checks(sample.schema).reversed()
+  fixed = (fixed_checks(sample.schema) + edge_checks(sample, columns, edit rng)).reversed()
   Drawer { sample, columns, max_conditions, rng, fixed, lookups }
 }
 
@@ -103,6 +106,32 @@ fn fixed_checks(schema: Schema) -> List<Check> {
   }
 
   checks
+}
+
+// These try the bounds at which a slip in a range is sure to show, since a field may get only a few
+// of the random checks. They're shuffled, as a run on a wide schema ends before they do.
+fn edge_checks(sample: Sample, columns: [Column], edit rng: random.Rng) -> List<Check> {
+  claim every check in result { check.is_supported(sample.schema) }
+
+  var laws = List<Law>()
+  for column in columns { laws.append(lookups_at_ends(column)) }
+  rng.shuffle(edit laws)
+  laws.map(law => Check { law }).filter(check => check.is_supported(sample.schema))
+}
+
+// A range that treats its bound wrongly, or runs backwards, gains or loses a record at one end.
+fn lookups_at_ends(column: Column) -> List<Law> {
+  least = column.values[0]
+  greatest = column.values[column.values.size - 1]
+  ranges: List<Condition> = [
+    :compare(:less, least),
+    :compare(:at_most, least),
+    :compare(:greater, greatest),
+    :compare(:at_least, greatest),
+    :between(least, greatest),
+  ]
+
+  ranges.map(range => Law.lookup(column.field.name, range))
 }
 
 fn column_of(sample: Sample, field: Field) -> Column {

@@ -171,5 +171,5 @@ fn digest(engine: fn(Query) -> List<Text>) -> Text {
 }
 
 // These are recorded with marking switched off, as those in seeds.tests are.
-expect digest(right_answer) == "5a5d0288cc50fb10"
-expect digest(strict_answer) == "75855936267b46b9"
+expect digest(right_answer) == "efa8bc3573a16181"
+expect digest(strict_answer) == "8f155b16bb3aa0ca"

@@ -35,6 +35,6 @@ fn digest(missing: Missing, bug: Bug?) -> Text {
   codec.hex(sha256.sha256(transcript)).first_bytes(16)
 }
 
-expect digest(:unknown, none) == "18d9080257e8cc45"
-expect digest(:no_match, :at_most_is_less) == "8c7985777b2e0d8e"
-expect digest(:unequal, :ignores_order) == "8a7da8412af61ab4"
+expect digest(:unknown, none) == "224e7e824757a525"
+expect digest(:no_match, :at_most_is_less) == "232859de50f5510f"
+expect digest(:unequal, :ignores_order) == "eae807a5369cbbb7"
