@@ -1,8 +1,10 @@
 // Engines that take two bounds on a list as one range, which a single value has to lie within.
 
-import ../addup { Field, Filter, Missing, Options, Query, Record, Sample, Schema, verify }
+import ../addup {
+  EmptyList, Field, Filter, Kind, Missing, Operator, Options, Query, Record, Sample, Schema, verify,
+}
 import ./engines { Engine }
-import ./runs { report_on }
+import ./runs { blames_only, numbered, put, report_on }
 
 fn shoes(missing: Missing) -> Sample {
   records = List.filled_by(41, n => {
@@ -69,4 +71,54 @@ test "an engine fails if it runs >= and <= on a list as `between`" {
   }
 
   expect report_on(engine, seed).verdict() == :passed
+}
+
+// Each list has one value, except that r5's has another that's `apart` above it.
+fn one_long_list(field: Field, missing: Missing, apart: Int) -> Sample {
+  price = Field { name: "price", kind: :int }
+  records = List.filled_by(30, n => {
+    var record = Record { id: "r{n}", fields: Map() }
+    put(edit record, price, :int(n))
+    put(edit record, field, numbered(field.kind, 10 * n))
+    if n == 5 {
+      record.lists[field.name].insert(0, numbered(field.kind, 50 + apart))
+    }
+
+    record
+  })
+
+  Sample.new(Schema { fields: [price, field], missing }, records)
+}
+
+type Apart = Int where 1 <= it <= 30
+
+test "a record is named if any lower and upper bound on its list have to be met by one value" (
+  is_strict: [Bool; 2],
+  is_upper_first: Bool,
+  apart: Apart,
+  empty: EmptyList,
+  is_loose: Bool,
+  missing: Missing,
+  seed: Int,
+) {
+  set_time_limit(120s)
+  lower: Operator = if is_strict[0] { :greater } else { :at_least }
+  upper: Operator = if is_strict[1] { :less } else { :at_most }
+  operators = if is_upper_first { (upper, lower) } else { (lower, upper) }
+
+  kind = each(Kind.int, Kind.float, Kind.text)
+  sample = one_long_list(Field { name: "x", kind, shape: :list(empty), is_loose }, missing, apart)
+  sound = Engine { sample }
+  merging = Engine { sample, list_bug: :and_needs_one_value }
+  report = verify(
+    sample,
+    query => {
+      is_merged = query.filter is :both(:field(_, :compare(a, _)), :field(_, :compare(b, _)))
+        and (a, b) == operators
+      if is_merged { merging.run(query) } else { sound.run(query) }
+    },
+    Options { seed, checks: 200 },
+  )
+
+  expect blames_only(report, "r5")
 }
