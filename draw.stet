@@ -5,7 +5,7 @@ import ./check { Check }
 import ./filter { Condition, Filter, Operator, Value }
 import ./law { Law }
 import ./order { Direction, Order }
-import ./rewrite { Rewrite }
+import ./rewrite { Rewrite, comparison }
 import ./sample { Sample }
 import ./schema { Field, Schema }
 
@@ -114,7 +114,13 @@ fn edge_checks(sample: Sample, columns: [Column], edit rng: random.Rng) -> List<
   claim every check in result { check.is_supported(sample.schema) }
 
   var laws = List<Law>()
-  for column in columns { laws.append(lookups_at_ends(column)) }
+  for column in columns {
+    laws.append(lookups_at_ends(column))
+    if rng.choice(gaps_in(sample, column.field.name)) is some(gap) {
+      laws.append(partitions_at(column.field.name, gap))
+    }
+  }
+
   rng.shuffle(edit laws)
   laws.map(law => Check { law }).filter(check => check.is_supported(sample.schema))
 }
@@ -134,6 +140,56 @@ fn lookups_at_ends(column: Column) -> List<Law> {
   ranges.map(range => Law.lookup(column.field.name, range))
 }
 
+// Two different values in one record's list, which has none between them.
+type Gap { low: Value, high: Value }
+
+// Returns just the gaps that have room for a bound, if any do. A narrower one needs a lower bound
+// that's above the upper, which an engine might not merge.
+fn gaps_in(sample: Sample, name: Str) -> List<Gap> {
+  var wide = List<Gap>(), narrow = List<Gap>()
+  for row in sample.rows {
+    list = row.record.lists.get(name) else continue
+    values = in_order(list)
+    for at in 1..values.size {
+      gap = Gap { low: values[at - 1], high: values[at] }
+      if inside(gap.low, gap.high) is none { narrow.push(gap) } else { wide.push(gap) }
+    }
+  }
+
+  if wide.is_empty() { narrow } else { wide }
+}
+
+// The gap's record meets the lower bounds with one value, and the upper ones with another. So an
+// engine drops it if it merges two bounds, and repeats it if it negates one by taking the opposite.
+fn partitions_at(name: Str, gap: Gap) -> List<Law> {
+  Gap { low, high } = gap
+  first = inside(low, high)
+  last = inside(first else low, high) else first
+  lowers = [comparison(name, :greater, low), comparison(name, :at_least, first else high)]
+  uppers = [comparison(name, :less, high), comparison(name, :at_most, last else low)]
+  partitions_by(lowers, uppers) + partitions_by(uppers, lowers)
+}
+
+// Each filter divides the whole sample, and then each of the scopes.
+fn partitions_by(filters: [Filter], scopes: [Filter]) -> List<Law> {
+  ([Filter.everything] + scopes).flat_map(scope => {
+    filters.map(filter => Law.true_false_unknown(scope, filter))
+  })
+}
+
+// A value that's above `low` and below `high`, if one is easy to find.
+fn inside(low: Value, high: Value) -> Value? {
+  value = just_above(low, high)
+  if low.compare(value) is :less and value.compare(high) is :less { value } else { none }
+}
+
+// The different values, from the least.
+fn in_order(take values: List<Value>) -> List<Value> {
+  values.sort_with((a, b) => a.compare(b) is :less)
+  values.dedup()
+  values
+}
+
 fn column_of(sample: Sample, field: Field) -> Column {
   claim if sample.schema.field(field.name) is some(declared) and declared.kind == field.kind {
     result.is_of(sample)
@@ -144,12 +200,9 @@ fn column_of(sample: Sample, field: Field) -> Column {
     if row.record.lists.get(field.name) is some(list) { values.extend(list) }
   }
 
-  values.sort_with((a, b) => a.compare(b) is :less)
-  values.dedup()
-
   // An engine may have a shortcut for a field that's always missing, so that's tested too.
   if values.is_empty() { values.push(placeholder(field)) }
-  Column { field, values }
+  Column { field, values: in_order(values) }
 }
 
 fn placeholder(field: Field) -> Value {

@@ -171,5 +171,5 @@ fn digest(engine: fn(Query) -> List<Text>) -> Text {
 }
 
 // These are recorded with marking switched off, as those in seeds.tests are.
-expect digest(right_answer) == "efa8bc3573a16181"
-expect digest(strict_answer) == "8f155b16bb3aa0ca"
+expect digest(right_answer) == "499acf0646d5a3c2"
+expect digest(strict_answer) == "b2c900a77cb9f3bd"
