@@ -1,3 +1,4 @@
+import tasks
 import ./filter { Value }
 import ./schema { EmptyList, Field, Schema }
 
@@ -79,4 +80,25 @@ test "an empty list sorts with the missing, however it's declared" {
   expect inversion_in(sample, direction, "eme") is none
   expect ["en", "ne"].map(letters => inversion_in(sample, direction, letters) is none)
     == ["ma", "am"].map(letters => inversion(sorting, direction, letters) is none)
+}
+
+type Turn = Int where 0 <= it < 3
+type Turns = List<Turn> where 1 <= it.size <= 6
+
+// Three records tie, as each has 0 to 19,999. Reading a list for each id would take a billion
+// steps.
+test "checking an order takes time for its ids plus its lists, however the records repeat" (
+  turns: Turns,
+  direction: Direction,
+) {
+  values = List.filled_by(20_000, n => Value.int(n))
+  records = List.filled_by(3, n => {
+    Record { id: "{n}", fields: Map(), lists: Map.of_pairs([("rank", values)]) }
+  })
+
+  sample = Sample.new(listed(:present, :missing_last).schema, records)
+  ids = List.filled_by(50_000, at => "{turns[at % turns.size]}")
+  expect tasks.isolated(limits: tasks.Limits { cpu: :total(2s) }, () => {
+    Order { field: "rank", direction }.first_inversion(sample, ids) is none
+  })
 }
