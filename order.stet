@@ -56,7 +56,11 @@ fn Order.leads(self, a: Value, b: Value) -> Bool {
 
 // Whether `a` has to come before `b`.
 pub fn Order.puts_before(self, a: Record, b: Record, sorting: Sorting) -> Bool {
-  match (@key(a), @key(b)) {
+  @puts_key_before(@key(a), @key(b), sorting)
+}
+
+fn Order.puts_key_before(self, a: read Value?, b: read Value?, sorting: Sorting) -> Bool {
+  match (a, b) {
     (some(x), some(y)) => @leads(x, y)
     (none, some(_)) => missing_comes_first(sorting, @direction)
     (some(_), none) => not missing_comes_first(sorting, @direction)
@@ -69,28 +73,39 @@ pub fn Order.first_inversion(self, sample: Sample, ids: [Text]) -> Inversion? {
   claim (result is none) == @is_kept_by(sample, ids)
   claim if result is some(inversion) { @is_broken_by(sample, ids, inversion) }
 
+  // Finding a key reads a whole list, so each row's is kept in case its id comes again.
+  var keys: List<read Value?> = List.filled(sample.rows.size, none)
+
   // The place in the sample's rows of the latest id that has one.
   var previous: Size? = none
   spec var previous_at = 0
   for at, id in ids {
     invariant @is_kept_by(sample, ids[..at])
+    invariant keys.size == sample.rows.size and every place, key in keys {
+      key is none or identical(key, @key(sample.rows[place].record))
+    }
+
     invariant if previous is none {
       every i in 0..at { sample.position(ids[i]) is none }
     }
 
     invariant if previous is some(last) {
       0 <= previous_at < at
+        and identical(keys[last], @key(sample.rows[last].record))
         and sample.position(ids[previous_at]) == last
         and every i in previous_at + 1..at { sample.position(ids[i]) is none }
     }
 
     position = sample.position(id) else continue
+    later = sample.rows[position].record
+    if keys[position] is none { keys[position] = @key(later) }
     if previous is some(last) {
-      earlier = sample.rows[last].record
-      later = sample.rows[position].record
-      prove @puts_before(later, earlier, sample.schema.sorting)
-        == are_swapped(self, sample, ids[previous_at], id)
-      if @puts_before(later, earlier, sample.schema.sorting) { return Inversion { earlier, later } }
+      is_swapped = @puts_key_before(keys[position], keys[last], sample.schema.sorting)
+      prove is_swapped == are_swapped(self, sample, ids[previous_at], id)
+      if is_swapped {
+        return Inversion { earlier: sample.rows[last].record, later }
+      }
+
       prove every i in 0..at { not are_swapped(self, sample, ids[i], id) } by {
         order_carries_over(self, sample, ids[i], ids[previous_at], id)
       }
