@@ -132,8 +132,10 @@ fn lookups_at_ends(column: Column) -> List<Law> {
   ranges: List<Condition> = [
     :compare(:less, least),
     :compare(:at_most, least),
+    :compare(:at_most, greatest),
     :compare(:greater, greatest),
     :compare(:at_least, greatest),
+    :compare(:at_least, least),
     :between(least, greatest),
   ]
 
@@ -200,9 +202,11 @@ fn column_of(sample: Sample, field: Field) -> Column {
     if row.record.lists.get(field.name) is some(list) { values.extend(list) }
   }
 
+  values = in_order(values)
+
   // An engine may have a shortcut for a field that's always missing, so that's tested too.
   if values.is_empty() { values.push(placeholder(field)) }
-  Column { field, values: in_order(values) }
+  Column { field, values }
 }
 
 fn placeholder(field: Field) -> Value {

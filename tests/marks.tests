@@ -171,5 +171,5 @@ fn digest(engine: fn(Query) -> List<Text>) -> Text {
 }
 
 // These are recorded with marking switched off, as those in seeds.tests are.
-expect digest(right_answer) == "499acf0646d5a3c2"
-expect digest(strict_answer) == "b2c900a77cb9f3bd"
+expect digest(right_answer) == "34f200106f630fd0"
+expect digest(strict_answer) == "db3cde6d90230c58"

@@ -4,6 +4,7 @@ import ../addup {
   Check, Condition, Field, Filter, Kind, Law, Missing, Operator, Options, Query, Record, Sample,
   Schema, Shape, Sorting, Value, Verdict, verify,
 }
+import ../draw { Drawer }
 import ./engines { Engine }
 import ./runs { numbered, put, report_on }
 
@@ -155,4 +156,20 @@ test "a range that's run as any other fails on every seed, however its field is 
   schema = Schema { fields: crowd(field), missing, sorting: :missing_last }
   expected: Verdict = if is_wrong(slip) { :failed } else { :passed }
   expect verdict(Sample.new(schema, crowded(field)), slip, seed) == expected
+}
+
+test "<= or >= that's run as = is caught by the edges, though it's right at one end" {
+  field = Field { name: "x", kind: :int }
+  sample = Sample.new(Schema { fields: [field], missing: :unknown }, List.filled_by(2, n => {
+    Record { id: "r{n}", fields: Map.of_pairs([("x", Value.int(n))]) }
+  }))
+
+  slip = Slip.operator(each(Operator.at_most, Operator.at_least), :equal)
+  engine = Engine { sample }
+  var drawer = Drawer.new(sample, 2, 1)
+  edges = List.filled_by(4 * 9, _ => drawer.check()).chunks(4).map(four => four[0])
+  expect edges.any(check => {
+    check.run(sample, query => engine.run(Query { filter: slip.on("x", query.filter) }))
+      is :failed(_)
+  })
 }

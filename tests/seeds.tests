@@ -35,6 +35,6 @@ fn digest(missing: Missing, bug: Bug?) -> Text {
   codec.hex(sha256.sha256(transcript)).first_bytes(16)
 }
 
-expect digest(:unknown, none) == "224e7e824757a525"
-expect digest(:no_match, :at_most_is_less) == "232859de50f5510f"
-expect digest(:unequal, :ignores_order) == "eae807a5369cbbb7"
+expect digest(:unknown, none) == "1b9d1a999ffe68e0"
+expect digest(:no_match, :at_most_is_less) == "1667c0715b666230"
+expect digest(:unequal, :ignores_order) == "ebd0b1fbc7b4e912"
