@@ -127,7 +127,7 @@ To ask what a filter makes of one record, call `filter.truth_under(record, schem
 
 Each of `report.findings` has its reduced queries in `whole` and `parts`. Its `faults` list the records that are `missing`, `extra` or `repeated` and the ids that are `foreign`, and `misordered` has the results that were out of order. Where an answer is compared with the sample itself, a record that the engine shouldn't have returned is extra. Where the engine's answers are compared with one another, a record is missing if one side lacks it, which may also mean that the other side shouldn't have it. The marks say which, where the sample can tell. `sample.scan(filter)` shows the right answer, and `finding.check.run(sample, engine)` runs the check again after a fix.
 
-`verify` takes `Options` as a third argument: `seed` (0), `checks` (1,000), `max_conditions` in a drawn filter (4), and `max_findings` (5), at which it stops early. Every fourth check looks up another of the data's values. The fields take turns at that, and one that has run out leaves its turns to the rest. To try every value, ask for four times as many checks as the fields have different values. A field with no values counts as having one. Another fourth try each field's `:is_missing` and then its two orders, which takes about 12 checks a field. After that they try the *edges*, in a shuffled order: each kind of range at a field's least or greatest value, and on a list, two bounds that one record meets with different values. Those take 28 checks a field, and 48 more for a list. A check makes up to five queries. With a plain scan as the engine, one took about 20 ms on 100,000 records, and 200 ms on a million.
+`verify` takes `Options` as a third argument: `seed` (0), `checks` (1,000), `max_conditions` in a drawn filter (4), and `max_findings` (5), at which it stops early. Every fourth check looks up another of the data's values. The fields take turns at that, and one that has run out leaves its turns to the rest. To try every value, ask for four times as many checks as the fields have different values. A field with no values counts as having one. Another fourth try each field's `:is_missing` and then its two orders, which takes about 12 checks a field. After that they try the *edges*, in a shuffled order: each kind of range at a field's least or greatest value, two prefixes on a text, and on a list, two bounds that one record meets with different values. Those take 28 checks a field, 8 more for a text and 48 more for a list. A check makes up to five queries. With a plain scan as the engine, one took about 20 ms on 100,000 records, and 200 ms on a million.
 
 ### Reading a mark
 Each query of a finding that the engine answered wrongly is marked, and those are the ones to take to its author. There may be several. A result that was read from the sample is never marked.

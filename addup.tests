@@ -83,6 +83,13 @@ test "every planted bug is found, and each finding is small and can be run again
   expect found.findings.any(finding => "{finding.parts[0].query.filter}".size < 60)
 }
 
+// These are the bugs that the fewest random checks show.
+test "the subtlest planted bugs are found on every seed" (missing: Missing, seed: Int) {
+  bug = each(Bug.and_ignores_second_range, Bug.prefix_misses_exact_match, Bug.prefix_is_substring)
+  engine = Engine { sample: animals(missing), bug }
+  expect report_on(engine, Options { seed, max_findings: 1 }).verdict() == :failed
+}
+
 // The outermost step of a filter, by which an engine might choose a shortcut.
 fn shape(filter: Filter) -> Str {
   match filter {

@@ -108,14 +108,14 @@ fn fixed_checks(schema: Schema) -> List<Check> {
   checks
 }
 
-// These try the bounds at which a slip in a range is sure to show, since a field may get only a few
-// of the random checks. They're shuffled, as a run on a wide schema ends before they do.
+// These try the places at which a slip in a range or a prefix shows, since a field may get only a
+// few of the random checks. They're shuffled, as a run on a wide schema ends before they do.
 fn edge_checks(sample: Sample, columns: [Column], edit rng: random.Rng) -> List<Check> {
   claim every check in result { check.is_supported(sample.schema) }
 
   var laws = List<Law>()
   for column in columns {
-    laws.append(lookups_at_ends(column))
+    laws.append(lookups_at_ends(column) + prefix_lookups(column))
     if rng.choice(gaps_in(sample, column.field.name)) is some(gap) {
       laws.append(partitions_at(column.field.name, gap))
     }
@@ -140,6 +140,14 @@ fn lookups_at_ends(column: Column) -> List<Law> {
   ]
 
   ranges.map(range => Law.lookup(column.field.name, range))
+}
+
+// A text is a prefix of itself, but what follows its first character seldom is.
+fn prefix_lookups(column: Column) -> List<Law> {
+  some(:text(text)) = column.values.last() else return []
+  rest = text.last_bytes(max(text.size - 1, 0))
+  prefixes = [text[..], rest].filter(prefix => not prefix.is_empty())
+  prefixes.map(prefix => Law.lookup(column.field.name, :starts_with(prefix)))
 }
 
 // Two different values in one record's list, which has none between them.
@@ -278,7 +286,7 @@ fn Drawer.order(edit self) -> Order? {
 
 fn Drawer.law(edit self) -> Law? {
   name = @columns[@column].field.name
-  match @rng.below(32) {
+  match @rng.below(33) {
     0..=5 => :true_false_unknown(@scope(), @filter())
     6..=7 => {
       value = @value()
@@ -293,6 +301,7 @@ fn Drawer.law(edit self) -> Law? {
     }
     16..=19 => :lookup(name, @range())
     20..=23 => :sorting(@filter())
+    24 => :true_false_unknown(@bound(), @bound())
     else => @rewriting()
   }
 }
@@ -364,6 +373,13 @@ const range_operators: List<Operator> = [:less, :at_most, :greater, :at_least]
 fn Drawer.range(edit self) -> Condition {
   value = @value()
   if @rng.chance(0.5) { @between(value) } else { :compare(@pick(range_operators), value) }
+}
+
+// Two of these on one column tempt an engine to merge them, or to drop one.
+fn Drawer.bound(edit self) -> Filter {
+  value = @value()
+  operator = @pick(range_operators)
+  comparison(@columns[@column].field.name, operator, value)
 }
 
 // Returns a search for one or more whole characters of a text.

@@ -258,7 +258,7 @@ test "a pattern is some whole characters of a value, and is never empty" {
 
   prefixes = conditions_asked(checks)
     .filter_map(asked => if asked is :starts_with(prefix) { prefix } else { none })
-  expect Set.of(prefixes).keys().sorted() == ["a", "n", "né"]
+  expect Set.of(prefixes).keys().sorted() == ["a", "n", "né", "é"]
 }
 
 test "a drawn filter has up to the given number of conditions" {

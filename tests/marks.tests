@@ -171,5 +171,5 @@ fn digest(engine: fn(Query) -> List<Text>) -> Text {
 }
 
 // These are recorded with marking switched off, as those in seeds.tests are.
-expect digest(right_answer) == "34f200106f630fd0"
-expect digest(strict_answer) == "db3cde6d90230c58"
+expect digest(right_answer) == "67e1d530d7d8e5b9"
+expect digest(strict_answer) == "44c91f1a1b2e9774"

@@ -35,6 +35,6 @@ fn digest(missing: Missing, bug: Bug?) -> Text {
   codec.hex(sha256.sha256(transcript)).first_bytes(16)
 }
 
-expect digest(:unknown, none) == "1b9d1a999ffe68e0"
-expect digest(:no_match, :at_most_is_less) == "1667c0715b666230"
-expect digest(:unequal, :ignores_order) == "ebd0b1fbc7b4e912"
+expect digest(:unknown, none) == "593b977efa218020"
+expect digest(:no_match, :at_most_is_less) == "e61f2a3547235a2e"
+expect digest(:unequal, :ignores_order) == "2b06f1a675be7d09"
