@@ -75,13 +75,19 @@ test "an engine is never accused for reordering and repeating the values in its 
 }
 
 // One engine has its own order of texts, and the other ignores case and rounds on loose fields.
+// Each sorts by the fields that it can sort exactly.
 fn as_declared(schema: Schema, held: [Picks], is_loose: Bool) -> Engine {
   var declared = schema
-  for edit field in declared.fields { field.is_loose = is_loose and field.kind is :text | :float }
+  for edit field in declared.fields {
+    field.is_loose = is_loose and field.kind is :text | :float
+    if field.kind == if is_loose { :float } else { :text } { field.lacks = [:sorting] }
+  }
+
   Engine {
     sample: Sample.new(declared, records_of(held)),
     ignores_case: is_loose,
     ignores_fractions: is_loose,
+    sorts_exactly: is_loose,
     orders_like_a_dictionary: not is_loose,
   }
 }
@@ -90,10 +96,11 @@ test "an engine whose lists differ only as declared is never accused" (
   held: List<Picks>,
   empty: [EmptyList; 4],
   missing: Missing,
+  sorting: Sorting,
   is_loose: Bool,
   seed: Int,
 ) {
-  engine = as_declared(schema_of(empty, missing), held, is_loose)
+  engine = as_declared(schema_of(empty, missing, sorting), held, is_loose)
   found = verify(
     engine.sample,
     query => {
@@ -127,11 +134,12 @@ test "no hand-made check on a list accuses an engine that's right by what was de
   held: List<Picks>,
   empty: [EmptyList; 4],
   missing: Missing,
+  sorting: Sorting,
   is_loose: Bool,
   kind: Kind,
   asked: [Pick; 2],
 ) {
-  engine = as_declared(schema_of(empty, missing), held, is_loose)
+  engine = as_declared(schema_of(empty, missing, sorting), held, is_loose)
   for law in laws_on(kind.name, value_of(kind, asked[0]), value_of(kind, asked[1])) {
     check = Check { law }
     if not check.is_supported(engine.sample.schema) { continue }
