@@ -34,9 +34,9 @@ fn main() -> u8 {
 That prints a tally, and then findings such as this one, where a [mark](#reading-a-mark) shows which query was answered wrongly:
 
 ```
-The whole should contain the part.
+The part should equal the whole.
   whole: year <= 1965  (1 returned)  wrong: 1 too few
-  part 1: year between 1815 and 1965  (2 returned)
+  part 1: year <= 1965  (2 loaded)
   missing: dune {year: 1965}: loaded 1, whole 0, parts 1
 ```
 
@@ -74,7 +74,7 @@ A *check* is a group of queries, made of a whole and its parts:
 
 - **Partition.** The records where a filter is true, false and unknown make up the whole. So do those where a field is at, below or above a value, or missing.
 - **Containment.** `a or b` contains `a`, which contains `a and b`. A relaxed condition contains the original.
-- **Equality.** The unfiltered query returns what was loaded, both unsorted and in each order. `:is_missing` returns the records that were loaded without the field. A filter agrees with its rewrites, which rewrite.stet lists, and finds the same records whether or not it's sorted.
+- **Equality.** The unfiltered query returns what was loaded, both unsorted and in each order. `:is_missing` returns the records that were loaded without the field. A filter agrees with its rewrites, which rewrite.stet lists, and finds the same records whether or not it's sorted. That last check is `Check { law: :sorting(filter), order }`, whose whole is asked for with no order.
 
 A *lookup* is a check that searches for a value, a range, a prefix or a substring. Its result has to equal the loaded records that meet it, or to contain them if the field is loose. You can run one by hand, as in `Check { law: :lookup("title", :starts_with("oak")) }.run(sample, engine)`. A range on a text that may have its own order can't be looked up, and nor can `!=`, `<` or `>` on a loose field, since the sample doesn't say what those should find. `check.is_supported(schema)` is false for them.
 
@@ -208,14 +208,16 @@ These are only tested too:
 - Which records are left open by a loose field, or by a range on a text that can't be sorted by. So it's only tested that an engine isn't marked for being loose as declared, or for its own order of texts.
 - That marks change nothing else in a report.
 - That an engine's failure is passed on.
+- That checking an order reads each record's list once, however often the record comes.
 - Printing.
 
-The tests use a separately written engine, both as it is and with each of 30 planted bugs, 9 of them about lists. They also use SQLite, without lists. A pass is evidence about your engine and not a proof, since the checks are a random selection. An engine that's consistently wrong can still pass:
+The tests use a separately written engine, both as it is and with each of 30 planted bugs, 9 of them about lists. They give it stale indexes, wrong ranges and merged bounds too, and also use SQLite, without lists. A pass is evidence about your engine and not a proof, since the checks are a random selection. An engine that's consistently wrong can still pass:
 - It may match too much on a loose field, or be wrong about a value that was never looked up.
 - Apart from the edges, prefixes, substrings and ranges are looked up at random, so a run may miss the few that it gets wrong. A range index that has one record near its right place, among many values, may take more `checks` to catch.
-- Sorted and unsorted answers are compared for filters and orders that are drawn at random. One wrong value in one order's index takes more `checks` to catch the more fields there are.
-- No range is looked up on a text that's loose or can't be sorted by. There, ranges that all run backwards pass, and so does a range index that has one record in the wrong place, unless a bound happens to be that record's text. On a list of such texts, so do `>` run as `>=`, `<` run as `<=`, and a `between` with its bounds swapped.
-- On a loose number, `<` and `>` aren't looked up, and the other ranges may match too much. So on a list of those, `>` run as `>=` and `<` run as `<=` pass too.
+- With more than about 10 list fields or 20 others, a default run ends before it has tried every edge.
+- Sorted and unsorted answers are compared for filters and orders that are drawn at random. One wrong value in one order's index takes more `checks` to catch the more fields there are. On the tests' four fields, a default run missed a wrong flag on 1 seed in 500, and a wrong text on 45, or on 149 if only one direction had it.
+- No range is looked up on a text that's loose or can't be sorted by. There, ranges that all run backwards pass, and a range index that has one record in the wrong place often does. On a list of such texts, so can `>` run as `>=`, `<` run as `<=`, and a `between` with its bounds swapped.
+- On a loose number, `<` and `>` aren't looked up, and the other ranges may match too much. So on a list of those, `>` run as `>=` and `<` run as `<=` can pass too.
 
 ### What's checked at run time
 No index can be out of range. `stet add` still reports these:

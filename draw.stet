@@ -228,7 +228,8 @@ fn placeholder(field: Field) -> Value {
 
 // An index may lose a record under just one value, which chance could take very long to hit. So
 // every fourth check looks up a value that hasn't had its turn, until they all have. The fixed
-// checks are spaced in the same way, so that those of a wide schema don't crowd out the others.
+// checks and the edges are spaced in the same way, so that those of a wide schema don't crowd out
+// the others.
 pub fn Drawer.check(edit self) -> Check {
   claim result.is_supported(@sample.schema) and identical(@sample, old @sample)
 
@@ -253,8 +254,8 @@ fn Drawer.lookup(self, column_at: Size, value_at: Size) -> Law {
   panic("each lookup is of a column's value")
 }
 
-// A quarter of all tries are `true_false_unknown`, which every schema supports. So the chance that
-// this many fail is under 1 in 10^24.
+// Of every 33 tries, 8 are a `true_false_unknown`, a `narrowing` or a `widening` that any schema
+// supports. So the chance that this many fail is under 1 in 10^24.
 const most_tries = 200
 
 // Returns a check that the schema supports, and that doesn't just compare a query with itself.
