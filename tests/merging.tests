@@ -56,6 +56,7 @@ test "merging the bounds 32 and 34 finds 12 of the 20 records" {
 
 test "an engine fails if it runs >= and <= on a list as `between`" {
   set_time_limit(120s)
+  run_as_written()
   engine = Engine { sample: shoes(each(Missing.all)) }
   seed = each(0..20)
   for is_either_way in [false, true] {

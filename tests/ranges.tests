@@ -63,6 +63,7 @@ fn march(missing: Missing) -> Sample {
 
 test "a wrong range on a list of dates fails" {
   set_time_limit(120s)
+  run_as_written()
   sample = march(each(Missing.all))
   seed = each(0..20)
   slips: List<Slip> = [:operator(:greater, :at_least), :operator(:less, :at_most), :swaps_bounds]
@@ -88,6 +89,7 @@ fn trees(
 
 test "ranges that all run backwards fail on a text, unless it can't be sorted by" {
   set_time_limit(120s)
+  run_as_written()
   missing = each(Missing.all)
   seed = each(0..20)
   expect verdict(trees(sorted_name, missing), :backwards, seed) == :failed
@@ -98,6 +100,7 @@ test "ranges that all run backwards fail on a text, unless it can't be sorted by
 
 test "an engine may ignore case in a loose text's ranges, though it sorts by bytes" {
   set_time_limit(120s)
+  run_as_written()
   loose = Field { ..sorted_name, is_loose: true }
   sample = trees(loose, each(Missing.all), names: "ash Birch cedar Elm fir oak")
   engine = Engine { sample, ignores_case: true, sorts_exactly: true }

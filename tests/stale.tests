@@ -21,6 +21,7 @@ fn prices(field: Field, missing: Missing, count: Size = 200, step: Int = 10) -> 
 
 test "a range index that has one price in the wrong place fails, and that record is named" {
   set_time_limit(120s)
+  run_as_written()
   (field, count, stale) = each(
     (price, 200, 1805),
     (Field { ..price, kind: :float }, 200, 1805),
@@ -37,6 +38,7 @@ test "a range index that has one price in the wrong place fails, and that record
 
 test "a sound range index passes" {
   set_time_limit(120s)
+  run_as_written()
   field = each(price, Field { ..price, kind: :float }, Field { ..price, is_loose: true })
   sample = prices(field, each(Missing.all), each(200, 1000))
   expect report_on(Engine { sample }, 0).verdict() == :passed
@@ -44,6 +46,7 @@ test "a sound range index passes" {
 
 test "an engine that rounds a loose price and its bounds passes" {
   set_time_limit(120s)
+  run_as_written()
   sample = prices(Field { ..price, is_loose: true }, each(Missing.all), step: 3)
   expect report_on(Engine { sample, rounds_to_tens: true }, each(0..20)).verdict() == :passed
 }
@@ -87,6 +90,7 @@ fn stock(flag: Kind, missing: Missing, is_stale: Bool = false) -> Sample {
 
 test "an engine fails if its queries by price drop a record that its unsorted ones find" {
   set_time_limit(120s)
+  run_as_written()
   flag = each(Kind.bool, Kind.int)
   missing = each(Missing.all)
   seed = each(0..20)
