@@ -73,7 +73,7 @@ test "any record is named if the ranges have it a quarter of the values or more 
 }
 
 // The flag is 1 or 0 if it's an int. A stale copy has r7 out of stock.
-fn stock(flag: Kind, missing: Missing, is_stale: Bool = false) -> Sample {
+fn stocked_prices(flag: Kind, missing: Missing, is_stale: Bool = false) -> Sample {
   in_stock = Field { name: "in_stock", kind: flag }
   records = List.filled_by(40, n => {
     var record = Record { id: "r{n}", fields: Map() }
@@ -94,8 +94,8 @@ test "an engine fails if its queries by price drop a record that its unsorted on
   flag = each(Kind.bool, Kind.int)
   missing = each(Missing.all)
   seed = each(0..20)
-  sound = Engine { sample: stock(flag, missing) }
-  stale = Engine { sample: stock(flag, missing, is_stale: true) }
+  sound = Engine { sample: stocked_prices(flag, missing) }
+  stale = Engine { sample: stocked_prices(flag, missing, is_stale: true) }
   report = verify(
     sound.sample,
     query => {

@@ -1,4 +1,5 @@
-// Engines that return records which they shouldn't, on a sample that's small enough to read.
+// Engines that match more than they should, or loosely as they're declared to, on a sample that's
+// small enough to read.
 
 import ../addup { Options, Verdict, verify }
 import ../check { Check, Finding }

@@ -14,7 +14,7 @@ fn item(id: Str, price: Int, sizes: [Int]) -> Record {
   Record { id, fields: Map.of_pairs([("price", Value.int(price))]), lists }
 }
 
-fn stock(sorting: Sorting = :unsupported, copies_of_b: Size = 1) -> Sample {
+fn priced_sizes(sorting: Sorting = :unsupported, copies_of_b: Size = 1) -> Sample {
   fields: List<Field> = [
     Field { name: "price", kind: :int },
     Field { name: "sizes", kind: :int, shape: :list(empty: :present) },
@@ -26,7 +26,7 @@ fn stock(sorting: Sorting = :unsupported, copies_of_b: Size = 1) -> Sample {
   Sample.new(Schema { fields, missing: :unknown, sorting }, records) catch e { panic("{e}") }
 }
 
-fn right_answer(query: Query) -> List<Text> { Engine { sample: stock() }.run(query) }
+fn right_answer(query: Query) -> List<Text> { Engine { sample: priced_sizes() }.run(query) }
 
 // Runs a lone <= as if it were <.
 fn strict_answer(query: Query) -> List<Text> {
@@ -34,7 +34,11 @@ fn strict_answer(query: Query) -> List<Text> {
   right_answer(Query { ..query, filter: :field(name, :compare(:less, value)) })
 }
 
-fn finding(check: Check, engine: fn(Query) -> List<Text>, sample: Sample = stock()) -> Finding {
+fn finding(
+  check: Check,
+  engine: fn(Query) -> List<Text>,
+  sample: Sample = priced_sizes(),
+) -> Finding {
   :failed(found) = check.run(sample, engine) else panic("it passed")
   found
 }
@@ -97,7 +101,7 @@ test "each absent copy counts, and so does each surplus or foreign one" {
   )
 
   check = Check { law: :lookup("price", :compare(:equal, :int(70))) }
-  found = finding(check, _ => ids(returned), stock(copies_of_b: 2))
+  found = finding(check, _ => ids(returned), priced_sizes(copies_of_b: 2))
   expect endings(found) == [expected, "(2 loaded)"]
 }
 
@@ -106,7 +110,7 @@ fn by_price(law: Law) -> Check {
 }
 
 test "an answer is marked as out of order, and the unsorted sample isn't" {
-  sample = stock(:missing_last)
+  sample = priced_sizes(:missing_last)
   (returned, expected) = each(
     ("c a d b e", "(5 returned)  wrong: out of order"),
     ("c a d b", "(4 returned)  wrong: 1 too few, out of order"),
@@ -126,7 +130,7 @@ test "a query that's asked twice is marked only where it was answered wrongly" {
   found = finding(check, _ => {
     calls += 1
     ids(if calls == wrong_turn { "d b b" } else { "b d" })
-  }, stock(:missing_last))
+  }, priced_sizes(:missing_last))
 
   wrong: Mark? = Mark { too_many: 1, is_out_of_order: true }
   expect found.whole.query == found.parts[0].query and calls == 2
@@ -136,9 +140,9 @@ test "a query that's asked twice is marked only where it was answered wrongly" {
 
 test "a whole run marks just the lone <= in each finding" {
   options = Options { seed: each(0..10) }
-  expect verify(stock(), right_answer, options).verdict() == :passed
+  expect verify(priced_sizes(), right_answer, options).verdict() == :passed
 
-  report = verify(stock(), strict_answer, options)
+  report = verify(priced_sizes(), strict_answer, options)
   expect report.verdict() == :failed
   for found in report.findings {
     answers = [found.whole] + found.parts
@@ -156,7 +160,7 @@ fn digest(engine: fn(Query) -> List<Text>) -> Text {
   var transcript = ""
   for seed in 0..10 {
     report = verify(
-      stock(),
+      priced_sizes(),
       query => {
         transcript.add("{query}\n")
         engine(query)

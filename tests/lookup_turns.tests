@@ -1,4 +1,5 @@
-// A field with a different value in every record, beside one that has only two.
+// A field with only two values gets its turn at the lookups, beside one that has a different value
+// in every record.
 
 import ../addup { Field, Options, Record, Sample, Schema, Value, verify }
 import ./engines { Engine }
