@@ -1,9 +1,6 @@
 import tasks
-import ./tests/engines { Bug, Engine, animals, schema }
-
-fn report_on(engine: Engine, options: Options = Options {}) -> Report {
-  verify(engine.sample, query => engine.run(query), options)
-}
+import ./tests/engines { Bug, Engine }
+import ./tests/helpers { animals, report_on, schema }
 
 test "a correct engine passes, whatever order it returns ties and unordered results in" {
   sample = animals(each(Missing.all), each(Sorting.all))

@@ -1,7 +1,8 @@
 import sim
 import tasks
 import ./filter { Operator }
-import ./tests/engines { Bug, Engine, animals }
+import ./tests/engines { Bug, Engine }
+import ./tests/helpers { animals }
 
 fn age(operator: Operator, years: Int) -> Filter { :field("age", :compare(operator, :int(years))) }
 

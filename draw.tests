@@ -2,7 +2,7 @@ import ./check { Query }
 import ./filter { Missing, Record }
 import ./law { Group }
 import ./schema { EmptyList, Schema, Sorting }
-import ./tests/engines { animals }
+import ./tests/helpers { animals }
 
 fn drawn(sample: Sample, seed: Int = 0, max_conditions: Positive = 4) -> List<Check> {
   var drawer = Drawer.new(sample, seed, max_conditions)

@@ -1,6 +1,6 @@
 import ./draw { Drawer }
 import ./schema { Field }
-import ./tests/engines { animals }
+import ./tests/helpers { animals }
 
 fn is_one(name: Str) -> Filter { comparison(name, :equal, :int(1)) }
 

@@ -1,6 +1,7 @@
-import ./addup { Missing, Options, Sorting, verify }
+import ./addup { Missing, Options, Sorting }
 import ./draw { Drawer }
-import ./tests/engines { Bug, Engine, animals }
+import ./tests/engines { Bug, Engine }
+import ./tests/helpers { animals, report_on }
 
 // Some records are loaded twice or three times. Texts and floats are loose if `is_loose`.
 fn herd(missing: Missing, sorting: Sorting, is_loose: Bool, has_text_ranges: Bool) -> Sample {
@@ -32,7 +33,7 @@ test "a mark is the difference from a right engine's answer, whatever the bug" (
 ) {
   sample = herd(missing, sorting, is_loose: false, has_text_ranges: sorting is not :unsupported)
   engine = Engine { sample, bug }
-  for found in verify(sample, query => engine.run(query), Options { seed, checks: 30 }).findings {
+  for found in report_on(engine, Options { seed, checks: 30 }).findings {
     answers = [found.whole] + found.parts
     expect answers.any(answer => answer.mark is not none)
     for answer in answers {

@@ -2,7 +2,8 @@ import tasks
 import ./filter { Operator }
 import ./order { Order }
 import ./schema { Schema }
-import ./tests/engines { Bug, Engine, animals }
+import ./tests/engines { Bug, Engine }
+import ./tests/helpers { animals }
 
 fn age(operator: Operator, years: Int) -> Filter { :field("age", :compare(operator, :int(years))) }
 

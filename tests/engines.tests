@@ -1,36 +1,9 @@
-// A sample, and an engine that can be given one bug at a time. The engine is written from the
-// README's words, and calls none of the package's functions on filters or values.
+// An engine that can be given one bug at a time. It's written from the README's words, and calls
+// none of the package's functions on filters or values. Keep it so, or one slip could change both.
 
 import ../check { Query }
-import ../filter { Condition, Filter, Missing, Record, Value }
+import ../filter { Condition, Filter, Record, Value }
 import ../sample { Sample }
-import ../schema { Field, Schema, Sorting }
-
-pub fn schema(missing: Missing, sorting: Sorting = :missing_last) -> Schema {
-  fields: List<Field> = [
-    Field { name: "age", kind: :int },
-    Field { name: "name", kind: :text },
-    Field { name: "kg", kind: :float },
-    Field { name: "tame", kind: :bool },
-  ]
-
-  Schema { fields, missing, sorting }
-}
-
-// Each field is missing from some of them. Their ids are r0 to r39, and r0 has no fields at all.
-pub fn animals(missing: Missing = :unknown, sorting: Sorting = :missing_last) -> Sample {
-  names = ["heron", "Heron", "hen", "otter", "", "émeu", "sea otter"]
-  records = List.filled_by(40, n => {
-    var fields = Map<Text, Value>()
-    if n % 5 != 0 { fields["age"] = :int(n * 7 % 13 - 1) }
-    if n % 6 != 0 { fields["name"] = :text(names[n % 7]) }
-    if n % 4 != 0 { fields["kg"] = :float(F64(n % 11) / 4.0) }
-    if n % 3 != 0 { fields["tame"] = :bool(n % 2 == 0) }
-    Record { id: "r{n}", fields }
-  })
-
-  Sample.new(schema(missing, sorting), records) catch e { panic("{e}") }
-}
 
 pub type Bug =
   | scan_drops_a_record

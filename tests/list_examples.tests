@@ -8,6 +8,7 @@ import ../addup {
 }
 import ../draw { Drawer }
 import ./engines { Engine, ListBug }
+import ./helpers { report_on, verdict }
 
 fn item(id: Str, tags: [Str], sizes: [Int], price: Int) -> Record {
   var lists = Map<Text, List<Value>>()
@@ -119,13 +120,9 @@ test "a filter won't guess what a record's lists mean without the schema" {
   ) fails tasks.StopReport { .. }
 }
 
-fn report_on(sample: Sample, engine: Engine, seed: Int) -> Report {
-  verify(sample, query => engine.run(query), Options { seed })
-}
-
 test "a correct engine passes under each of the six declarations" {
   sample = catalog(declared(each(EmptyList.all), each(Missing.all)))
-  expect report_on(sample, Engine { sample }, each(0..10)).verdict() == :passed
+  expect verdict(sample, Engine { sample }, each(0..10)) == :passed
 }
 
 test "a run of 48 checks looks up each of the 12 different values" {
@@ -147,7 +144,7 @@ fn sorted_catalog() -> Sample { catalog(Schema { ..declared(), sorting: :missing
 
 test "a correct engine passes when it sorts, with the empty and the missing in either order" {
   engine = Engine { sample: sorted_catalog(), is_reversed: each(false, true) }
-  expect report_on(engine.sample, engine, each(0..10)).verdict() == :passed
+  expect verdict(engine.sample, engine, each(0..10)) == :passed
 
   answers = Direction.all.map(direction => {
     engine.run(Query { filter: :everything, order: Order { field: "sizes", direction } }).join("")
@@ -172,7 +169,7 @@ fn red_lookup() -> Law { :lookup("tags", :compare(:equal, :text("red"))) }
 
 test "an engine that returns a record for each value that matches fails" {
   engine = Engine { sample: catalog(), list_bug: :joins_each_match }
-  expect report_on(catalog(), engine, each(0..10)).verdict() == :failed
+  expect verdict(catalog(), engine, each(0..10)) == :failed
 
   found = finding(catalog(), engine, :lookup("tags", :starts_with("re")))
   expect faults(found) == ("", "", "ab")
@@ -181,13 +178,13 @@ test "an engine that returns a record for each value that matches fails" {
 
 test "an engine that indexes only each list's first value fails" {
   engine = Engine { sample: catalog(), list_bug: :indexes_first_value }
-  expect report_on(catalog(), engine, each(0..10)).verdict() == :failed
+  expect verdict(catalog(), engine, each(0..10)) == :failed
   expect faults(finding(catalog(), engine, red_lookup())) == ("b", "", "")
 }
 
 test "an engine that runs `between` as two separate bounds fails" {
   engine = Engine { sample: catalog(), list_bug: :between_is_two_bounds }
-  expect report_on(catalog(), engine, each(0..10)).verdict() == :failed
+  expect verdict(catalog(), engine, each(0..10)) == :failed
 
   found = finding(catalog(), engine, :lookup("sizes", :between(:int(40), :int(42))))
   expect faults(found) == ("", "a", "")
@@ -196,44 +193,44 @@ test "an engine that runs `between` as two separate bounds fails" {
 test "an engine that stores empty lists as missing fails, unless each list is declared so" {
   engine = Engine { sample: catalog(declared(empty: :missing)) }
   seed = each(0..10)
-  expect report_on(catalog(), engine, seed).verdict() == :failed
+  expect verdict(catalog(), engine, seed) == :failed
 
   found = finding(catalog(), engine, :absence("tags"))
   expect faults(found) == ("", "d", "") and "{found}".contains("tags: []")
-  expect report_on(engine.sample, engine, seed).verdict() == :passed
+  expect verdict(engine.sample, engine, seed) == :passed
 
   var only_tags = declared()
   only_tags.fields[0].shape = :list(empty: :missing)
-  expect report_on(catalog(only_tags), engine, seed).verdict() == :failed
+  expect verdict(catalog(only_tags), engine, seed) == :failed
 }
 
 test "an engine that sorts by each list's first value fails, unless the lists lack sorting" {
   engine = Engine { sample: sorted_catalog(), list_bug: :sorts_by_first_value }
   seed = each(0..10)
-  report = report_on(engine.sample, engine, seed)
+  report = report_on(engine, Options { seed })
   expect report.verdict() == :failed
   expect report.findings.all(found => found.faults.is_empty() and not found.misordered.is_empty())
 
   var unsorted = copy engine.sample.schema
   for at in 0..2 { unsorted.fields[at].lacks = [:sorting] }
-  expect report_on(catalog(unsorted), engine, seed).verdict() == :passed
+  expect verdict(catalog(unsorted), engine, seed) == :passed
 }
 
 test "an engine that ignores the case of tags fails, unless they're loose" {
   engine = Engine { sample: catalog(), ignores_case: true }
   seed = each(0..10)
-  expect report_on(catalog(), engine, seed).verdict() == :failed
+  expect verdict(catalog(), engine, seed) == :failed
   expect faults(finding(catalog(), engine, red_lookup())) == ("", "c", "")
 
   var loose = declared()
   loose.fields[0].is_loose = true
-  expect report_on(catalog(loose), engine, seed).verdict() == :passed
+  expect verdict(catalog(loose), engine, seed) == :passed
 }
 
 test "every planted bug about lists is found, under each declaration" {
   schema = Schema { ..declared(each(EmptyList.all), each(Missing.all)), sorting: :missing_last }
   engine = Engine { sample: catalog(schema), list_bug: each(ListBug.all) }
-  report = verify(engine.sample, query => engine.run(query), Options { max_findings: 1 })
+  report = report_on(engine, Options { max_findings: 1 })
   expect report.findings is [found]
     and found.check.run(engine.sample, query => Engine { ..engine, list_bug: none }.run(query))
       is :passed(_)

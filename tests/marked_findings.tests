@@ -1,13 +1,11 @@
 // The marks on a finding's queries, on a sample that's small enough to read.
 
-import codec
-import sha256
 import ../addup {
   Check, Field, Filter, Finding, Law, Mark, Options, Order, Query, Record, Sample, Schema, Sorting,
   Value, verify,
 }
 import ./engines { Engine }
-import ./seeds { without_marks }
+import ./helpers { digest }
 
 fn item(id: Str, price: Int, sizes: [Int]) -> Record {
   lists: Map<Text, List<Value>> = Map.of_pairs([("sizes", sizes.map(size => Value.int(size)))])
@@ -155,25 +153,6 @@ test "a whole run marks just the lone <= in each finding" {
   }
 }
 
-// A digest of every query that the engine is given on seeds 0 to 9, and of each report.
-fn digest(engine: fn(Query) -> List<Text>) -> Text {
-  var transcript = ""
-  for seed in 0..10 {
-    report = verify(
-      priced_sizes(),
-      query => {
-        transcript.add("{query}\n")
-        engine(query)
-      },
-      Options { seed },
-    )
-
-    transcript.add("{without_marks(report)}\n")
-  }
-
-  codec.hex(sha256.sha256(transcript)).first_bytes(16)
-}
-
 // These are recorded with marking switched off, as those in seeds.tests are.
-expect digest(right_answer) == "67e1d530d7d8e5b9"
-expect digest(strict_answer) == "44c91f1a1b2e9774"
+expect digest(priced_sizes(), right_answer, seeds: 10) == "67e1d530d7d8e5b9"
+expect digest(priced_sizes(), strict_answer, seeds: 10) == "44c91f1a1b2e9774"

@@ -1,7 +1,6 @@
 // Engines that match more than they should, or loosely as they're declared to, on a sample that's
 // small enough to read.
 
-import ../addup { Options, Verdict, verify }
 import ../check { Check, Finding }
 import ../filter { Condition, Missing, Operator, Record, Value }
 import ../judge { Count }
@@ -10,6 +9,7 @@ import ../mark { Mark }
 import ../sample { Sample }
 import ../schema { Field, Schema }
 import ./engines { Engine }
+import ./helpers { verdict }
 
 fn item(id: Str, title: Str, price: F64, sale: Bool) -> Record {
   pairs: List<(Text, Value)> = [
@@ -48,10 +48,6 @@ fn shop_with(id: Str, name: Str, value: Value?) -> Sample {
   }
 
   Sample.new(shop().schema, held)
-}
-
-fn verdict(sample: Sample, engine: Engine, seed: Int) -> Verdict {
-  verify(sample, query => engine.run(query), Options { seed }).verdict()
 }
 
 fn lookup(name: Str, value: Value) -> Law { :lookup(name, :compare(:equal, value)) }

@@ -4,7 +4,7 @@ import ../addup {
   EmptyList, Field, Filter, Kind, Missing, Operator, Options, Query, Record, Sample, Schema, verify,
 }
 import ./engines { Engine }
-import ./runs { blames_only, numbered, put, report_on }
+import ./helpers { blames_only, numbered, put, report_on }
 
 fn shoes(missing: Missing) -> Sample {
   records = List.filled_by(41, n => {
@@ -71,7 +71,7 @@ test "an engine fails if it runs >= and <= on a list as `between`" {
     expect report.verdict() == :failed
   }
 
-  expect report_on(engine, seed).verdict() == :passed
+  expect report_on(engine, Options { seed }).verdict() == :passed
 }
 
 // Each list has one value, except that r5's has another that's `apart` above it.

@@ -6,7 +6,7 @@ import ../addup {
 }
 import ../draw { Drawer }
 import ./engines { Engine }
-import ./runs { numbered, put, report_on }
+import ./helpers { numbered, put, report_on }
 
 type Bound = Operator where it is not :equal | :not_equal
 type Slip = operator(asked: Bound, run: Operator) | swaps_bounds | backwards
@@ -34,7 +34,7 @@ fn Slip.on(self, field: Str, filter: Filter) -> Filter {
 }
 
 // The slip is only on the sample's first field.
-fn verdict(sample: Sample, slip: Slip, seed: Int) -> Verdict {
+fn verdict_with_slip(sample: Sample, slip: Slip, seed: Int) -> Verdict {
   engine = Engine { sample }
   report = verify(
     sample,
@@ -67,8 +67,8 @@ test "a wrong range on a list of dates fails" {
   sample = march(each(Missing.all))
   seed = each(0..20)
   slips: List<Slip> = [:operator(:greater, :at_least), :operator(:less, :at_most), :swaps_bounds]
-  for slip in slips { expect verdict(sample, slip, seed) == :failed }
-  expect report_on(Engine { sample }, seed).verdict() == :passed
+  for slip in slips { expect verdict_with_slip(sample, slip, seed) == :failed }
+  expect report_on(Engine { sample }, Options { seed }).verdict() == :passed
 }
 
 const sorted_name = Field { name: "name", kind: :text }
@@ -92,10 +92,11 @@ test "ranges that all run backwards fail on a text, unless it can't be sorted by
   run_as_written()
   missing = each(Missing.all)
   seed = each(0..20)
-  expect verdict(trees(sorted_name, missing), :backwards, seed) == :failed
-  expect verdict(trees(unsorted_name, missing), :backwards, seed) == :passed
-  expect verdict(trees(sorted_name, missing, :unsupported), :backwards, seed) == :passed
-  expect report_on(Engine { sample: trees(sorted_name, missing) }, seed).verdict() == :passed
+  expect verdict_with_slip(trees(sorted_name, missing), :backwards, seed) == :failed
+  expect verdict_with_slip(trees(unsorted_name, missing), :backwards, seed) == :passed
+  expect verdict_with_slip(trees(sorted_name, missing, :unsupported), :backwards, seed) == :passed
+  expect report_on(Engine { sample: trees(sorted_name, missing) }, Options { seed }).verdict()
+    == :passed
 }
 
 test "an engine may ignore case in a loose text's ranges, though it sorts by bytes" {
@@ -104,7 +105,7 @@ test "an engine may ignore case in a loose text's ranges, though it sorts by byt
   loose = Field { ..sorted_name, is_loose: true }
   sample = trees(loose, each(Missing.all), names: "ash Birch cedar Elm fir oak")
   engine = Engine { sample, ignores_case: true, sorts_exactly: true }
-  expect report_on(engine, each(0..20)).verdict() == :passed
+  expect report_on(engine, Options { seed: each(0..20) }).verdict() == :passed
 }
 
 // The whole's printed line, from an engine that returns nothing for a lone <=.
@@ -158,7 +159,7 @@ test "a range that's run as any other fails on every seed, however its field is 
   field = Field { name: "x", kind: each(Kind.int, Kind.float, Kind.text), shape }
   schema = Schema { fields: crowd(field), missing, sorting: :missing_last }
   expected: Verdict = if is_wrong(slip) { :failed } else { :passed }
-  expect verdict(Sample.new(schema, crowded(field)), slip, seed) == expected
+  expect verdict_with_slip(Sample.new(schema, crowded(field)), slip, seed) == expected
 }
 
 test "<= or >= that's run as = is caught by the edges, though it's right at one end" {

@@ -4,7 +4,7 @@ import ../addup {
   Direction, Field, Kind, Missing, Options, Order, Record, Sample, Schema, Shape, verify,
 }
 import ./engines { Engine }
-import ./runs { blames_only, marked_queries, numbered, put, report_on }
+import ./helpers { blames_only, marked_queries, numbered, put, report_on }
 
 const price = Field { name: "price", kind: :int }
 
@@ -31,7 +31,7 @@ test "a range index that has one price in the wrong place fails, and that record
 
   sample = prices(field, each(Missing.all), count)
   engine = Engine { sample, stale_in_ranges: priced(field, 7, stale) }
-  report = report_on(engine, each(0..20))
+  report = report_on(engine, Options { seed: each(0..20) })
   expect blames_only(report, "r7")
   expect report.findings.all(finding => not marked_queries(finding).is_empty())
 }
@@ -41,14 +41,15 @@ test "a sound range index passes" {
   run_as_written()
   field = each(price, Field { ..price, kind: :float }, Field { ..price, is_loose: true })
   sample = prices(field, each(Missing.all), each(200, 1000))
-  expect report_on(Engine { sample }, 0).verdict() == :passed
+  expect report_on(Engine { sample }).verdict() == :passed
 }
 
 test "an engine that rounds a loose price and its bounds passes" {
   set_time_limit(120s)
   run_as_written()
   sample = prices(Field { ..price, is_loose: true }, each(Missing.all), step: 3)
-  expect report_on(Engine { sample, rounds_to_tens: true }, each(0..20)).verdict() == :passed
+  expect report_on(Engine { sample, rounds_to_tens: true }, Options { seed: each(0..20) }).verdict()
+    == :passed
 }
 
 type Place = Int where 0 <= it < 200
@@ -67,7 +68,7 @@ test "any record is named if the ranges have it a quarter of the values or more 
   declared = Field { ..field, shape, is_loose }
   stale = priced(declared, place, 10 * ((place + shift) % 200) + 5)
   engine = Engine { sample: prices(declared, missing), stale_in_ranges: stale }
-  report = report_on(engine, seed)
+  report = report_on(engine, Options { seed })
   expect blames_only(report, "r{place}")
   expect is_loose or report.findings.all(finding => not marked_queries(finding).is_empty())
 }
@@ -114,7 +115,7 @@ test "an engine fails if its queries by price drop a record that its unsorted on
       .any(query => query.order is some(order) and order.field == "price")
   }
 
-  expect report_on(sound, seed).verdict() == :passed
+  expect report_on(sound, Options { seed }).verdict() == :passed
 }
 
 // Twelve records have a price, and take turns to have each of two values for the field, or none.
