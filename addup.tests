@@ -1,6 +1,6 @@
 import tasks
 import ./tests/engines { Bug, Engine }
-import ./tests/helpers { animals, report_on, schema }
+import ./tests/helpers { animals, ids_at_fault, report_on, schema }
 
 test "a correct engine passes, whatever order it returns ties and unordered results in" {
   sample = animals(each(Missing.all), each(Sorting.all))
@@ -225,11 +225,7 @@ test "an engine that stores a missing number as 0 is caught" {
   expect verify(sample, query => engine.run(query)).verdict() == :failed
 }
 
-fn ids_at_fault(found: Report) -> Set<Text> {
-  faults = found.findings.map(finding => finding.faults)
-  counts = faults.flat_map(each => each.missing + each.extra + each.repeated)
-  Set.of(counts.map(count => count.record.id))
-}
+fn blamed_in(found: Report) -> Set<Text> { Set.of(found.findings.flat_map(ids_at_fault)) }
 
 // Such an engine's answers all agree with one another, so only the sample can show it up.
 test "a record is named if the engine gained, lost or changed any one of its fields" (
@@ -256,13 +252,13 @@ test "a record is named if the engine gained, lost or changed any one of its fie
   // The animals have 33 different values.
   options = Options { seed, checks: 4 * 33, max_findings: 1 }
   engine = Engine { sample: Sample.new(sample.schema, held) }
-  expect ids_at_fault(verify(sample, query => engine.run(query), options)).keys() == changed
+  expect blamed_in(verify(sample, query => engine.run(query), options)).keys() == changed
 }
 
 test "a stray id in every result doesn't hide the record that an index has lost" {
   engine = Engine { sample: animals(), bug: :index_drops_a_record }
   found = verify(engine.sample, query => engine.run(query) + ["gone"], Options { checks: 200 })
-  expect ids_at_fault(found).keys() == ["r7"]
+  expect blamed_in(found).keys() == ["r7"]
 }
 
 test "a stray id in every result doesn't hide the records that are extra" {
@@ -285,7 +281,7 @@ test "a record that's lost partway through a run isn't merged with one that was 
   )
 
   expect found.findings.map(finding => finding.check.law) == [:unfiltered, :unfiltered]
-  expect ids_at_fault(found).keys() == ["r1", "r2"]
+  expect blamed_in(found).keys() == ["r1", "r2"]
 }
 
 test "records that no filter can tell apart give no evidence" {

@@ -1,19 +1,11 @@
 import sim
 import tasks
-import ./filter { Operator }
 import ./tests/engines { Bug, Engine }
-import ./tests/helpers { animals }
-
-fn age(operator: Operator, years: Int) -> Filter { :field("age", :compare(operator, :int(years))) }
+import ./tests/helpers { age, animals, finding_in }
 
 fn outcome(check: Check, bug: Bug? = none) -> Outcome {
   engine = Engine { sample: animals(), bug }
   check.run(engine.sample, query => engine.run(query))
-}
-
-fn finding(check: Check, bug: Bug) -> Finding {
-  :failed(found) = outcome(check, bug) else panic("the check passed")
-  found
 }
 
 fn worth(law: Law) -> Evidence? {
@@ -48,20 +40,21 @@ test "a record's copies count toward matching everything" {
 }
 
 test "a record that no query returns is missed by comparing with what was loaded" {
-  found = finding(Check { law: :unfiltered }, :scan_drops_a_record)
+  found = finding_in(outcome(Check { law: :unfiltered }, :scan_drops_a_record))
   expect found.whole.source == :sample and found.parts.map(part => part.size) == [39]
   expect found.faults.missing.map(count => count.record.id) == ["r7"]
 }
 
 test "a lookup has to find the records that were loaded with the value" {
-  found = finding(Check { law: :lookup("age", :compare(:equal, :int(9))) }, :index_drops_a_record)
+  check = Check { law: :lookup("age", :compare(:equal, :int(9))) }
+  found = finding_in(outcome(check, :index_drops_a_record))
   expect found.faults.missing.map(count => count.record.id) == ["r7"]
   expect "{found}".starts_with("The part should equal the whole.\n")
   expect worth(:lookup("age", :compare(:equal, :int(9)))) == :selective
 }
 
 test "a field has to be missing from just the records that were loaded without it" {
-  found = finding(Check { law: :absence("age") }, :zero_counts_as_missing)
+  found = finding_in(outcome(Check { law: :absence("age") }, :zero_counts_as_missing))
   expect found.whole.source == :engine and found.parts.map(part => part.source) == [:sample]
   expect found.faults.extra.map(count => count.record.id) == ["r2", "r28"]
   expect found.faults.missing.is_empty()
@@ -69,8 +62,8 @@ test "a field has to be missing from just the records that were loaded without i
 }
 
 test "a record that's both false and unknown is repeated" {
-  found =
-    finding(Check { law: :true_false_unknown(:everything, age(:less, 5)) }, :not_admits_missing)
+  check = Check { law: :true_false_unknown(:everything, age(:less, 5)) }
+  found = finding_in(outcome(check, :not_admits_missing))
   expect found.faults.missing.is_empty() and found.faults.repeated.size == 8
   expect found.faults.repeated.all(count => count.in_parts == [0, 1, 1])
 }
@@ -81,7 +74,7 @@ test "order matters only when the query asks for it" {
   expect outcome(Check { law }, :ignores_order) == :passed(:selective)
   expect outcome(Check { law, order }) == :passed(:selective)
 
-  found = finding(Check { law, order }, :ignores_order)
+  found = finding_in(outcome(Check { law, order }, :ignores_order))
   expect found.faults.is_empty()
   expect found.misordered.map(each => "{each.query.filter}") == ["age < 5", "not (age >= 5)"]
 }
@@ -108,7 +101,7 @@ test "a sorting compares a sorted answer with an unsorted one, whose order doesn
 
   expect outcome(check) == :passed(:selective)
 
-  found = finding(check, :sort_drops_missing)
+  found = finding_in(outcome(check, :sort_drops_missing))
   expect found.misordered.is_empty() and "{found}".starts_with("""
     The part should equal the whole.
       whole: age < 5  (15 returned)
@@ -215,24 +208,26 @@ test "an order's field is quoted as a filter's is" {
 }
 
 test "a finding prints its queries and the records at fault" {
-  expect "{finding(Check { law: :rewriting(age(:at_most, 9), :complement) }, :at_most_is_less)}"
-    == """
-      The part should equal the whole.
-        whole: age <= 9  (25 returned)  wrong: 2 too few
-        part 1: not (age > 9)  (27 returned)
-        missing: r7 \{age: 9, name: "heron", kg: 1.75, tame: false}: loaded 1, whole 0, parts 1
-        missing: r33 \{age: 9, name: "émeu", kg: 0}: loaded 1, whole 0, parts 1
-      """
+  check = Check { law: :rewriting(age(:at_most, 9), :complement) }
+  expect "{finding_in(outcome(check, :at_most_is_less))}" == """
+    The part should equal the whole.
+      whole: age <= 9  (25 returned)  wrong: 2 too few
+      part 1: not (age > 9)  (27 returned)
+      missing: r7 \{age: 9, name: "heron", kg: 1.75, tame: false}: loaded 1, whole 0, parts 1
+      missing: r33 \{age: 9, name: "émeu", kg: 0}: loaded 1, whole 0, parts 1
+    """
 }
 
 test "a finding prints foreign ids and inversions, and counts what it leaves out" {
   order = Order { field: "kg", direction: :ascending }
-  misordered = "{finding(Check { law: :unfiltered, order }, :ignores_order)}"
+  misordered = "{finding_in(outcome(Check { law: :unfiltered, order }, :ignores_order))}"
   expect misordered.contains("  out of order: r0 \{} came before r1 ")
   expect misordered.ends_with(" in true order by kg ascending")
 
-  foreign =
-    finding(Check { law: :rewriting(:is_missing("kg"), :repetition) }, :returns_a_deleted_id)
+  check = Check { law: :rewriting(:is_missing("kg"), :repetition) }
+  foreign = finding_in(outcome(check, :returns_a_deleted_id))
   expect "{foreign}".ends_with("  not in the sample: gone")
-  expect "{finding(Check { law: :unfiltered }, :returns_nothing)}".ends_with("  missing: 37 more")
+
+  emptied = finding_in(outcome(Check { law: :unfiltered }, :returns_nothing))
+  expect "{emptied}".ends_with("  missing: 37 more")
 }

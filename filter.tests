@@ -1,4 +1,4 @@
-fn age(operator: Operator, years: Int) -> Filter { :field("age", :compare(operator, :int(years))) }
+import ./tests/helpers { age }
 
 fn aged(years: Int) -> Record {
   Record { id: "a", fields: Map.of_pairs([("age", Value.int(years))]) }

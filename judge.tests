@@ -1,4 +1,5 @@
 import ./schema { Field, Schema }
+import ./tests/helpers { ids_of, letters }
 
 // Records a and b are loaded once, and d twice.
 fn loaded() -> Sample {
@@ -17,10 +18,6 @@ fn faults(relation: Relation, whole: Str, parts: [Str]) -> (Text, Text, Text) {
   expect found.extra.is_empty()
   (ids_of(found.missing), ids_of(found.repeated), found.foreign.join(""))
 }
-
-fn letters(word: Str) -> List<Text> { word.char_list().map(letter => "{letter}") }
-
-fn ids_of(counts: [Count]) -> Text { counts.map(count => count.record.id).join("") }
 
 test "results that add up have no faults, whatever their order" {
   expect faults(:partition, "abdd", ["dbd", "", "a"]) == ("", "", "")

@@ -1,7 +1,7 @@
 import ./addup { Missing, Options, Sorting }
 import ./draw { Drawer }
 import ./tests/engines { Bug, Engine }
-import ./tests/helpers { animals, report_on }
+import ./tests/helpers { animals, answers_in, report_on }
 
 // Some records are loaded twice or three times. Texts and floats are loose if `is_loose`.
 fn herd(missing: Missing, sorting: Sorting, is_loose: Bool, has_text_ranges: Bool) -> Sample {
@@ -34,7 +34,7 @@ test "a mark is the difference from a right engine's answer, whatever the bug" (
   sample = herd(missing, sorting, is_loose: false, has_text_ranges: sorting is not :unsupported)
   engine = Engine { sample, bug }
   for found in report_on(engine, Options { seed, checks: 30 }).findings {
-    answers = [found.whole] + found.parts
+    answers = answers_in(found)
     expect answers.any(answer => answer.mark is not none)
     for answer in answers {
       if answer.source is :sample {

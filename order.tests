@@ -1,6 +1,7 @@
 import tasks
 import ./filter { Value }
 import ./schema { EmptyList, Field, Schema }
+import ./tests/helpers { letters }
 
 // Records a and b tie at 1, c is 2, and m and n have no value.
 fn ranked(sorting: Sorting) -> Sample {
@@ -14,13 +15,12 @@ fn ranked(sorting: Sorting) -> Sample {
 }
 
 // Each letter is an id.
-fn inversion(sorting: Sorting, direction: Direction, letters: Str) -> Text? {
-  inversion_in(ranked(sorting), direction, letters)
+fn inversion(sorting: Sorting, direction: Direction, ids: Str) -> Text? {
+  inversion_in(ranked(sorting), direction, ids)
 }
 
-fn inversion_in(sample: Sample, direction: Direction, letters: Str) -> Text? {
-  ids = letters.char_list().map(letter => "{letter}")
-  found = try Order { field: "rank", direction }.first_inversion(sample, ids)
+fn inversion_in(sample: Sample, direction: Direction, ids: Str) -> Text? {
+  found = try Order { field: "rank", direction }.first_inversion(sample, letters(ids))
   found.earlier.id + found.later.id
 }
 
@@ -78,8 +78,8 @@ test "an empty list sorts with the missing, however it's declared" {
   direction = each(Direction.all)
   sample = listed(each(EmptyList.all), sorting)
   expect inversion_in(sample, direction, "eme") is none
-  expect ["en", "ne"].map(letters => inversion_in(sample, direction, letters) is none)
-    == ["ma", "am"].map(letters => inversion(sorting, direction, letters) is none)
+  expect ["en", "ne"].map(ids => inversion_in(sample, direction, ids) is none)
+    == ["ma", "am"].map(ids => inversion(sorting, direction, ids) is none)
 }
 
 type Turn = Int where 0 <= it < 3

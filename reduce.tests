@@ -1,11 +1,8 @@
 import tasks
-import ./filter { Operator }
 import ./order { Order }
 import ./schema { Schema }
 import ./tests/engines { Bug, Engine }
-import ./tests/helpers { animals }
-
-fn age(operator: Operator, years: Int) -> Filter { :field("age", :compare(operator, :int(years))) }
+import ./tests/helpers { age, animals, finding_in }
 
 // Surrounds a filter with conditions that have nothing to do with its bug.
 fn cluttered(filter: Filter) -> Filter {
@@ -15,7 +12,7 @@ fn cluttered(filter: Filter) -> Filter {
 
 fn reduced(check: Check, bug: Bug) -> Finding {
   engine = Engine { sample: animals(), bug }
-  :failed(finding) = check.run(engine.sample, query => engine.run(query)) else panic("it passed")
+  finding = finding_in(check.run(engine.sample, query => engine.run(query)))
   reduce(engine.sample, finding, query => engine.run(query))
 }
 
@@ -65,10 +62,12 @@ test "each kind of law is cut down, and keeps its order while that matters" {
 
   engine = Engine { sample: animals() }
   for (large, small) in cases {
-    :failed(finding) = Check { law: large, order: by_weight }.run(
-      engine.sample,
-      query => backward_if_bounded(engine, query),
-    ) else panic("it passed")
+    finding = finding_in(
+      Check { law: large, order: by_weight }.run(
+        engine.sample,
+        query => backward_if_bounded(engine, query),
+      )
+    )
     found = reduce(engine.sample, finding, query => backward_if_bounded(engine, query))
     expect found.check == Check { law: small, order: by_weight }
   }
@@ -132,7 +131,7 @@ test "a smaller check isn't tried if it needs a feature that the field lacks" {
   expect candidates(check).any(candidate => not candidate.is_supported(sample.schema))
 
   engine = Engine { sample }
-  :failed(finding) = check.run(sample, _ => ["gone"]) else panic("it passed")
+  finding = finding_in(check.run(sample, _ => ["gone"]))
   found = reduce(sample, finding, query => {
     expect sample.schema.supports(query.filter)
     engine.run(query)
@@ -145,7 +144,7 @@ test "a failure that doesn't happen again is kept as it was seen" {
   broken = Engine { sample: animals(), bug: :at_most_is_less }
   mended = Engine { sample: animals() }
   check = Check { law: :rewriting(cluttered(age(:at_most, 9)), :complement) }
-  :failed(finding) = check.run(animals(), query => broken.run(query)) else panic("it passed")
+  finding = finding_in(check.run(animals(), query => broken.run(query)))
   expect reduce(animals(), finding, query => mended.run(query)) == finding
 }
 

@@ -3,8 +3,8 @@
 import codec
 import sha256
 import ../addup {
-  Field, Finding, Kind, Missing, Options, Query, Record, Report, Sample, Schema, Sorting, Value,
-  Verdict, verify,
+  Answer, Check, Condition, Count, Field, Filter, Finding, Kind, Law, Missing, Operator, Options,
+  Outcome, Query, Record, Report, Sample, Schema, Sorting, Value, Verdict, verify,
 }
 import ./engines { Engine }
 
@@ -53,6 +53,44 @@ pub fn put(edit record: Record, field: Field, value: Value) {
   }
 }
 
+pub fn age(operator: Operator, years: Int) -> Filter {
+  :field("age", :compare(operator, :int(years)))
+}
+
+// Each kind of condition that suits the value.
+pub fn conditions_on(value: Value, other: Value) -> List<Condition> {
+  var conditions = Operator.all.map(operator => Condition.compare(operator, value))
+  conditions += [:between(value, other), :one_of([value, other])]
+  if value is :text(text) { conditions += [:starts_with(text), :contains(text)] }
+  conditions
+}
+
+// Small samples have ids of one letter, so that a word can stand for a list of them.
+pub fn letters(word: Str) -> List<Text> { word.char_list().map(letter => "{letter}") }
+
+pub fn ids_of(counts: [Count]) -> Text { counts.map(count => count.record.id).join("") }
+
+pub fn finding_in(take outcome: Outcome) -> Finding {
+  :failed(found) = outcome else panic("the check passed")
+  found
+}
+
+// What's found by an unsorted check that the engine is expected to fail.
+pub fn finding(sample: Sample, engine: Engine, law: Law) -> Finding {
+  finding_in(Check { law }.run(sample, query => engine.run(query)))
+}
+
+pub fn answers_in(found: Finding) -> List<Answer> { [found.whole] + found.parts }
+
+pub fn marked_queries(found: Finding) -> List<Query> {
+  answers_in(found).filter(answer => answer.mark is not none).map(answer => answer.query)
+}
+
+// The records that are missing, extra or repeated.
+pub fn ids_at_fault(found: Finding) -> List<Text> {
+  (found.faults.missing + found.faults.extra + found.faults.repeated).map(count => count.record.id)
+}
+
 pub fn report_on(engine: Engine, options: Options = Options {}) -> Report {
   verify(engine.sample, query => engine.run(query), options)
 }
@@ -65,15 +103,7 @@ pub fn verdict(sample: Sample, engine: Engine, seed: Int) -> Verdict {
 
 // Whether the run failed, and each finding lists just this record.
 pub fn blames_only(report: Report, id: Str) -> Bool {
-  report.verdict() == :failed and report.findings.all(finding => {
-    counts = finding.faults.missing + finding.faults.extra + finding.faults.repeated
-    counts.map(count => count.record.id) == [copy id]
-  })
-}
-
-pub fn marked_queries(finding: Finding) -> List<Query> {
-  answers = [finding.whole] + finding.parts
-  answers.filter(answer => answer.mark is not none).map(answer => answer.query)
+  report.verdict() == :failed and report.findings.all(found => ids_at_fault(found) == [copy id])
 }
 
 // A digest of every query that the engine is given on the first seeds, and of each report.
@@ -101,9 +131,9 @@ pub fn digest(
 }
 
 fn without_marks(take report: Report) -> Report {
-  for edit finding in report.findings {
-    finding.whole.mark = none
-    for edit part in finding.parts { part.mark = none }
+  for edit found in report.findings {
+    found.whole.mark = none
+    for edit part in found.parts { part.mark = none }
   }
 
   report

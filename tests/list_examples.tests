@@ -8,7 +8,7 @@ import ../addup {
 }
 import ../draw { Drawer }
 import ./engines { Engine, ListBug }
-import ./helpers { report_on, verdict }
+import ./helpers { finding, ids_of, report_on, verdict }
 
 fn item(id: Str, tags: [Str], sizes: [Int], price: Int) -> Record {
   var lists = Map<Text, List<Value>>()
@@ -153,17 +153,10 @@ test "a correct engine passes when it sorts, with the empty and the missing in e
   expect answers == if engine.is_reversed { ["abced", "acbed"] } else { ["abcde", "acbde"] }
 }
 
-fn finding(sample: Sample, engine: Engine, law: Law) -> Finding {
-  :failed(found) = Check { law }.run(sample, query => engine.run(query)) else panic("it passed")
-  found
-}
-
 // The ids that are missing, extra and repeated.
 fn faults(found: Finding) -> (Text, Text, Text) {
   (ids_of(found.faults.missing), ids_of(found.faults.extra), ids_of(found.faults.repeated))
 }
-
-fn ids_of(counts: [Count]) -> Text { counts.map(count => count.record.id).join("") }
 
 fn red_lookup() -> Law { :lookup("tags", :compare(:equal, :text("red"))) }
 

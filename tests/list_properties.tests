@@ -6,6 +6,7 @@ import ../addup {
 }
 import ../mark { mark }
 import ./engines { Engine }
+import ./helpers { conditions_on }
 
 // A record has a list of each kind, and one single value. They're all made from these numbers,
 // which are few so that they often tie.
@@ -116,12 +117,8 @@ test "an engine whose lists differ only as declared is never accused" (
 
 // Every law about one condition on the field.
 fn laws_on(name: Str, value: Value, other: Value) -> List<Law> {
-  var conditions = Operator.all.map(operator => Condition.compare(operator, value))
-  conditions += [:between(value, other), :one_of([value, other])]
-  if value is :text(text) { conditions += [:starts_with(text), :contains(text)] }
-
   var laws: List<Law> = [:absence(name), :around_value(:everything, name, value)]
-  for condition in conditions {
+  for condition in conditions_on(value, other) {
     laws += [:lookup(name, condition), :relaxing(name, condition, other)]
     laws.push(:true_false_unknown(:everything, :field(name, condition)))
     for rule in Rewrite.all { laws.push(:rewriting(:field(name, condition), rule)) }

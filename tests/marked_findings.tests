@@ -5,7 +5,7 @@ import ../addup {
   Value, verify,
 }
 import ./engines { Engine }
-import ./helpers { digest }
+import ./helpers { answers_in, digest, finding_in }
 
 fn item(id: Str, price: Int, sizes: [Int]) -> Record {
   lists: Map<Text, List<Value>> = Map.of_pairs([("sizes", sizes.map(size => Value.int(size)))])
@@ -32,15 +32,6 @@ fn strict_answer(query: Query) -> List<Text> {
   right_answer(Query { ..query, filter: :field(name, :compare(:less, value)) })
 }
 
-fn finding(
-  check: Check,
-  engine: fn(Query) -> List<Text>,
-  sample: Sample = priced_sizes(),
-) -> Finding {
-  :failed(found) = check.run(sample, engine) else panic("it passed")
-  found
-}
-
 // What follows the query on the whole's printed line, and on each part's.
 fn endings(found: Finding) -> List<Text> {
   "{found}".lines()[1..2 + found.parts.size].map(line => copy line[(line.find_last('(') else 0)..])
@@ -53,7 +44,7 @@ fn up_to_70() -> Check {
 }
 
 test "only the query that was answered wrongly is marked" {
-  found = finding(up_to_70(), strict_answer)
+  found = finding_in(up_to_70().run(priced_sizes(), strict_answer))
   expect found.whole.mark == Mark { too_few: 1 } and found.parts[0].mark is none
   expect "{found}" == """
     The whole should contain the part.
@@ -64,9 +55,9 @@ test "only the query that was answered wrongly is marked" {
 }
 
 test "a mark counts the records that the finding doesn't list" {
-  found = finding(up_to_70(), query => {
+  found = finding_in(up_to_70().run(priced_sizes(), query => {
     ids(if query.filter is :field(_, :between(_, _)) { "a b" } else { "a" })
-  })
+  }))
 
   expect endings(found) == ["(1 returned)  wrong: 2 too few", "(2 returned)  wrong: 1 too few"]
   expect found.faults.missing.map(count => count.record.id) == ["b"]
@@ -74,9 +65,11 @@ test "a mark counts the records that the finding doesn't list" {
 
 // Partitions the sample by the filter, with an engine that gives these ids for its negation.
 fn partitioned(filter: Filter, negated: [Text]) -> List<Text> {
-  endings(finding(Check { law: :true_false_unknown(:everything, filter) }, query => {
+  outcome = Check { law: :true_false_unknown(:everything, filter) }.run(priced_sizes(), query => {
     if query.filter is :negated(_) { negated } else { right_answer(query) }
-  }))
+  })
+
+  endings(finding_in(outcome))
 }
 
 test "a record of which the query is unknown is one too many" {
@@ -99,7 +92,7 @@ test "each absent copy counts, and so does each surplus or foreign one" {
   )
 
   check = Check { law: :lookup("price", :compare(:equal, :int(70))) }
-  found = finding(check, _ => ids(returned), priced_sizes(copies_of_b: 2))
+  found = finding_in(check.run(priced_sizes(copies_of_b: 2), _ => ids(returned)))
   expect endings(found) == [expected, "(2 loaded)"]
 }
 
@@ -115,7 +108,7 @@ test "an answer is marked as out of order, and the unsorted sample isn't" {
     ("c a d zz b", "(5 returned)  wrong: 1 too few, 1 too many, out of order"),
   )
 
-  expect endings(finding(by_price(:unfiltered), _ => ids(returned), sample))
+  expect endings(finding_in(by_price(:unfiltered).run(sample, _ => ids(returned))))
     == ["(5 loaded)", expected]
   expect by_price(:unfiltered).run(sample, _ => ids("c a b d e")) is :passed(_)
 }
@@ -125,10 +118,10 @@ test "a query that's asked twice is marked only where it was answered wrongly" {
   check = by_price(:rewriting(:field("price", :compare(:at_least, :int(70))), :commutation))
   wrong_turn = each(1, 2)
   var calls = 0
-  found = finding(check, _ => {
+  found = finding_in(check.run(priced_sizes(:missing_last), _ => {
     calls += 1
     ids(if calls == wrong_turn { "d b b" } else { "b d" })
-  }, priced_sizes(:missing_last))
+  }))
 
   wrong: Mark? = Mark { too_many: 1, is_out_of_order: true }
   expect found.whole.query == found.parts[0].query and calls == 2
@@ -143,7 +136,7 @@ test "a whole run marks just the lone <= in each finding" {
   report = verify(priced_sizes(), strict_answer, options)
   expect report.verdict() == :failed
   for found in report.findings {
-    answers = [found.whole] + found.parts
+    answers = answers_in(found)
     expect answers.any(answer => answer.mark is not none)
     for answer in answers {
       mark = answer.mark else continue

@@ -9,7 +9,7 @@ import ../mark { Mark }
 import ../sample { Sample }
 import ../schema { Field, Schema }
 import ./engines { Engine }
-import ./helpers { verdict }
+import ./helpers { answers_in, conditions_on, finding, finding_in, ids_of, verdict }
 
 fn item(id: Str, title: Str, price: F64, sale: Bool) -> Record {
   pairs: List<(Text, Value)> = [
@@ -52,17 +52,10 @@ fn shop_with(id: Str, name: Str, value: Value?) -> Sample {
 
 fn lookup(name: Str, value: Value) -> Law { :lookup(name, :compare(:equal, value)) }
 
-fn finding(sample: Sample, engine: Engine, law: Law) -> Finding {
-  :failed(found) = Check { law }.run(sample, query => engine.run(query)) else panic("it passed")
-  found
-}
-
 // Each letter is an id.
 fn missing_and_extra(found: Finding) -> (Text, Text) {
   (ids_of(found.faults.missing), ids_of(found.faults.extra))
 }
-
-fn ids_of(counts: [Count]) -> Text { counts.map(count => count.record.id).join("") }
 
 test "a stale index that lists a record as both true and false fails" {
   engine = Engine { sample: shop(), bug: :index_keeps_a_stale_flag }
@@ -150,13 +143,6 @@ test "a hand-made lookup of != doesn't ask a loose field for the records that it
   expect not is_accused(engine.sample, engine, law)
 }
 
-fn conditions_on(value: Value, other: Value) -> List<Condition> {
-  var conditions = Operator.all.map(operator => Condition.compare(operator, value))
-  conditions += [:between(value, other), :one_of([value, other])]
-  if value is :text(text) { conditions += [:starts_with(text), :contains(text)] }
-  conditions
-}
-
 test "no lookup of any condition accuses an engine that's right by what was declared" {
   missing = each(Missing.all)
   engine = each(
@@ -215,8 +201,7 @@ fn marks(engine: Engine, law: Law, whole: [Text]) -> List<Mark?> {
     if query.filter == replaced { whole } else { engine.run(query) }
   })
 
-  :failed(found) = outcome else panic("it passed")
-  ([found.whole] + found.parts).map(answer => answer.mark)
+  answers_in(finding_in(outcome)).map(answer => answer.mark)
 }
 
 test "a loose match isn't marked, but a lost exact one, a surplus copy and a missing field are" {

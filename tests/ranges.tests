@@ -6,7 +6,7 @@ import ../addup {
 }
 import ../draw { Drawer }
 import ./engines { Engine }
-import ./helpers { numbered, put, report_on }
+import ./helpers { finding_in, numbered, put, report_on }
 
 type Bound = Operator where it is not :equal | :not_equal
 type Slip = operator(asked: Bound, run: Operator) | swaps_bounds | backwards
@@ -115,8 +115,7 @@ fn whole_line(sample: Sample, law: Law) -> Text {
     if query.filter is :field(_, :compare(:at_most, _)) { [] } else { engine.run(query) }
   })
 
-  :failed(found) = outcome else panic("it passed")
-  "{found}".lines()[1]
+  "{finding_in(outcome)}".lines()[1]
 }
 
 test "a range on a text is looked up and marked exactly, unless it can't be sorted by" {
