@@ -65,6 +65,18 @@ pub fn conditions_on(value: Value, other: Value) -> List<Condition> {
   conditions
 }
 
+// Replaces the outermost parts of the filter for which `replacement` returns one.
+pub fn replace_parts(filter: Filter, replacement: fn(Filter) -> Filter?) -> Filter {
+  if replacement(filter) is some(replaced) { return replaced }
+
+  match filter {
+    :everything | :field(_, _) | :is_missing(_) => filter
+    :negated(inner) => :negated(replace_parts(inner, replacement))
+    :both(a, b) => :both(replace_parts(a, replacement), replace_parts(b, replacement))
+    :either(a, b) => :either(replace_parts(a, replacement), replace_parts(b, replacement))
+  }
+}
+
 // Small samples have ids of one letter, so that a word can stand for a list of them.
 pub fn letters(word: Str) -> List<Text> { word.char_list().map(letter => "{letter}") }
 

@@ -4,7 +4,7 @@ import ../addup {
   EmptyList, Field, Filter, Kind, Missing, Operator, Options, Query, Record, Sample, Schema, verify,
 }
 import ./engines { Engine }
-import ./helpers { blames_only, numbered, put, report_on }
+import ./helpers { blames_only, numbered, put, replace_parts, report_on }
 
 fn shoes(missing: Missing) -> Sample {
   records = List.filled_by(41, n => {
@@ -32,16 +32,10 @@ fn as_between(a: Filter, b: Filter) -> Filter? {
 }
 
 fn merged(filter: Filter, is_either_way: Bool) -> Filter {
-  match filter {
-    :everything | :field(_, _) | :is_missing(_) => filter
-    :negated(inner) => :negated(merged(inner, is_either_way))
-    :both(a, b) => {
-      if as_between(a, b) is some(range) { return range }
-      if is_either_way and as_between(b, a) is some(range) { return range }
-      :both(merged(a, is_either_way), merged(b, is_either_way))
-    }
-    :either(a, b) => :either(merged(a, is_either_way), merged(b, is_either_way))
-  }
+  replace_parts(filter, part => {
+    :both(a, b) = part else return none
+    as_between(a, b) else if is_either_way { as_between(b, a) } else { none }
+  })
 }
 
 test "merging the bounds 32 and 34 finds 12 of the 20 records" {

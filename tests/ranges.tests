@@ -6,7 +6,7 @@ import ../addup {
 }
 import ../draw { Drawer }
 import ./engines { Engine }
-import ./helpers { finding_in, numbered, put, report_on }
+import ./helpers { finding_in, numbered, put, replace_parts, report_on }
 
 type Bound = Operator where it is not :equal | :not_equal
 type Slip = operator(asked: Bound, run: Operator) | swaps_bounds | backwards
@@ -24,13 +24,10 @@ fn Slip.on_condition(self, condition: Condition) -> Condition {
 }
 
 fn Slip.on(self, field: Str, filter: Filter) -> Filter {
-  match filter {
-    :field(name, condition) if name == field => :field(name, @on_condition(condition))
-    :everything | :field(_, _) | :is_missing(_) => filter
-    :negated(inner) => :negated(@on(field, inner))
-    :both(a, b) => :both(@on(field, a), @on(field, b))
-    :either(a, b) => :either(@on(field, a), @on(field, b))
-  }
+  replace_parts(filter, part => {
+    :field(name, condition) = part else return none
+    if name == field { Filter.field(name, @on_condition(condition)) } else { none }
+  })
 }
 
 // The slip is only on the sample's first field.
