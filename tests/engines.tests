@@ -45,6 +45,8 @@ pub data Engine {
   sample: Sample,
   bug: Bug? = none,
   list_bug: ListBug? = none,
+  // The id of the record that's harmed by a bug which only affects one.
+  victim: Text = "r7",
   // What its ranges see in place of the record with this one's id.
   stale_in_ranges: Record? = none,
   is_reversed: Bool = false,
@@ -164,8 +166,8 @@ fn Engine.times_returned(self, filter: Filter, record: Record) -> Int {
   match (@bug, filter) {
     (some(:returns_nothing), _) => 0
     (some(:ignores_filter), _) => 1
-    (some(:scan_drops_a_record), _) if record.id == "r7" => 0
-    (some(:index_drops_a_record), :field("age", :compare(:equal, _))) if record.id == "r7" => 0
+    (some(:scan_drops_a_record), _) if record.id == @victim => 0
+    (some(:index_drops_a_record), :field("age", :compare(:equal, _))) if record.id == @victim => 0
     (some(:or_repeats_overlap), :either(a, b)) => {
       Int(@halves(a, record) == 2) + Int(@halves(b, record) == 2)
     }
@@ -190,7 +192,7 @@ fn Engine.halves(self, filter: Filter, record: Record) -> Int {
       2 * Int(@bug == :zero_counts_as_missing and value == :int(0))
     }
     // Every filter agrees with the wrong entry, so the results still add up.
-    :field("tame", condition) if @bug == :index_misfiles_a_record and record.id == "r7" => {
+    :field("tame", condition) if @bug == :index_misfiles_a_record and record.id == @victim => {
       2 * Int(@meets(:bool(true), condition))
     }
     // The record is listed under both true and false.
@@ -218,7 +220,7 @@ fn Engine.halves(self, filter: Filter, record: Record) -> Int {
 
 fn Engine.is_stale(self, record: Record, name: Str) -> Bool {
   @bug == :index_keeps_a_stale_flag
-    and record.id is "r7" | "b"
+    and record.id == @victim
     and record.fields.get(name) is some(:bool(_))
 }
 

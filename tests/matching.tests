@@ -57,14 +57,19 @@ fn missing_and_extra(found: Finding) -> (Text, Text) {
   (ids_of(found.faults.missing), ids_of(found.faults.extra))
 }
 
+// It lists b as both on sale and not.
+fn with_stale_flag(take sample: Sample) -> Engine {
+  Engine { sample, bug: :index_keeps_a_stale_flag, victim: "b" }
+}
+
 test "a stale index that lists a record as both true and false fails" {
-  engine = Engine { sample: shop(), bug: :index_keeps_a_stale_flag }
+  engine = with_stale_flag(shop())
   expect verdict(shop(), engine, each(0..10)) == :failed
   expect missing_and_extra(finding(shop(), engine, lookup("sale", :bool(true)))) == ("", "b")
 }
 
 test "a lookup with extra records says how to declare the field loose, which then works" {
-  engine = Engine { sample: shop(), bug: :index_keeps_a_stale_flag }
+  engine = with_stale_flag(shop())
   expect "{finding(shop(), engine, lookup("sale", :bool(true)))}" == """
     The part should equal the whole.
       whole: sale = true  (3 returned)  wrong: 1 too many
@@ -149,7 +154,7 @@ test "no lookup of any condition accuses an engine that's right by what was decl
     Engine { sample: shop(missing), orders_like_a_dictionary: true },
     Engine { sample: shop(missing, loose: "title"), ignores_case: true },
     Engine { sample: shop(missing, loose: "price"), ignores_fractions: true },
-    Engine { sample: shop(missing, loose: "sale"), bug: :index_keeps_a_stale_flag },
+    with_stale_flag(shop(missing, loose: "sale")),
   )
 
   name = each(engine.sample.schema.fields).name
