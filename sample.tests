@@ -19,6 +19,14 @@ test "a record that's loaded twice is returned twice" {
   expect sample.position("c") == 2 and sample.position("d") is none
 }
 
+test "0.0 and -0.0 are the same value, even in the copies of a record" {
+  weighed = [("a", 0.0), ("a", -0.0), ("b", -0.0), ("c", 1.5)]
+  sample = Sample.new(weights(), weighed.map(((id, kg)) => record(id, "kg", :float(kg))))
+  expect sample.size() == 4
+  expect sample.scan(:field("kg", :compare(:equal, :float(0.0)))) == ["a", "a", "b"]
+  expect sample.scan(:field("kg", :compare(:less, :float(0.0)))).is_empty()
+}
+
 test "a schema needs fields, each with a name of its own" {
   kg = Field { name: "kg", kind: :float }
   expect Sample.new(Schema { ..weights(), fields: [] }, []) fails :no_fields

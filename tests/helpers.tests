@@ -34,6 +34,22 @@ pub fn animals(missing: Missing = :unknown, sorting: Sorting = :missing_last) ->
   Sample.new(schema(missing, sorting), records) catch e { panic("{e}") }
 }
 
+// One record for each value, with the ids a, b, c and so on.
+pub fn lettered(field: Field, values: [Value], sorting: Sorting = :missing_last) -> Sample {
+  records = List.filled_by(values.size, at => {
+    Record { id: "{Char(u8('a' + at))}", fields: Map.of_pairs([(field.name, values[at])]) }
+  })
+
+  Sample.new(Schema { fields: [field], missing: :unknown, sorting }, records) catch e {
+    panic("{e}")
+  }
+}
+
+// The price is 10 in a, 20 in b and 30 in c.
+pub fn three_prices() -> Sample {
+  lettered(Field { name: "price", kind: :int }, [:int(10), :int(20), :int(30)])
+}
+
 // Apart from flags, the values of each kind are in the order of their numbers.
 pub fn numbered(kind: Kind, number: Int) -> Value {
   match kind {

@@ -6,7 +6,7 @@ import ../addup {
 }
 import ../draw { Drawer }
 import ./engines { Engine }
-import ./helpers { finding_in, numbered, put, replace_parts, report_on }
+import ./helpers { finding_in, lettered, numbered, put, replace_parts, report_on, three_prices }
 
 type Bound = Operator where it is not :equal | :not_equal
 type Slip = operator(asked: Bound, run: Operator) | swaps_bounds | backwards
@@ -172,4 +172,29 @@ test "<= or >= that's run as = is caught by the edges, though it's right at one 
     check.run(sample, query => engine.run(Query { filter: slip.on("x", query.filter) }))
       is :failed(_)
   })
+}
+
+// The printed queries that a right engine is asked in a run.
+fn asked_in(sample: Sample, options: Options) -> Set<Text> {
+  engine = Engine { sample }
+  var asked = Set<Text>()
+  _ = verify(sample, query => {
+    asked.add("{query}")
+    engine.run(query)
+  }, options)
+
+  asked
+}
+
+test "a run of 41 checks asks each kind of range at the ends of a field's values" {
+  asked = asked_in(three_prices(), Options { seed: each(0..20), checks: 41 })
+  for range in ["< 10", "<= 10", ">= 10", "> 30", ">= 30", "<= 30", "between 10 and 30"] {
+    expect asked.has("price {range}")
+  }
+}
+
+test "a run of 49 checks asks for a text as a prefix, with and without its first character" {
+  sample = lettered(sorted_name, [:text("ash"), :text("émeu")])
+  asked = asked_in(sample, Options { seed: each(0..20), checks: 49 })
+  expect asked.has(`name starts with "émeu"`) and asked.has(`name starts with "meu"`)
 }
