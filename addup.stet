@@ -8,6 +8,7 @@ must only panic explicitly
 import ./check
 import ./draw { Drawer }
 import ./filter
+import ./finding
 import ./judge
 import ./law
 import ./mark
@@ -55,11 +56,11 @@ pub type Query = check.Query
 pub type Check = check.Check
 pub type Outcome = check.Outcome
 pub type Evidence = check.Evidence
-pub type Finding = check.Finding
-pub type Source = check.Source
-pub type Answer = check.Answer
+pub type Finding = finding.Finding
+pub type Source = finding.Source
+pub type Answer = finding.Answer
 pub type Mark = mark.Mark
-pub type Misordered = check.Misordered
+pub type Misordered = finding.Misordered
 pub type Faults = judge.Faults
 pub type Count = judge.Count
 

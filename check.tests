@@ -206,28 +206,3 @@ test "an order's field is quoted as a filter's is" {
   order = Order { field: "last seen", direction: :ascending }
   expect "{Query { filter: :everything, order }}" == `true order by "last seen" ascending`
 }
-
-test "a finding prints its queries and the records at fault" {
-  check = Check { law: :rewriting(age(:at_most, 9), :complement) }
-  expect "{finding_in(outcome(check, :at_most_is_less))}" == """
-    The part should equal the whole.
-      whole: age <= 9  (25 returned)  wrong: 2 too few
-      part 1: not (age > 9)  (27 returned)
-      missing: r7 \{age: 9, name: "heron", kg: 1.75, tame: false}: loaded 1, whole 0, parts 1
-      missing: r33 \{age: 9, name: "émeu", kg: 0}: loaded 1, whole 0, parts 1
-    """
-}
-
-test "a finding prints foreign ids and inversions, and counts what it leaves out" {
-  order = Order { field: "kg", direction: :ascending }
-  misordered = "{finding_in(outcome(Check { law: :unfiltered, order }, :ignores_order))}"
-  expect misordered.contains("  out of order: r0 \{} came before r1 ")
-  expect misordered.ends_with(" in true order by kg ascending")
-
-  check = Check { law: :rewriting(:is_missing("kg"), :repetition) }
-  foreign = finding_in(outcome(check, :returns_a_deleted_id))
-  expect "{foreign}".ends_with("  not in the sample: gone")
-
-  emptied = finding_in(outcome(Check { law: :unfiltered }, :returns_nothing))
-  expect "{emptied}".ends_with("  missing: 37 more")
-}

@@ -1,7 +1,8 @@
 // Cuts a failed check down to a small one that the engine still fails.
 
-import ./check { Check, Finding, Query }
+import ./check { Check, Query }
 import ./filter { Condition, Filter }
+import ./finding { Finding }
 import ./law { Law }
 import ./rules { is_deserved, keeps_a_record, was_seen }
 import ./sample { Sample }

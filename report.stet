@@ -1,6 +1,7 @@
 // What a run found, and how much evidence it gathered.
 
-import ./check { Evidence, Finding }
+import ./check { Evidence }
+import ./finding { Finding }
 
 // Each check that was drawn is counted in just one of these.
 pub data Tally {

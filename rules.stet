@@ -3,8 +3,9 @@
 // A claim can't name the calls of the user's engine, so these speak of the calls of `check.fetch`,
 // and assume nothing of what those return. The engine may answer differently each time.
 
-import ./check { Answer, Check, Evidence, Finding, Misordered, Query, Source }
+import ./check { Check, Evidence, Query }
 import ./filter { Filter }
+import ./finding { Answer, Finding, Misordered, Source }
 import ./judge { Faults, names }
 import ./law { Group, Law, Relation }
 import ./mark { Mark }

@@ -3,8 +3,8 @@
 import sim
 import tasks
 import ../addup {
-  Check, Count, Direction, EmptyList, Field, Filter, Finding, Law, Missing, Operator, Options,
-  Order, Query, Record, Report, Sample, Schema, Value, verify,
+  Direction, EmptyList, Field, Filter, Finding, Law, Missing, Operator, Options, Order, Query,
+  Record, Sample, Schema, Value,
 }
 import ../draw { Drawer }
 import ./engines { Engine, ListBug }

@@ -1,8 +1,8 @@
 // Engines that are right about lists, whatever those hold and however they're declared.
 
 import ../addup {
-  Check, Condition, EmptyList, Field, Kind, Law, Missing, Operator, Options, Record, Rewrite,
-  Sample, Schema, Sorting, Value, verify,
+  Check, EmptyList, Field, Kind, Law, Missing, Options, Record, Rewrite, Sample, Schema, Sorting,
+  Value, verify,
 }
 import ../mark { mark }
 import ./engines { Engine }

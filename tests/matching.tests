@@ -1,13 +1,7 @@
 // Engines that match more than they should, or loosely as they're declared to, on a sample that's
 // small enough to read.
 
-import ../check { Check, Finding }
-import ../filter { Condition, Missing, Operator, Record, Value }
-import ../judge { Count }
-import ../law { Law }
-import ../mark { Mark }
-import ../sample { Sample }
-import ../schema { Field, Schema }
+import ../addup { Check, Field, Finding, Law, Mark, Missing, Record, Sample, Schema, Value }
 import ./engines { Engine }
 import ./helpers { answers_in, conditions_on, finding, finding_in, ids_of, verdict }
 

@@ -1,7 +1,35 @@
 // How a report and its findings print.
 
-import ../addup { Check, Field, Options, verify }
-import ./helpers { finding_in, lettered, letters, three_prices }
+import ../addup { Check, Field, Options, Order, verify }
+import ./engines { Engine }
+import ./helpers { age, animals, finding, finding_in, lettered, letters, three_prices }
+
+test "a finding prints its queries and the records at fault" {
+  engine = Engine { sample: animals(), bug: :at_most_is_less }
+  expect "{finding(engine.sample, engine, :rewriting(age(:at_most, 9), :complement))}" == """
+    The part should equal the whole.
+      whole: age <= 9  (25 returned)  wrong: 2 too few
+      part 1: not (age > 9)  (27 returned)
+      missing: r7 \{age: 9, name: "heron", kg: 1.75, tame: false}: loaded 1, whole 0, parts 1
+      missing: r33 \{age: 9, name: "émeu", kg: 0}: loaded 1, whole 0, parts 1
+    """
+}
+
+test "a finding prints foreign ids and inversions, and counts what it leaves out" {
+  sample = animals()
+  sorted = Check { law: :unfiltered, order: Order { field: "kg", direction: :ascending } }
+  unsorting = Engine { sample, bug: :ignores_order }
+  misordered = "{finding_in(sorted.run(sample, query => unsorting.run(query)))}"
+  expect misordered.contains("  out of order: r0 \{} came before r1 ")
+  expect misordered.ends_with(" in true order by kg ascending")
+
+  haunted = Engine { sample, bug: :returns_a_deleted_id }
+  foreign = finding(sample, haunted, :rewriting(:is_missing("kg"), :repetition))
+  expect "{foreign}".ends_with("  not in the sample: gone")
+
+  emptied = finding(sample, Engine { sample, bug: :returns_nothing }, :unfiltered)
+  expect "{emptied}".ends_with("  missing: 37 more")
+}
 
 test "a report on one check is in the singular, and three records are listed with no more" {
   lines = "{verify(three_prices(), _ => [], Options { checks: 1 })}".lines().map(line => copy line)
