@@ -22,8 +22,32 @@ pub data Query { filter: Filter, order: Order? = none }
 // Each of the law's queries asks for this order, except the whole of `:sorting`.
 pub data Check { law: Law, order: Order? = none }
 
-fn Check.whole_order(self) -> Order? {
-  if @law is :sorting(_) { none } else { @order }
+// One of a check's queries, and where its result comes from. It borrows the filter, which may be
+// large.
+type Request { filter: read Filter, order: Order?, source: Source }
+
+fn Request.query(self) -> Query { Query { filter: @filter, order: @order } }
+
+// All that the check asks, starting with the whole. `group` is that of its law.
+fn Check.requests(self, group: Group) -> List<Request> {
+  proved require group.are_parts_known == (@law is :lookup(_, _) | :absence(_))
+
+  claim result.size == 1 + group.parts.size
+  claim every at, request in result {
+    is_query_at(at, self, group, request.query(), request.source)
+  }
+
+  whole = Request {
+    filter: group.whole,
+    order: if @law is :sorting(_) { none } else { @order },
+    // What was loaded is known, so there's no need to take the engine's word for it.
+    source: if group.whole is :everything { :sample } else { :engine },
+  }
+
+  source: Source = if group.are_parts_known { :sample } else { :engine }
+  var requests: List<Request> = [whole]
+  for filter in group.parts { requests.push(Request { filter, order: @order, source }) }
+  requests
 }
 
 // What a check that passed is worth. An engine that ignored the filter would pass one whose leading
@@ -34,19 +58,29 @@ pub type Outcome = passed(Evidence) | failed(Finding)
 
 // Whether the schema allows every query that the check would make, and its results can be judged.
 pub fn Check.is_supported(self, schema: Schema) -> Bool {
-  group = @law.group(schema)
+  @is_supported_as(@law.group(schema), schema)
+}
+
+// Building a law's group copies its filters, so this is for callers that already have it.
+fn Check.is_supported_as(self, group: Group, schema: Schema) -> Bool {
   schema.supports(group.whole)
     and group.parts.all(part => schema.supports(part))
     and (@order.map(order => schema.can_sort_by(order.field)) else true)
     and not (@law is :lookup(name, condition) and not schema.can_look_up(name, condition))
 }
 
+// Whether the schema supports the check, and it doesn't just compare a query with itself.
+internal fn Check.is_usable(self, schema: Schema) -> Bool {
+  group = @law.group(schema)
+  is_trivial = @requests(group) is [whole, part] and whole == part
+  not is_trivial and @is_supported_as(group, schema)
+}
+
 // Checks have the same key if they make the same queries and ask the same of their results. A Check
 // can't be a key, as it may hold floats.
 pub fn Check.key(self, schema: Schema) -> Text {
   group = @law.group(schema)
-  var queries: List<Text> = ["{Query { filter: group.whole, order: @whole_order() }}"]
-  for filter in group.parts { queries.push("{Query { filter, order: @order }}") }
+  var queries = @requests(group).map(request => "{request.query()}")
   if group.relation is :equality { queries.sort() }
   "{group.relation} {queries.join(", ")}"
 }
@@ -103,27 +137,21 @@ pub fn Check.run<E>(self, sample: Sample, engine: fn(Query) -> List<Text> fails 
     }
   }
 
-  if not @is_supported(sample.schema) { panic("the schema doesn't support this check") }
-
   group = @law.group(sample.schema)
+  if not @is_supported_as(group, sample.schema) { panic("the schema doesn't support this check") }
+
   prove identical(group, due)
   prove is_exact(sample, @law) == (group.are_parts_known and group.relation is not :containment)
   var results = Results {}
-
-  // What was loaded is known, so there's no need to take the engine's word for it.
-  whole_source: Source = if group.whole is :everything { :sample } else { :engine }
-  results.add(sample, Query { filter: group.whole, order: @whole_order() }, whole_source, engine)
-
-  part_source: Source = if group.are_parts_known { :sample } else { :engine }
-  for at, filter in group.parts {
-    invariant results.ids.size == at + 1 and results.answers.size == at + 1
+  for at, request in @requests(group) {
+    invariant results.ids.size == at and results.answers.size == at
     invariant identical(results.ids, fetched()) and were_fetched(self, due, results.answers)
     invariant were_misordered(sample, results.misordered)
     invariant results.misordered.is_empty() == were_in_order(sample)
     invariant was_one_wrong(sample, results.answers) or results.are_right(sample)
-    invariant if group.are_parts_known and at > 0 { sample.is_right(group.whole, results.ids[1]) }
+    invariant if group.are_parts_known and at > 1 { sample.is_right(group.whole, results.ids[1]) }
 
-    results.add(sample, Query { filter, order: @order }, part_source, engine)
+    results.add(sample, request.query(), request.source, engine)
   }
 
   prove if results.are_right(sample) {

@@ -258,7 +258,6 @@ fn Drawer.lookup(self, column_at: Size, value_at: Size) -> Law {
 // supports. So the chance that this many fail is under 1 in 10^24.
 const most_tries = 200
 
-// Returns a check that the schema supports, and that doesn't just compare a query with itself.
 fn Drawer.random_check(edit self) -> Check {
   for _ in 0..most_tries {
     if not @sample.rows.is_empty() { @row = @rng.below(@sample.rows.size) }
@@ -266,17 +265,10 @@ fn Drawer.random_check(edit self) -> Check {
     law = @law() else continue
     is_sorted = law is :sorting(_) or @rng.chance(0.25)
     check = Check { law, order: if is_sorted { @order() } else { none } }
-    if @is_usable(check) { return check }
+    if check.is_usable(@sample.schema) { return check }
   }
 
   panic("every schema supports some of the checks that are drawn")
-}
-
-fn Drawer.is_usable(self, check: Check) -> Bool {
-  group = check.law.group(@sample.schema)
-  is_resorted = check.law is :sorting(_) and check.order is not none
-  (group.are_parts_known or is_resorted or group.parts != [group.whole])
-    and check.is_supported(@sample.schema)
 }
 
 fn Drawer.order(edit self) -> Order? {
@@ -312,7 +304,7 @@ fn Drawer.rewriting(edit self) -> Law? {
   rule = @pick(Rewrite.all)
   for _ in 0..10 {
     check = Check { law: :rewriting(@filter(), rule) }
-    if @is_usable(check) { return check.law }
+    if check.is_usable(@sample.schema) { return check.law }
   }
 
   none
