@@ -1,7 +1,7 @@
 // Filter trees, and what they mean under each treatment of missing values.
 
 import json
-import ./schema { Field, Schema, Sorting }
+import ./schema { Schema }
 
 pub type Value = int(Int) | float(F64) | text(Text) | bool(Bool)
 
@@ -85,6 +85,11 @@ table accepts(operator: Operator, found: Ordering) -> Bool {
   _          | _                  => false
 }
 
+// Whether the condition depends on the order of values.
+internal fn Condition.is_range(self) -> Bool {
+  self is :between(_, _) | :compare(:less | :at_most | :greater | :at_least, _)
+}
+
 pub fn Condition.is_met_by(self, value: Value) -> Bool {
   match self {
     :compare(operator, other) => accepts(operator, value.compare(other))
@@ -114,24 +119,24 @@ pub fn Condition.truth(self, value: Value?, missing: Missing) -> Truth {
   }
 }
 
-fn truth_of(holds: Bool) -> Truth {
+pub fn truth_of(holds: Bool) -> Truth {
   if holds { :yes } else { :no }
 }
 
-table negation(truth: Truth) -> Truth {
+pub table negation(truth: Truth) -> Truth {
   :yes     => :no
   :no      => :yes
   :unknown => :unknown
 }
 
-table conjunction(a: Truth, b: Truth) -> Truth {
+pub table conjunction(a: Truth, b: Truth) -> Truth {
   :no  | _    => :no
   _    | :no  => :no
   :yes | :yes => :yes
   _    | _    => :unknown
 }
 
-table disjunction(a: Truth, b: Truth) -> Truth {
+pub table disjunction(a: Truth, b: Truth) -> Truth {
   :yes | _    => :yes
   _    | :yes => :yes
   :no  | :no  => :no
@@ -164,58 +169,6 @@ pub fn Filter.truth_under(self, record: Record, schema: Schema) -> Truth {
 // Whether an engine should return the record, which it shouldn't if the answer is unknown.
 pub fn Filter.selects_under(self, record: Record, schema: Schema) -> Bool {
   @truth_under(record, schema) == :yes
-}
-
-// A loose field, or a range on a text that can't be sorted by, can leave a right engine a choice.
-// This is the nearest to true that it can find the filter if `is_upper`, and otherwise the nearest
-// to false.
-pub fn Filter.truth_bound(self, record: Record, schema: Schema, is_upper: Bool) -> Truth {
-  // A plain scan is always one of the right answers.
-  claim if is_upper {
-    is_at_most(@truth_under(record, schema), result)
-  } else {
-    is_at_most(result, @truth_under(record, schema))
-  }
-
-  match self {
-    :field(name, condition) if schema.field(name) is some(field) => {
-      if record.fields.get(name) is some(value) {
-        return truth_of(condition.bound(field, schema.sorting, value, is_upper))
-      }
-
-      values = schema.list_in(record, name) else return condition.truth(none, schema.missing)
-      truth_of(condition.list_bound(field, schema.sorting, values, is_upper))
-    }
-    :everything | :field(_, _) | :is_missing(_) => @truth_under(record, schema)
-    :negated(inner) => negation(inner.truth_bound(record, schema, not is_upper))
-    :both(a, b) => {
-      conjunction(a.truth_bound(record, schema, is_upper), b.truth_bound(record, schema, is_upper))
-    }
-    :either(a, b) => {
-      disjunction(a.truth_bound(record, schema, is_upper), b.truth_bound(record, schema, is_upper))
-    }
-  }
-}
-
-// False is below unknown, which is below true.
-pub spec fn is_at_most(a: Truth, b: Truth) -> Bool { a == b or a is :no or b is :yes }
-
-fn Condition.bound(self, field: Field, sorting: Sorting, value: Value, is_upper: Bool) -> Bool {
-  if field.settles(self, value, sorting) { @is_met_by(value) } else { is_upper }
-}
-
-fn Condition.list_bound(
-  self,
-  field: Field,
-  sorting: Sorting,
-  values: [Value],
-  is_upper: Bool,
-) -> Bool {
-  if self is :compare(:not_equal, _) {
-    values.all(value => @bound(field, sorting, value, is_upper))
-  } else {
-    values.any(value => @bound(field, sorting, value, is_upper))
-  }
 }
 
 // This and `selects` are for a record with no lists. They panic on any other, since only the schema

@@ -3,6 +3,7 @@
 import ./check { Query }
 import ./filter { Filter }
 import ./judge { count_rows }
+import ./leeway { Lean, leaning_truth }
 import ./proofs/counting { size_by_rows }
 import ./rules { is_mark_of, lacking, surplus }
 import ./sample { Row, Sample }
@@ -48,7 +49,8 @@ pub fn mark(sample: Sample, query: Query, ids: [Text]) -> Mark? {
 
 // Where the filter leaves the engine a choice about the record, its own choice is taken as right.
 fn copies_due(sample: Sample, filter: Filter, row: Row, was_returned: Bool) -> Int {
-  if filter.truth_bound(row.record, sample.schema, was_returned) is :yes { row.copies } else { 0 }
+  lean: Lean = if was_returned { :toward_true } else { :toward_false }
+  if leaning_truth(filter, row.record, sample.schema, lean) is :yes { row.copies } else { 0 }
 }
 
 pub Mark is Shown {

@@ -5,6 +5,7 @@ import ./check { Check, fetch }
 import ./filter { Condition, Filter, Operator, Ordering, Record, Value }
 import ./judge { judge, times_in }
 import ./law { Group, Law }
+import ./leeway { leaning_truth, settled_for }
 import ./mark { Mark }
 import ./order { Order }
 import ./proofs/counting { right_results_add_up }
@@ -190,8 +191,8 @@ spec fn is_plain(schema: Schema, filter: Filter) -> Bool {
 proof fn plain_leaves_no_choice(schema: Schema, filter: Filter, record: Record) {
   require is_plain(schema, filter)
 
-  claim filter.truth_bound(record, schema, false) == filter.truth_under(record, schema)
-  claim filter.truth_bound(record, schema, true) == filter.truth_under(record, schema)
+  claim leaning_truth(filter, record, schema, :toward_false) == filter.truth_under(record, schema)
+  claim leaning_truth(filter, record, schema, :toward_true) == filter.truth_under(record, schema)
 
   match filter {
     :everything | :field(_, _) | :is_missing(_) => {}
@@ -268,8 +269,8 @@ spec fn may_compare(
   seen == held.compare(asked) or (field.kind is :text and (field.is_loose or is_unsorted))
 }
 
-// The claims on marks share `Field.settles` with the code. This says, without it, that however a
-// right engine compares values, it agrees with a plain scan on each one that's called settled.
+// The claims on marks share `settled_for` and `Settled.has` with the code. This says, without them,
+// that however a right engine compares values, it agrees with a plain scan on each settled one.
 pub proof fn settled_values_leave_no_choice(
   field: Field,
   sorting: Sorting,
@@ -279,7 +280,7 @@ pub proof fn settled_values_leave_no_choice(
   finds_pattern: Bool,
 ) {
   require field.compares_with(held), field.supports(condition)
-  require field.settles(condition, held, sorting)
+  require settled_for(field, sorting, condition).has(held, condition)
   require every asked: Value {
     if field.compares_with(asked) { may_compare(field, sorting, held, asked, sees(asked)) }
   }

@@ -8,6 +8,7 @@ import ./filter { Filter }
 import ./finding { Answer, Finding, Misordered, Source }
 import ./judge { Faults, names }
 import ./law { Group, Law, Relation }
+import ./leeway { leaning_truth }
 import ./mark { Mark }
 import ./order { Order }
 import ./reduce
@@ -108,11 +109,11 @@ pub spec fn surplus(sample: Sample, filter: Filter, row: Row, ids: [Text]) -> In
 }
 
 pub spec fn must_select(sample: Sample, filter: Filter, row: Row) -> Bool {
-  filter.truth_bound(row.record, sample.schema, false) is :yes
+  leaning_truth(filter, row.record, sample.schema, :toward_false) is :yes
 }
 
 pub spec fn may_select(sample: Sample, filter: Filter, row: Row) -> Bool {
-  filter.truth_bound(row.record, sample.schema, true) is :yes
+  leaning_truth(filter, row.record, sample.schema, :toward_true) is :yes
 }
 
 // The engine was asked one of these queries, and returned the wrong records or the wrong order.

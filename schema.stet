@@ -1,6 +1,7 @@
 // The user's description of her fields, and of what her engine can do with them.
 
 import ./filter { Condition, Filter, Kind, Missing, Record, Value }
+import ./leeway { settled_for }
 
 // Something that not every engine offers on every field. `ranges` is <, <=, >, >= and between.
 pub type Feature = ranges | prefixes | substrings | sorting
@@ -48,11 +49,11 @@ pub fn Field.compares_with(self, value: Value) -> Bool {
 }
 
 pub fn Field.supports(self, condition: Condition) -> Bool {
+  if condition.is_range() and not @offers(:ranges) { return false }
+
   match condition {
-    :compare(operator, value) => {
-      @compares_with(value) and (operator is :equal | :not_equal or @offers(:ranges))
-    }
-    :between(low, high) => @compares_with(low) and @compares_with(high) and @offers(:ranges)
+    :compare(_, value) => @compares_with(value)
+    :between(low, high) => @compares_with(low) and @compares_with(high)
     // Engines disagree about an empty list, and many reject one.
     :one_of(choices) => not choices.is_empty() and choices.all(choice => @compares_with(choice))
     :starts_with(_) => @offers(:prefixes)
@@ -60,37 +61,8 @@ pub fn Field.supports(self, condition: Condition) -> Bool {
   }
 }
 
-fn Field.is_sortable(self, sorting: Sorting) -> Bool {
+internal fn Field.is_sortable(self, sorting: Sorting) -> Bool {
   sorting is not :unsupported and @offers(:sorting)
-}
-
-// Whether the engine's ranges may order the field's texts in their own way, and not by bytes.
-fn Field.has_own_order(self, sorting: Sorting) -> Bool {
-  @kind is :text and (@is_loose or not @is_sortable(sorting))
-}
-
-// Whether the sample shows which records the engine has to find. The more that a loose field takes
-// as equal, the less it finds by !=, < and >.
-fn Field.can_look_up(self, condition: Condition, sorting: Sorting) -> Bool {
-  match condition {
-    :compare(:equal, _) | :one_of(_) | :starts_with(_) | :contains(_) => true
-    :compare(:not_equal, _) => not @is_loose
-    :compare(:less | :greater, _) => not @has_own_order(sorting) and not @is_loose
-    :compare(:at_most | :at_least, _) | :between(_, _) => not @has_own_order(sorting)
-  }
-}
-
-// Whether every engine that's right by what was declared agrees if the value meets the condition.
-// In an engine's own order, a text is equal to itself, and that's all that is known.
-pub fn Field.settles(self, condition: Condition, value: Value, sorting: Sorting) -> Bool {
-  has_own_order = @has_own_order(sorting)
-  match condition {
-    :compare(:less | :at_most | :greater | :at_least, bound) if has_own_order => value == bound
-    :between(low, high) if has_own_order => value == low and value == high
-    _ if not @is_loose => true
-    :compare(:not_equal | :less | :greater, _) => not condition.is_met_by(value)
-    else => condition.is_met_by(value)
-  }
 }
 
 pub fn Schema.field(self, name: Str) -> read Field? {
@@ -123,8 +95,9 @@ pub fn Schema.supports(self, filter: Filter) -> Bool {
   }
 }
 
+// Whether the sample shows which records the engine has to find.
 pub fn Schema.can_look_up(self, name: Str, condition: Condition) -> Bool {
-  @field(name) is some(field) and field.can_look_up(condition, @sorting)
+  @field(name) is some(field) and settled_for(field, @sorting, condition).has_every_match
 }
 
 pub fn Schema.can_sort_by(self, name: Str) -> Bool {

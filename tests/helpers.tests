@@ -73,6 +73,12 @@ pub fn age(operator: Operator, years: Int) -> Filter {
   :field("age", :compare(operator, :int(years)))
 }
 
+pub fn aged(years: Int) -> Record {
+  Record { id: "a", fields: Map.of_pairs([("age", Value.int(years))]) }
+}
+
+pub fn ageless() -> Record { Record { id: "b", fields: Map() } }
+
 // Each kind of condition that suits the value.
 pub fn conditions_on(value: Value, other: Value) -> List<Condition> {
   var conditions = Operator.all.map(operator => Condition.compare(operator, value))
