@@ -2,23 +2,16 @@
 
 import random
 import ./check { Check }
+import ./draw/column { Column, column_of, just_above }
+import ./draw/edges { edge_checks }
 import ./filter { Condition, Filter, Operator, Value }
 import ./law { Law }
 import ./order { Direction, Order }
 import ./rewrite { Rewrite, comparison }
 import ./sample { Sample }
-import ./schema { Field, Schema }
+import ./schema { Schema }
 
 pub type Positive = Int where it >= 1
-
-// A field, and the different values that it has in the sample, from the least.
-type Column { field: Field, values: List<Value> } where values.size >= 1
-
-spec fn Column.is_of(self, sample: Sample) -> Bool {
-  sample.schema.field(@field.name) is some(field)
-    and field.kind == @field.kind
-    and every value in @values { @field.compares_with(value) }
-}
 
 spec fn are_places_in(columns: [Column], lookups: [(Size, Size)]) -> Bool {
   every lookup in lookups {
@@ -106,124 +99,6 @@ fn fixed_checks(schema: Schema) -> List<Check> {
   }
 
   checks
-}
-
-// These try the places at which a slip in a range or a prefix shows, since a field may get only a
-// few of the random checks. They're shuffled, as a run on a wide schema ends before they do.
-fn edge_checks(sample: Sample, columns: [Column], edit rng: random.Rng) -> List<Check> {
-  claim every check in result { check.is_supported(sample.schema) }
-
-  var laws = List<Law>()
-  for column in columns {
-    laws.append(lookups_at_ends(column) + prefix_lookups(column))
-    if rng.choice(gaps_in(sample, column.field.name)) is some(gap) {
-      laws.append(partitions_at(column.field.name, gap))
-    }
-  }
-
-  rng.shuffle(edit laws)
-  laws.map(law => Check { law }).filter(check => check.is_supported(sample.schema))
-}
-
-// A range that treats its bound wrongly, or runs backwards, gains or loses a record at one end.
-fn lookups_at_ends(column: Column) -> List<Law> {
-  least = column.values[0]
-  greatest = column.values[column.values.size - 1]
-  ranges: List<Condition> = [
-    :compare(:less, least),
-    :compare(:at_most, least),
-    :compare(:at_most, greatest),
-    :compare(:greater, greatest),
-    :compare(:at_least, greatest),
-    :compare(:at_least, least),
-    :between(least, greatest),
-  ]
-
-  ranges.map(range => Law.lookup(column.field.name, range))
-}
-
-// A text is a prefix of itself, but what follows its first character seldom is.
-fn prefix_lookups(column: Column) -> List<Law> {
-  some(:text(text)) = column.values.last() else return []
-  rest = text.last_bytes(max(text.size - 1, 0))
-  prefixes = [text[..], rest].filter(prefix => not prefix.is_empty())
-  prefixes.map(prefix => Law.lookup(column.field.name, :starts_with(prefix)))
-}
-
-// Two different values in one record's list, which has none between them.
-type Gap { low: Value, high: Value }
-
-// Returns just the gaps that have room for a bound, if any do. A narrower one needs a lower bound
-// that's above the upper, which an engine might not merge.
-fn gaps_in(sample: Sample, name: Str) -> List<Gap> {
-  var wide = List<Gap>(), narrow = List<Gap>()
-  for row in sample.rows {
-    list = row.record.lists.get(name) else continue
-    values = in_order(list)
-    for at in 1..values.size {
-      gap = Gap { low: values[at - 1], high: values[at] }
-      if inside(gap.low, gap.high) is none { narrow.push(gap) } else { wide.push(gap) }
-    }
-  }
-
-  if wide.is_empty() { narrow } else { wide }
-}
-
-// The gap's record meets the lower bounds with one value, and the upper ones with another. So an
-// engine drops it if it merges two bounds, and repeats it if it negates one by taking the opposite.
-fn partitions_at(name: Str, gap: Gap) -> List<Law> {
-  Gap { low, high } = gap
-  first = inside(low, high)
-  last = inside(first else low, high) else first
-  lowers = [comparison(name, :greater, low), comparison(name, :at_least, first else high)]
-  uppers = [comparison(name, :less, high), comparison(name, :at_most, last else low)]
-  partitions_by(lowers, uppers) + partitions_by(uppers, lowers)
-}
-
-// Each filter divides the whole sample, and then each of the scopes.
-fn partitions_by(filters: [Filter], scopes: [Filter]) -> List<Law> {
-  ([Filter.everything] + scopes).flat_map(scope => {
-    filters.map(filter => Law.true_false_unknown(scope, filter))
-  })
-}
-
-// A value that's above `low` and below `high`, if one is easy to find.
-fn inside(low: Value, high: Value) -> Value? {
-  value = just_above(low, high)
-  if low.compare(value) is :less and value.compare(high) is :less { value } else { none }
-}
-
-// The different values, from the least.
-fn in_order(take values: List<Value>) -> List<Value> {
-  values.sort_with((a, b) => a.compare(b) is :less)
-  values.dedup()
-  values
-}
-
-fn column_of(sample: Sample, field: Field) -> Column {
-  claim if sample.schema.field(field.name) is some(declared) and declared.kind == field.kind {
-    result.is_of(sample)
-  }
-
-  var values = sample.rows.filter_map(row => row.record.fields.get(field.name))
-  for row in sample.rows {
-    if row.record.lists.get(field.name) is some(list) { values.extend(list) }
-  }
-
-  values = in_order(values)
-
-  // An engine may have a shortcut for a field that's always missing, so that's tested too.
-  if values.is_empty() { values.push(placeholder(field)) }
-  Column { field, values }
-}
-
-fn placeholder(field: Field) -> Value {
-  match field.kind {
-    :int => :int(0)
-    :float => :float(0.0)
-    :text => :text("a")
-    :bool => :bool(false)
-  }
 }
 
 // An index may lose a record under just one value, which chance could take very long to hit. So
@@ -406,29 +281,6 @@ fn Drawer.value(edit self) -> Value {
     1 => column.values[last]
     2..=3 if at < last => just_above(column.values[at], column.values[at + 1])
     else => column.values[at]
-  }
-}
-
-// Returns a value that probably no record has. A number stays within the data's range, which the
-// engine is known to be able to hold.
-fn just_above(value: Value, next: Value) -> Value {
-  claim if value is :int(low) and next is :int(high) and low <= high {
-    result is :int(number) and low <= number <= high
-  }
-
-  claim if value is :float(low)
-      and next is :float(high)
-      and low.is_finite()
-      and high.is_finite()
-      and low <= high {
-    result is :float(number) and low <= number <= high
-  }
-
-  match (value, next) {
-    (:int(low), :int(high)) if low < high => :int(low + 1)
-    (:float(low), :float(high)) => :float((low / 2.0 + high / 2.0).clamp(low, high))
-    (:text(text), _) => :text(text + "a")
-    else => value
   }
 }
 

@@ -1,8 +1,8 @@
 import ./check { Query }
 import ./filter { Missing, Record }
 import ./law { Group }
-import ./schema { EmptyList, Schema, Sorting }
-import ./tests/helpers { animals }
+import ./schema { EmptyList, Field, Schema, Sorting }
+import ./tests/helpers { animals, lists_of }
 
 fn drawn(sample: Sample, seed: Int = 0, max_conditions: Positive = 4) -> List<Check> {
   var drawer = Drawer.new(sample, seed, max_conditions)
@@ -232,13 +232,6 @@ test "numbers come from the data or from its gaps, even at the ends of their ran
   expect Set.of(numbers) == Set.of([Int.min_value(), Int.min_value() + 1, 7, 8, Int.max_value()])
 }
 
-expect just_above(:float(-F64.max_value()), :float(F64.max_value())) == :float(0.0)
-
-expect just_above(:float(F64.max_value() / 2.0), :float(F64.max_value())) is :float(x)
-  and x.is_finite()
-
-expect just_above(:float(1.0), :float(2.0)) == :float(1.5)
-
 test "a float is never outside the data's range" (numbers: List<F64>, seed: Int) {
   finite = numbers.filter(number => number.is_finite()) + [1.5]
   sample = sample_of(Field { name: "x", kind: :float }, finite.map(number => Value.float(number)))
@@ -285,17 +278,6 @@ test "drawn checks have the same key just when they ask the same, whatever the f
   for at, group in groups {
     expect keys.find(keys[at]) == groups.find_where(other => asks_the_same(other, group))
   }
-}
-
-// Two records have two of the values each, and one has an empty list.
-fn lists_of(field: Field, values: [Value]) -> Sample {
-  records = List.filled_by(3, at => {
-    list = copy values[2 * at..min(2 * at + 2, values.size)]
-    Record { id: "{at}", fields: Map(), lists: Map.of_pairs([(field.name, list)]) }
-  })
-
-  listed = Field { ..field, shape: :list(empty: :present) }
-  Sample.new(Schema { fields: [listed], missing: :unknown }, records)
 }
 
 // The first word of each kind of condition that's looked up.
@@ -354,27 +336,6 @@ test "a list takes part in every law, and in every rewrite but that of `between`
   expect laws.any(law => law is :narrowing(_, _))
   expect laws.any(law => law is :widening(_, _))
   expect laws.any(law => law is :relaxing(_, _, _))
-}
-
-// The first part of each partition that's made at a gap.
-fn asked_at(low: Value, high: Value) -> List<Text> {
-  partitions_at("x", Gap { low, high }).map(law => "{law.group(with_unknowns).parts[0]}")
-}
-
-test "the bounds in a gap are in order if it has room for them, and otherwise at its ends" {
-  expect asked_at(:int(30), :int(36)).has("x >= 31 and x <= 32")
-  expect asked_at(:int(30), :int(32)).has("x >= 31 and x <= 31")
-  expect asked_at(:int(30), :int(31)).has("x >= 31 and x <= 30")
-  expect asked_at(:text("b"), :text("c")).has(`x >= "ba" and x <= "baa"`)
-  expect asked_at(:text("b"), :text("b1")).has(`x >= "b1" and x <= "b"`)
-}
-
-test "a gap is between neighbors in one list, and has room for a bound if any does" {
-  field = Field { name: "x", kind: :int }
-  expect gaps_in(lists_of(field, [:int(1), :int(2), :int(9), :int(5)]), "x")
-    == [Gap { low: :int(5), high: :int(9) }]
-  expect gaps_in(lists_of(field, [:int(2), :int(1), :int(9), :int(9)]), "x")
-    == [Gap { low: :int(1), high: :int(2) }]
 }
 
 test "a list that's empty everywhere is asked about a placeholder" {

@@ -50,6 +50,17 @@ pub fn three_prices() -> Sample {
   lettered(Field { name: "price", kind: :int }, [:int(10), :int(20), :int(30)])
 }
 
+// Two records have two of the values each, and one has an empty list.
+pub fn lists_of(field: Field, values: [Value]) -> Sample {
+  records = List.filled_by(3, at => {
+    list = copy values[2 * at..min(2 * at + 2, values.size)]
+    Record { id: "{at}", fields: Map(), lists: Map.of_pairs([(field.name, list)]) }
+  })
+
+  listed = Field { ..field, shape: :list(empty: :present) }
+  Sample.new(Schema { fields: [listed], missing: :unknown }, records) catch e { panic("{e}") }
+}
+
 // Apart from flags, the values of each kind are in the order of their numbers.
 pub fn numbered(kind: Kind, number: Int) -> Value {
   match kind {
