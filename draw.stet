@@ -4,6 +4,7 @@ import random
 import ./check { Check }
 import ./draw/column { Column, column_of, just_above }
 import ./draw/edges { edge_checks }
+import ./draw/lookups { Lookup, lookups_in_turn }
 import ./filter { Condition, Filter, Operator, Value }
 import ./law { Law }
 import ./order { Direction, Order }
@@ -13,79 +14,39 @@ import ./schema { Schema }
 
 pub type Positive = Int where it >= 1
 
-spec fn are_places_in(columns: [Column], lookups: [(Size, Size)]) -> Bool {
-  every lookup in lookups {
-    lookup.0 < columns.size and lookup.1 < columns[lookup.0].values.size
-  }
-}
-
-spec fn is_fixed_for(schema: Schema, check: Check) -> Bool {
-  (check.law is :unfiltered or (check.law is :absence(name) and schema.field(name) is not none))
-    and if check.order is some(order) { schema.can_sort_by(order.field) }
-}
-
 pub type Drawer {
   sample: read Sample,
-  columns: List<Column>,
+  columns: List<Frozen<Column>>,
   max_conditions: Positive,
   rng: random.Rng,
   drawn: Int = 0,
-  // The fixed checks that haven't been drawn yet, and then those of the edges, with the next one
-  // last.
-  fixed: List<Check>,
-  // The values that haven't been looked up yet, as places in `columns` and then in its `values`.
-  lookups: List<(Size, Size)>,
+  // The fixed checks and then the edges. This and `lookups` hold what's still to be drawn, with the
+  // next one last.
+  planned: List<Check>,
+  lookups: List<Lookup>,
   // One check's conditions often take their values from the same row, so that an `and` of them
   // matches something, and often test the same column, so that an engine is tempted to merge them.
   row: Int = 0,
   column: Size = 0,
 } where column < columns.size
-  claim are_places_in(@columns, @lookups)
   claim every each in @columns { each.is_of(@sample) }
-  claim every each in @fixed {
-    is_fixed_for(@sample.schema, each) or each.is_supported(@sample.schema)
-  }
+  claim every each in @lookups { each.column.is_of(@sample) }
 
 pub fn Drawer.new(sample: Sample, seed: Int, max_conditions: Positive) -> Drawer {
   claim identical(result.sample, sample)
 
-  columns = sample.schema.fields.map(field => column_of(sample, field))
+  columns = sample.schema.fields.map(field => Frozen.of(column_of(sample, field)))
   var rng = random.new(seed)
-  lookups = lookups_in_turn(columns, edit rng).reversed()
-  fixed = (fixed_checks(sample.schema) + edge_checks(sample, columns, edit rng)).reversed()
-  Drawer { sample, columns, max_conditions, rng, fixed, lookups }
-}
-
-// Each round has one value from every column that has any left, so that a column of serial numbers
-// can't crowd out a flag. The columns are shuffled too, as a run may end within the first round.
-fn lookups_in_turn(columns: [Column], edit rng: random.Rng) -> List<(Size, Size)> {
-  claim are_places_in(columns, result)
-
-  var queues = List<List<(Size, Size)>>(), rounds = 0
-  for column_at, column in columns {
-    invariant every queue in queues { are_places_in(columns, queue) }
-
-    var queue = List<(Size, Size)>()
-    for value_at in 0..column.values.size { queue.push((column_at, value_at)) }
-    rng.shuffle(edit queue)
-    rounds = max(rounds, queue.size)
-    queues.push(queue)
-  }
-
-  rng.shuffle(edit queues)
-  var lookups = List<(Size, Size)>()
-  for round in 0..rounds {
-    for queue in queues {
-      if queue.get(round) is some(lookup) { lookups.push(lookup) }
-    }
-  }
-
-  lookups
+  var lookups = lookups_in_turn(columns, edit rng)
+  lookups.reverse()
+  var planned = fixed_checks(sample.schema) + edge_checks(sample, columns, edit rng)
+  planned.reverse()
+  Drawer { sample, columns, max_conditions, rng, planned, lookups }
 }
 
 // These compare the engine with the sample, and don't depend on its values or on the seed.
 fn fixed_checks(schema: Schema) -> List<Check> {
-  claim every check in result { is_fixed_for(schema, check) }
+  claim every check in result { check.is_supported(schema) }
 
   var checks: List<Check> = [Check { law: :unfiltered }]
   for field in schema.fields { checks.push(Check { law: :absence(field.name) }) }
@@ -109,24 +70,18 @@ pub fn Drawer.check(edit self) -> Check {
   claim result.is_supported(@sample.schema) and identical(@sample, old @sample)
 
   @drawn += 1
-  if @drawn % 4 == 1 and @fixed.pop() is some(check) { return check }
-  if @drawn % 4 == 0 and @lookups.pop() is some((column_at, value_at)) {
-    return Check { law: @lookup(column_at, value_at) }
-  }
-
+  if @drawn % 4 == 1 and @next_planned() is some(check) { return check }
+  if @drawn % 4 == 0 and @lookups.pop() is some(lookup) { return lookup.check() }
   @random_check()
 }
 
-fn Drawer.lookup(self, column_at: Size, value_at: Size) -> Law {
-  proved require column_at < @columns.size and value_at < @columns[column_at].values.size
-
-  claim never panics
-
-  if @columns.get(column_at) is some(column) and column.values.get(value_at) is some(value) {
-    return :lookup(column.field.name, :compare(:equal, value))
+// The edges are planned for every field, whatever it lacks or leaves open, so some are skipped.
+fn Drawer.next_planned(edit self) -> Check? {
+  while @planned.pop() is some(check) {
+    if check.is_supported(@sample.schema) { return check }
   }
 
-  panic("each lookup is of a column's value")
+  none
 }
 
 // Of every 33 tries, 8 are a `true_false_unknown`, a `narrowing` or a `widening` that any schema

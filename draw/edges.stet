@@ -9,10 +9,9 @@ import ../rewrite { comparison }
 import ../sample { Sample }
 import ./column { Column, in_order, just_above }
 
-// They're shuffled, as a run on a wide schema ends before they do.
-pub fn edge_checks(sample: Sample, columns: [Column], edit rng: random.Rng) -> List<Check> {
-  claim every check in result { check.is_supported(sample.schema) }
-
+// The schema may not support them all. They're shuffled, as a run on a wide schema ends before they
+// do.
+pub fn edge_checks(sample: Sample, columns: [Frozen<Column>], edit rng: random.Rng) -> List<Check> {
   var laws = List<Law>()
   for column in columns {
     laws.append(lookups_at_ends(column) + prefix_lookups(column))
@@ -22,7 +21,7 @@ pub fn edge_checks(sample: Sample, columns: [Column], edit rng: random.Rng) -> L
   }
 
   rng.shuffle(edit laws)
-  laws.map(law => Check { law }).filter(check => check.is_supported(sample.schema))
+  laws.map(law => Check { law })
 }
 
 // A range that treats its bound wrongly, or runs backwards, gains or loses a record at one end.
