@@ -7,6 +7,7 @@ must only panic explicitly
 
 import ./check
 import ./draw { Drawer }
+import ./draw/chance
 import ./filter
 import ./finding
 import ./judge
@@ -67,7 +68,7 @@ pub type Count = judge.Count
 pub type Report = report.Report
 pub type Tally = report.Tally
 pub type Verdict = report.Verdict
-pub type Positive = draw.Positive
+pub type Positive = chance.Positive
 
 pub data Options {
   // The same seed, sample and options give the same checks.

@@ -1,6 +1,8 @@
 import ./check { Query }
-import ./filter { Missing, Record }
+import ./filter { Condition, Filter, Missing, Operator, Record, Value }
 import ./law { Group }
+import ./order { Direction }
+import ./rewrite { Rewrite }
 import ./schema { EmptyList, Field, Schema, Sorting }
 import ./tests/helpers { animals, lists_of }
 
