@@ -11,6 +11,29 @@ import ./column { Column, just_above }
 
 pub type Positive = Int where it >= 1
 
+// The kinds of check that are drawn, and each one's share of the tries. One that `always_fits` is
+// usable with any schema. Changing a share or the order of the rows changes every seed's checks.
+table Recipe         | share: Size | always_fits: Bool | is_always_sorted: Bool {
+  true_false_unknown | 6           | true              | false
+  around_value       | 2           | false             | false
+  narrowing          | 1           | true              | false
+  widening           | 1           | true              | false
+  relaxing           | 2           | false             | false
+  pattern_lookup     | 4           | false             | false
+  range_lookup       | 4           | false             | false
+  sorting            | 4           | false             | true
+  two_bounds         | 1           | false             | false
+  rewriting          | 8           | false             | false
+}
+
+// Each recipe, as many times as its share.
+const recipes_by_share: List<Recipe> =
+  Recipe.all.flat_map(recipe => List.filled(recipe.share, recipe))
+
+// The chance that none of this many tries always fits is under 1 in 10^24. A test works that out
+// from the table.
+const most_tries = 200
+
 pub type Chance {
   pub readonly sample: read Sample,
   columns: List<Frozen<Column>>,
@@ -33,18 +56,15 @@ pub fn Chance.new(
   Chance { sample, columns, max_conditions, rng }
 }
 
-// Of every 33 tries, 8 are a `true_false_unknown`, a `narrowing` or a `widening` that any schema
-// supports. So the chance that this many fail is under 1 in 10^24.
-const most_tries = 200
-
 pub fn Chance.check(edit self) -> Check {
   claim result.is_supported(@sample.schema) and identical(@sample, old @sample)
 
   for _ in 0..most_tries {
     if not @sample.rows.is_empty() { @row = @rng.below(@sample.rows.size) }
     @column = @rng.below(@columns.size)
-    law = @law() else continue
-    is_sorted = law is :sorting(_) or @rng.chance(0.25)
+    recipe = @pick(recipes_by_share)
+    law = @law(recipe) else continue
+    is_sorted = recipe.is_always_sorted or @rng.chance(0.25)
     check = Check { law, order: if is_sorted { @order() } else { none } }
     if check.is_usable(@sample.schema) { return check }
   }
@@ -58,25 +78,25 @@ fn Chance.order(edit self) -> Order? {
   Order { field: name, direction: @pick(Direction.all) }
 }
 
-fn Chance.law(edit self) -> Law? {
+fn Chance.law(edit self, recipe: Recipe) -> Law? {
   name = @columns[@column].field.name
-  match @rng.below(33) {
-    0..=5 => :true_false_unknown(@scope(), @filter())
-    6..=7 => {
+  match recipe {
+    :true_false_unknown => :true_false_unknown(@scope(), @filter())
+    :around_value => {
       value = @value()
       :around_value(@scope(), name, value)
     }
-    8 => :narrowing(@filter(), @filter())
-    9 => :widening(@filter(), @filter())
-    10..=11 => :relaxing(name, @condition(), @value())
-    12..=15 => {
+    :narrowing => :narrowing(@filter(), @filter())
+    :widening => :widening(@filter(), @filter())
+    :relaxing => :relaxing(name, @condition(), @value())
+    :pattern_lookup => {
       value = @value()
       :lookup(name, try @pattern(value))
     }
-    16..=19 => :lookup(name, @range())
-    20..=23 => :sorting(@filter())
-    24 => :true_false_unknown(@bound(), @bound())
-    else => @rewriting()
+    :range_lookup => :lookup(name, @range())
+    :sorting => :sorting(@filter())
+    :two_bounds => :true_false_unknown(@bound(), @bound())
+    :rewriting => @rewriting()
   }
 }
 
