@@ -26,7 +26,7 @@ pub fn Faults.is_empty(self) -> Bool {
 // A filter can't tell the copies of a record apart, so a query has to return all of them or none.
 fn is_partial(loaded: Int, returned: Int) -> Bool { 0 < returned < loaded }
 
-fn is_missing(relation: Relation, loaded: Int, in_whole: Int, in_parts: i128) -> Bool {
+fn is_one_side_short(relation: Relation, loaded: Int, in_whole: Int, in_parts: i128) -> Bool {
   whole_needs_it = in_whole > 0 or in_parts > 0
   parts_need_it = in_parts > 0 or (in_whole > 0 and relation is not :containment)
   (whole_needs_it and in_whole < loaded) or (parts_need_it and in_parts < loaded)
@@ -88,25 +88,25 @@ pub fn judge(sample: Sample, group: Group, whole: [Text], parts: [List<Text>]) -
     in_parts = part_times.sum(times => i128(times[position]))
     is_split = part_times.any(times => is_partial(row.copies, times[position]))
     prove is_extra(group, in_whole, in_parts) == came_unasked(group, row, whole, parts)
-    prove (is_split or is_missing(group.relation, row.copies, in_whole, in_parts))
+    prove (is_split or is_one_side_short(group.relation, row.copies, in_whole, in_parts))
       == is_unmatched(group.relation, row, whole, parts)
     prove is_repeated(row.copies, in_whole, in_parts) == came_too_often(row, whole, parts)
     prove every at, other in sample.rows { (other.record.id == row.record.id) == (at == position) }
     if is_extra(group, in_whole, in_parts) {
-      extra.push(count_of(row, in_whole, part_times.map(times => times[position])))
-    } else if is_split or is_missing(group.relation, row.copies, in_whole, in_parts) {
-      missing.push(count_of(row, in_whole, part_times.map(times => times[position])))
+      extra.push(counts_for(row, in_whole, part_times.map(times => times[position])))
+    } else if is_split or is_one_side_short(group.relation, row.copies, in_whole, in_parts) {
+      missing.push(counts_for(row, in_whole, part_times.map(times => times[position])))
     }
 
     if is_repeated(row.copies, in_whole, in_parts) {
-      repeated.push(count_of(row, in_whole, part_times.map(times => times[position])))
+      repeated.push(counts_for(row, in_whole, part_times.map(times => times[position])))
     }
   }
 
   Faults { missing, extra, repeated, foreign: foreign.keys() }
 }
 
-fn count_of(row: Row, in_whole: Int, take in_parts: List<Int>) -> Count {
+fn counts_for(row: Row, in_whole: Int, take in_parts: List<Int>) -> Count {
   Count { record: row.record, loaded: row.copies, in_whole, in_parts }
 }
 

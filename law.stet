@@ -199,7 +199,8 @@ fn relaxed(condition: Condition, toward: Value) -> Condition {
   }
 }
 
-// A bound on a text is never moved, because the engine may order that field's texts in its own way.
+// A bound on a text is never moved. One that's loose or can't be sorted by may have its own order,
+// and relaxing treats all texts alike.
 fn is_smaller_number(a: Value, b: Value) -> Bool {
   a is :int(_) | :float(_) and a.kind() == b.kind() and a.compare(b) is :less
 }

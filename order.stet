@@ -54,11 +54,7 @@ fn Order.leads(self, a: Value, b: Value) -> Bool {
   if @direction is :ascending { a.compare(b) is :less } else { b.compare(a) is :less }
 }
 
-// Whether `a` has to come before `b`.
-pub fn Order.puts_before(self, a: Record, b: Record, sorting: Sorting) -> Bool {
-  @puts_key_before(@key(a), @key(b), sorting)
-}
-
+// Whether a record with the key `a` has to come before one with `b`.
 fn Order.puts_key_before(self, a: read Value?, b: read Value?, sorting: Sorting) -> Bool {
   match (a, b) {
     (some(x), some(y)) => @leads(x, y)
@@ -135,16 +131,13 @@ pub spec fn Order.is_broken_by(self, sample: Sample, ids: [Text], inversion: Inv
 spec fn are_swapped(order: Order, sample: Sample, earlier: Text, later: Text) -> Bool {
   sample.position(earlier) is some(a)
     and sample.position(later) is some(b)
-    and belongs_before(
-      order,
-      sample.schema.sorting,
-      order.key(sample.rows[b].record),
-      order.key(sample.rows[a].record),
-    )
+    and belongs_before(order, sample.schema.sorting, sample.rows[b].record, sample.rows[a].record)
 }
 
 // Says what each kind of sorting means, without the table that the code uses.
-spec fn belongs_before(order: Order, sorting: Sorting, a: Value?, b: Value?) -> Bool {
+pub spec fn belongs_before(order: Order, sorting: Sorting, first: Record, second: Record) -> Bool {
+  a = order.key(first)
+  b = order.key(second)
   (lower, higher) = if order.direction is :ascending { (a, b) } else { (b, a) }
   if lower is some(x) and higher is some(y) { return x.compare(y) is :less }
 

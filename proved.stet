@@ -4,25 +4,13 @@ import ./addup { Options, Query, Report, verify }
 import ./check { Check, fetch }
 import ./filter { Condition, Filter, Operator, Ordering, Record, Value }
 import ./judge { judge, times_in }
-import ./law { Group, Law }
+import ./law { Group }
 import ./leeway { leaning_truth, settled_for }
 import ./mark { Mark }
-import ./order { Order }
-import ./proofs/counting { right_results_add_up }
+import ./order { Order, belongs_before }
 import ./rules { is_in_order, is_mark_of, may_select, must_select }
 import ./sample { Sample }
 import ./schema { Field, Schema, Sorting }
-
-pub proof fn right_results_pass(sample: Sample, law: Law, whole: [Text], parts: [List<Text>]) {
-  spec group = law.group(sample.schema)
-
-  require sample.is_right(group.whole, whole), parts.size == group.parts.size
-  require every at, ids in parts { sample.is_right(group.parts[at], ids) }
-
-  claim judge(sample, group, whole, parts).is_empty()
-
-  right_results_add_up(sample, group, whole, parts)
-}
 
 // Whatever the ids are, results that pass have each one equally often on both sides, or for
 // containment, no more often in the part. Each query has all of a record's copies or none.
@@ -168,8 +156,8 @@ pub proof fn rearranging_keeps_order(
     every value in values { not (value is :float(number) and number.is_nan()) }
   }
 
-  claim order.puts_before(a, other, sorting) == order.puts_before(b, other, sorting)
-  claim order.puts_before(other, a, sorting) == order.puts_before(other, b, sorting)
+  claim belongs_before(order, sorting, a, other) == belongs_before(order, sorting, b, other)
+  claim belongs_before(order, sorting, other, a) == belongs_before(order, sorting, other, b)
 }
 
 // The filter has no condition on a loose field and no range on a text that can't be sorted by, so

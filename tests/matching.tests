@@ -14,6 +14,7 @@ fn item(id: Str, title: Str, price: F64, sale: Bool) -> Record {
   Record { id, fields: Map.of_pairs(pairs) }
 }
 
+// It declares no sorting, so its titles may have their own order.
 fn shop(missing: Missing = :unknown, loose: Str? = none) -> Sample {
   fields: List<Field> = [
     Field { name: "title", kind: :text, is_loose: loose == "title" },
@@ -121,9 +122,28 @@ test "a lookup on a loose field still has to find the loaded records" {
   expect "{found}".starts_with("The whole should contain the part.\n")
 }
 
-test "an engine that matches texts exactly may order them in its own way" {
-  engine = Engine { sample: shop(), orders_like_a_dictionary: true }
-  expect verdict(shop(), engine, each(0..10)) == :passed
+// Only a text that's loose or can't be sorted by may have its own order. This title is exact, and
+// can't be sorted by, because either the engine doesn't sort or the field lacks that.
+fn unsortable_titles() -> Sample {
+  var schema = copy shop().schema
+  if each(false, true) {
+    schema.sorting = :missing_last
+    schema.fields[0].lacks = [:sorting]
+  }
+
+  Sample.new(schema, shop().rows.map(row => row.record))
+}
+
+test "an engine may order a text in its own way if it can't be sorted by" {
+  engine = Engine { sample: unsortable_titles(), orders_like_a_dictionary: true }
+  expect verdict(engine.sample, engine, each(0..10)) == :passed
+}
+
+test "an engine's own order of a text's ranges fails if it can be sorted by" {
+  schema = Schema { ..shop().schema, sorting: :missing_last }
+  sample = Sample.new(schema, shop().rows.map(row => row.record))
+  engine = Engine { sample, orders_like_a_dictionary: true, sorts_exactly: true }
+  expect verdict(sample, engine, each(0..10)) == :failed
 }
 
 fn is_accused(sample: Sample, engine: Engine, law: Law) -> Bool {
@@ -131,9 +151,9 @@ fn is_accused(sample: Sample, engine: Engine, law: Law) -> Bool {
   check.is_supported(sample.schema) and check.run(sample, query => engine.run(query)) is :failed(_)
 }
 
-test "a hand-made lookup of a range doesn't hold an engine to the order of bytes" {
-  engine = Engine { sample: shop(), orders_like_a_dictionary: true }
-  expect not is_accused(shop(), engine, :lookup("title", :compare(:less, :text("desk"))))
+test "a hand-made lookup doesn't hold a text that can't be sorted by to the order of bytes" {
+  engine = Engine { sample: unsortable_titles(), orders_like_a_dictionary: true }
+  expect not is_accused(engine.sample, engine, :lookup("title", :compare(:less, :text("desk"))))
 }
 
 test "a hand-made lookup of != doesn't ask a loose field for the records that it takes as equal" {
@@ -218,8 +238,8 @@ test "an answer with some copies of a loose match lacks the rest" {
     == [Mark { too_few: 2 }, none]
 }
 
-test "a range on a text is marked for the text that it names, and for no order of the others" {
-  engine = Engine { sample: shop(), orders_like_a_dictionary: each(false, true) }
+test "a range on a text that can't be sorted by is marked only for the text that it names" {
+  engine = Engine { sample: unsortable_titles(), orders_like_a_dictionary: each(false, true) }
   law = Law.rewriting(:field("title", :compare(:at_most, :text("lamp oak"))), :complement)
   expect marks(engine, law, ["d"]) == [Mark { too_few: 1 }, none]
 
