@@ -24,12 +24,10 @@ The sample:
 - An empty sample is accepted, and a correct engine's run on it is inconclusive.
 
 The checks:
-- The engine is never given an empty list of values, an empty prefix or substring, a range on a Bool, a NaN, or a number outside the range that the field has in the data. A field with no values, because it's missing or empty everywhere, is asked about 0, "a" or false.
+- The engine is never given an empty list of values, an empty prefix or substring, a range on a Bool or a NaN. A field with no values, because it's missing or empty everywhere, is asked about 0, "a" or false.
 - The seed sets the order in which the fields take their turns at lookups, so a run with fewer lookups than fields doesn't always leave out the same ones.
-- A check's queries all have its order, except that the whole of `:sorting` has none.
 - A check is a repeat, and isn't run, if an earlier one made the same queries with the same sorting, and expected the same relation of them.
 - A check matched nothing if its first part is empty. It matched everything if it's a partition whose first part is the whole, or another check whose whole is the entire sample.
-- If the engine's function fails, `verify` fails in the same way, and returns no report.
 
 Findings:
 - If a query returns only some of a record's copies, the record is reported as missing unless it's extra, even when another part has the rest. Nothing is extra on a loose field, so there it's missing even if it doesn't meet the lookup.

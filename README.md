@@ -1,11 +1,15 @@
 # addup
 
-Finds the rows that a search or filtering engine drops, repeats or wrongly returns. You describe your fields, give it the records that you've loaded, and supply a function that runs a filter tree on your engine. It builds related queries from the values in your data, and checks that their results partition, contain or equal one another, including when fields are missing.
+This package tests a search or filtering engine, and finds the records that it drops, repeats or wrongly returns. An engine with indexes and shortcuts can lose a record without anyone noticing, since each answer looks plausible by itself. So the package asks related queries, built from the values in your data, and checks that their answers add up. For example, the records where a filter is true, false and unknown have to make up the whole sample. When they don't, it reports a small query that went wrong and the records concerned.
 
-Add it to your project with `stet add PATH/TO/THIS/FOLDER local/addup`, and then:
+## Test your engine
+1. Add the package to your project with `stet add PATH/TO/THIS/FOLDER local/addup`.
+2. Describe your fields in a `Schema`, and say [how your engine treats a missing one](#describing-your-engine). If a field is meant to match more than the exact value, as when the engine ignores case, declare it *loose*.
+3. Load some varied records into your engine, with each field missing from a few, and list the same ones in a `Sample`. The engine must hold no others.
+4. Call `verify` with a function that runs a [`Query`](#the-queries) on your engine and returns the ids that it finds.
 
 ```stet
-import local/addup { Field, Query, Record, Sample, Schema, Value, verify }
+import local/addup { Field, Options, Query, Record, Sample, Schema, Value, verify }
 
 fn book(id: Str, year: Int?) -> Record {
   var fields = Map<Text, Value>()
@@ -25,25 +29,71 @@ fn search(sample: Sample, query: Query) -> List<Text> {
 fn main() -> u8 {
   schema = Schema { fields: [Field { name: "year", kind: :int }], missing: :unknown }
   sample = Sample.new(schema, [book("emma", 1815), book("dune", 1965), book("beowulf", none)])
-  report = verify(sample, query => search(sample, query))
+  report = verify(sample, query => search(sample, query), Options { max_findings: 2 })
   Console.print("{report}")
   if report.verdict() is :passed { 0 } else { 1 }
 }
 ```
 
-That prints a tally, and then findings such as this one, where a [mark](#reading-a-mark) shows which query was answered wrongly:
+That program prints:
 
-```
+```text
+failed: 2 findings in 25 checks
+  17 selective, 2 matched everything, 3 matched nothing, 1 repeats, 2 failed
+
+The part should equal the whole.
+  whole: year <= 1815  (0 returned)  wrong: 1 too few
+  part 1: year <= 1815  (1 loaded)
+  missing: emma {year: 1815}: loaded 1, whole 0, parts 1
+
 The part should equal the whole.
   whole: year <= 1965  (1 returned)  wrong: 1 too few
   part 1: year <= 1965  (2 loaded)
   missing: dune {year: 1965}: loaded 1, whole 0, parts 1
 ```
 
-demo/main.stet tests a small engine that walks the trees itself. test/sqlite.stet turns them into SQL, and finds the row that a damaged SQLite index has lost.
+A *check* is a group of queries, made of a whole and its parts, and a *finding* is a check that failed. In the first finding, the engine returned nothing for `year <= 1815`, though emma was loaded with that year. The words after `wrong:` are a [mark](#reading-a-mark), which shows the query to take to the engine's author.
 
-## Describing your engine
-The engine must hold just the sample's records. A record is an id and its fields, which are `:int`, `:float`, `:text` or `:bool`, or [lists](#fields-that-hold-lists) of one of those. Leave out a field that's missing. Make the sample varied, with each field missing from some records.
+The verdict is `:passed`, `:failed` or `:inconclusive`. A query that matches everything or nothing shows little, so only the *selective* checks count as evidence, and a run with none of those and no findings is inconclusive.
+
+Run it again after each fix, because a lost record can hide a wrong order until it's mended. Each failure is cut down by asking more queries, so a run in which many checks fail can take a few times as long as one that passes.
+
+For larger examples, demo/main.stet tests a small engine that walks the filters itself, and test/sqlite.stet turns them into SQL and finds the row that a damaged SQLite index has lost.
+
+## What's proved and what's only tested
+An answer is *right* if it has just the records that meet the query, each as often as it was loaded, and is in order if the query asks for that. Here that means matching exactly, and ordering texts by their bytes. These are proved for every sample and every engine:
+
+- An engine whose answers are all right gets no findings.
+- Each finding comes from a check that was really run, in which one of the engine's answers wasn't right. If any check fails, so does the run.
+- The queries of a check really do have to add up, under every treatment of missing values and empty lists.
+- A finding lists exactly the records that its check lost or repeated, with duplicates counted.
+- A right answer is never marked. A mark's numbers are exact, unless the query has a loose field or a range on a text that can't be sorted by.
+- A run only passes if some check matched some of the records and not others.
+
+It's only tested that a run catches a wrong engine, and that it passes one that's loose or has its own order of texts as you declared. So are the choice of checks, the printing, and the definitions of `between`, `:one_of`, prefixes, substrings, `not`, `and` and `or` on which the proofs rest. The tests use a separately written engine, both as it is and with each of 30 planted bugs, 9 of them about lists. They give it stale indexes, wrong ranges and merged bounds too, and also use SQLite, without lists. [The proofs in detail](#the-proofs-in-detail) has the full account.
+
+## How a wrong engine can pass
+A pass is evidence about your engine and not a proof, since the checks are a random selection.
+
+**A run may not reach the fault.** Asking for [more checks](#options) helps with these.
+- The engine may be wrong about a value that was never searched for. The report doesn't say how many values those were.
+- Most prefixes, substrings and ranges are chosen at random. So a run may miss a range index that has one record near its right place, among many values.
+- On long texts, short substrings are seldom tried. An engine that found none under three characters failed on 17 of 20 seeds with texts of 200 characters, and on 3 with texts of 2,000.
+- With more than about 10 list fields or 20 others, a default run ends before it has tried ranges at the ends of every field's values. With 100 sortable fields, it never tries the last fields' unfiltered orders. The report doesn't say so.
+- One wrong value in one order's index is harder to catch the more fields there are. On the tests' four fields, a default run missed a wrong flag on 1 seed in 500, and a wrong text on 45, or on 149 if only one direction had it.
+- A shortcut for one rare shape of filter, such as `p or not p`, is often missed.
+
+**Some queries are never asked.** No `:one_of` is long, no drawn `between` on a number is reversed, and no number is beyond the data's range.
+
+**Your schema may allow the wrong answer.**
+- The engine may match too much on a loose field, so a stale index there can pass.
+- On a text that's loose or can't be sorted by, ranges are never compared with the sample. There, ranges that all run backwards pass, and a range index that has one record in the wrong place often does. On a list of such texts, so can `>` run as `>=`, `<` run as `<=`, and a `between` with its bounds swapped.
+- On a loose number, `<` and `>` aren't compared with the sample, and the other ranges may match too much. So on a list of those, `>` run as `>=` and `<` run as `<=` can pass too.
+
+## Reference
+
+### Describing your engine
+A record is an id and its fields, which are `:int`, `:float`, `:text` or `:bool`, or [lists](#fields-that-hold-lists) of one of those. Leave out a field that's missing.
 
 | `Schema.missing` | A condition on a missing field is |
 |-|-|
@@ -53,11 +103,11 @@ The engine must hold just the sample's records. A record is an id and its fields
 
 Queries ask for an order only if you set `Schema.sorting`, to `:missing_lowest`, `:missing_highest`, `:missing_first` or `:missing_last`. A field's `lacks` lists what the engine can't do with it: `:ranges`, `:prefixes`, `:substrings` or `:sorting`.
 
-Fields are expected to match exactly. Declare one loose if your engine is meant to match more than that, as when it ignores case or rounds: `Field { name: "title", kind: :text, is_loose: true }`. A field of any kind can be loose. A search on it then has to find at least the exact matches, and its other checks are as strict as before, so all of its conditions have to ignore case or round in the same way, and it still has to sort exactly unless it lacks `:sorting`. Don't declare it just to quiet a finding, since a stale index on that field can then pass.
+Fields are expected to match exactly. Declare one loose if your engine is meant to match more than that, as when it ignores case or rounds: `Field { name: "title", kind: :text, is_loose: true }`. A field of any kind can be loose. A search on it then has to find at least the exact matches, and its other checks are as strict as before, so all of its conditions have to ignore case or round in the same way, and it still has to sort exactly unless it lacks `:sorting`. Don't declare it just to quiet a finding.
 
 Texts are expected to sort by their bytes. **If a text field isn't loose and can be sorted by, its ranges go by bytes too,** and are looked up and marked as a number's are. So give `lacks: [:sorting]` to a field that has another collation, unless you declare no sorting at all. It needn't be loose if it matches exactly. A text field that's loose or can't be sorted by may have *its own order*, so its ranges are only compared with other queries.
 
-## The queries
+### The queries
 A `Query` has a `filter`, and may have an `order`, which is a field and a direction. Ties may come in any order.
 
 | `Filter` | Matches |
@@ -70,15 +120,17 @@ A `Query` has a `filter`, and may have an `order`, which is a field and a direct
 | `:is_missing(name)` | records without the field. It's never unknown |
 | `:negated(f)`, `:both(a, b)`, `:either(a, b)` | not, and, or |
 
-A *check* is a group of queries, made of a whole and its parts:
+A check asks for one of three relations between its whole and its parts:
 
 - **Partition.** The records where a filter is true, false and unknown make up the whole. So do those where a field is at, below or above a value, or missing.
 - **Containment.** `a or b` contains `a`, which contains `a and b`. A relaxed condition contains the original.
-- **Equality.** The unfiltered query returns what was loaded, both unsorted and in each order. `:is_missing` returns the records that were loaded without the field. A filter agrees with its rewrites, which rewrite.stet lists, and finds the same records whether or not it's sorted. That last check is `Check { law: :sorting(filter), order }`, whose whole is asked for with no order.
+- **Equality.** The unfiltered query returns what was loaded, both unsorted and in each order. `:is_missing` returns the records that were loaded without the field. A filter agrees with its rewrites, which rewrite.stet lists, and finds the same records whether or not it's sorted.
+
+All of a check's queries have its `order`, with one exception. `Check { law: :sorting(filter), order }` compares a sorted answer with an unsorted one, so its whole has none.
 
 A *lookup* is a check that searches for a value, a range, a prefix or a substring. Its result has to equal the loaded records that meet it, or to contain them if the field is loose. You can run one by hand, as in `Check { law: :lookup("title", :starts_with("oak")) }.run(sample, engine)`. A range on a text that may have its own order can't be looked up, and nor can `!=`, `<` or `>` on a loose field, since the sample doesn't say what those should find. `check.is_supported(schema)` is false for them.
 
-## Fields that hold lists
+### Fields that hold lists
 Give a field of any kind the shape `:list`, and say whether your engine counts an empty one as `:present` or as `:missing`. There's no default, since engines differ. A record's lists go in its `lists`, and its single values in its `fields`.
 
 ```stet
@@ -122,15 +174,33 @@ Those rewrites leave such a condition as it is, even in a hand-made check. On a 
 
 To ask what a filter makes of one record, call `filter.truth_under(record, schema)` or `selects_under`. `filter.truth(record, missing)` and `selects` can't know what an empty list counts as, so they panic on a record that has lists.
 
-## The report
-`report.verdict()` is `:passed`, `:failed` or `:inconclusive`, which means that nothing failed but no check was evidence. In `report.tally`, only `selective` checks are evidence. Those that `matched_everything` or `matched_nothing`, and `repeats` of earlier ones, are counted separately.
+### Options
+`verify` takes `Options` as its third argument.
 
-Each of `report.findings` has its reduced queries in `whole` and `parts`. Its `faults` list the records that are `missing`, `extra` or `repeated` and the ids that are `foreign`, and `misordered` has the results that were out of order. Where an answer is compared with the sample itself, a record that the engine shouldn't have returned is extra. Where the engine's answers are compared with one another, a record is missing if one side lacks it, which may also mean that the other side shouldn't have it. The marks say which, where the sample can tell. `sample.scan(filter)` shows the right answer, and `finding.check.run(sample, engine)` runs the check again after a fix.
+| Option | Default | What it sets |
+|-|-|-|
+| `seed` | 0 | which checks are drawn. The same seed, sample and options give the same ones |
+| `checks` | 1,000 | how many checks are drawn |
+| `max_conditions` | 4 | the most conditions in a drawn filter |
+| `max_findings` | 5 | how many findings end the run early |
 
-`verify` takes `Options` as a third argument: `seed` (0), `checks` (1,000), `max_conditions` in a drawn filter (4), and `max_findings` (5), at which it stops early. Every fourth check looks up another of the data's values. The fields take turns at that, and one that has run out leaves its turns to the rest. To try every value, ask for four times as many checks as the fields have different values. A field with no values counts as having one. Another fourth try each field's `:is_missing` and then its two orders, which takes about 12 checks a field. After that they try the *edges*, in a shuffled order: each kind of range at a field's least or greatest value, two prefixes on a text, and on a list, two bounds that one record meets with different values. Those take 28 checks a field, 8 more for a text and 48 more for a list. A check makes up to five queries. With a plain scan as the engine, one took about 20 ms on 100,000 records, and 200 ms on a million.
+A check makes up to five queries. With a plain scan as the engine, one took about 20 ms on 100,000 records, and 200 ms on a million.
+
+To choose `checks`, it helps to know how a run spends them:
+- A quarter look up the data's values, one at a time. The fields take turns, and one that has run out leaves its turns to the rest. To try every value, ask for four times as many checks as the fields have different values. A field with no values counts as having one.
+- Another quarter try each field's `:is_missing` and then its two orders, which takes about 12 of the run's checks for each field.
+- After those, that quarter tries the *edges*, in a shuffled order. They are each kind of range at a field's least or greatest value, two prefixes on a text, and on a list, two bounds that one record meets with different values. They take 28 of the run's checks for each field, 8 more for a text and 48 more for a list.
+- All of the other checks are drawn at random.
+
+### The report
+`report.verdict()` gives the verdict. `report.tally` counts the checks that were `selective`, those that `matched_everything`, `matched_nothing` or `failed`, and the `repeats` of earlier ones. If your function fails, `verify` fails in the same way, and returns no report.
+
+Each of `report.findings` has its reduced queries in `whole` and `parts`. Its `faults` list the records that are `missing`, `extra` or `repeated` and the ids that are `foreign`, and `misordered` has the results that were out of order.
+
+Where an answer is compared with the sample itself, a record that the engine shouldn't have returned is extra. Where the engine's answers are compared with one another, a record is missing if one side lacks it, which may also mean that the other side shouldn't have it. The marks say which, where the sample can tell. `sample.scan(filter)` shows the right answer, and `finding.check.run(sample, engine)` runs the check again after a fix.
 
 ### Reading a mark
-Each query of a finding that the engine answered wrongly is marked, and those are the ones to take to its author. There may be several. A result that was read from the sample is never marked.
+Each query of a finding that the engine answered wrongly is marked, and there may be several. A result that was read from the sample is never marked.
 
 ```
   part 1: price = 70 order by price ascending  (3 returned)  wrong: 1 too few, 2 too many, out of order
@@ -156,8 +226,8 @@ The numbers are about the whole answer, and not just the records that the findin
 
 A missing field is never left open, and the rest of a filter or of a list may settle a record. Surplus copies, foreign ids and the order always count.
 
-## What's proved
-These hold for every sample, every treatment of missing values and empty lists, and every engine, even one that answers differently each time. An answer is *right* if it has the records that `Filter.truth_under` in filter.stet selects, each as often as it was loaded, and in order if the query asks for one. That means matching exactly and ordering texts by their bytes, so an engine that's loose or has its own order of texts may give answers that aren't right in this sense. rules.stet defines the terms that the claims use.
+### The proofs in detail
+These hold for every sample, every treatment of missing values and empty lists, and every engine, even one that answers differently each time. A right answer has the records that `Filter.truth_under` in filter.stet selects, so an engine that's loose or has its own order of texts may give answers that aren't right in this sense. rules.stet defines the terms that the claims use.
 
 **The queries**
 - Each of the six operators means what its symbol does, and a condition on a missing field follows the table above. So does one on an empty list that counts as missing.
@@ -211,16 +281,8 @@ These are only tested too:
 - That checking an order reads each record's list once, however often the record comes.
 - Printing.
 
-The tests use a separately written engine, both as it is and with each of 30 planted bugs, 9 of them about lists. They give it stale indexes, wrong ranges and merged bounds too, and also use SQLite, without lists. A pass is evidence about your engine and not a proof, since the checks are a random selection. An engine that's consistently wrong can still pass:
-- It may match too much on a loose field, or be wrong about a value that was never looked up.
-- Apart from the edges, prefixes, substrings and ranges are looked up at random, so a run may miss the few that it gets wrong. A range index that has one record near its right place, among many values, may take more `checks` to catch.
-- With more than about 10 list fields or 20 others, a default run ends before it has tried every edge.
-- Sorted and unsorted answers are compared for filters and orders that are drawn at random. One wrong value in one order's index takes more `checks` to catch the more fields there are. On the tests' four fields, a default run missed a wrong flag on 1 seed in 500, and a wrong text on 45, or on 149 if only one direction had it.
-- No range is looked up on a text that's loose or can't be sorted by. There, ranges that all run backwards pass, and a range index that has one record in the wrong place often does. On a list of such texts, so can `>` run as `>=`, `<` run as `<=`, and a `between` with its bounds swapped.
-- On a loose number, `<` and `>` aren't looked up, and the other ranges may match too much. So on a list of those, `>` run as `>=` and `<` run as `<=` can pass too.
-
 ### What's checked at run time
 No index can be out of range. `stet add` still reports these:
-- **5 calls of `panic`.** `Filter.truth` panics on a record with lists, and none of the checks call it. `Check.run` panics on a hand-made check that the schema doesn't support. It's proved that `verify` never gives it one, and that two others can't be reached. The last would take 200 unusable draws in a row, which has a chance of under 1 in 10^24.
+- **4 calls of `panic`.** `Filter.truth` panics on a record with lists, and none of the checks call it. `Check.run` panics on a hand-made check that the schema doesn't support. It's proved that `verify` never gives it one, and that a third can't be reached. The last would take 200 unusable draws in a row, which has a chance of under 1 in 10^24.
 - **19 guards.** Nine are on counters, which would have to reach 2^56. Ten are on the depth of recursion over a filter, which only matters if it's nested thousands deep.
 - **2 loops,** the reducer's. `stet prove` shows that they end, but `stet add` doesn't run that proof.
