@@ -32,8 +32,6 @@ pub fn lookups_in_turn(columns: [Frozen<Column>], edit rng: random.Rng) -> List<
     invariant are_from(columns, lookups)
 
     for queue in queues {
-      invariant are_from(columns, lookups)
-
       if queue.get(round) is some(lookup) { lookups.push(lookup) }
     }
   }
